@@ -1,0 +1,14 @@
+// What several test files share.
+import time { Date }
+import tzdata
+import zone { Zone }
+import ./span { Second, Span }
+
+// Reads a time such as 2027-01-07T18:00:00Z.
+pub fn at(text: Str) -> Second { (time.parse(text) else panic("not a time")).seconds() }
+
+pub fn date(text: Str) -> Date { Date.parse(text) else panic("not a date") }
+
+pub fn between(from: Str, to: Str) -> Span { Span { from: at(from), to: at(to) } }
+
+pub fn zone_named(name: Str) -> Zone { tzdata.load(name) else panic("no such zone") }
