@@ -2,7 +2,10 @@
 import time { Date }
 import tzdata
 import zone { Zone }
+import ./night { Longitude }
 import ./span { Second, Span }
+import ./station { Station }
+import ./sun { Latitude, Sky }
 
 // Reads a time such as 2027-01-07T18:00:00Z.
 pub fn at(text: Str) -> Second { (time.parse(text) else panic("not a time")).seconds() }
@@ -12,3 +15,7 @@ pub fn date(text: Str) -> Date { Date.parse(text) else panic("not a date") }
 pub fn between(from: Str, to: Str) -> Span { Span { from: at(from), to: at(to) } }
 
 pub fn zone_named(name: Str) -> Zone { tzdata.load(name) else panic("no such zone") }
+
+pub fn station_at(latitude: Latitude, longitude: Longitude, zone_name: Str) -> Station {
+  Station.new(Sky { latitude, longitude, depression: 12.0 }, zone_named(zone_name))
+}
