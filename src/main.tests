@@ -28,6 +28,23 @@ test "plan shows tonight, or the nights that are asked for" {
   })
 }
 
+test "plan lists the blackouts that fall in the window, in order" {
+  blackouts = """
+    "blackouts": [
+      \{"from": "05:00", "to": "07:00"},
+      \{"from": "12:00", "to": "13:00", "reason": "lunch"},
+      \{"from": "2027-03-01 21:00", "to": "2027-03-01 22:30", "reason": "floodlights"}]
+    """
+  with_settings("{greenwich}, {blackouts}", () => {
+    expect run_command("plan cam").stdout == """
+      Night of 2027-03-01: dark from 18:51:59 GMT to 05:31:42 GMT (10h 39m 43s)
+        21:00:00 GMT to 22:30:00 GMT  blackout (floodlights)
+        05:00:00 GMT to 05:31:42 GMT  blackout
+
+      """
+  })
+}
+
 test "plan says when a date has no darkness" {
   with_settings(`"latitude": 60, "longitude": 0, "sun_below_horizon": 12`, () => {
     expect run_command("plan cam --night 2027-06-21")
@@ -61,8 +78,11 @@ test "bad settings are refused, with what's wrong" {
   expect_refused(fields, message)
 }
 
-test "a misspelled setting or time zone is refused" {
-  (field, message) =
-    each((`"timezone": "UTC"`, "timezone"), (`"time_zone": "Mars/Olympus"`, "no time zone named"))
+test "a misspelled setting, time zone or blackout is refused" {
+  (field, message) = each(
+    (`"blackouts": [{"from": "9pm", "to": "10pm"}]`, "needs two times"),
+    (`"timezone": "UTC"`, "timezone"),
+    (`"time_zone": "Mars/Olympus"`, "no time zone named"),
+  )
   expect_refused("{greenwich}, {field}", message)
 }

@@ -24,6 +24,13 @@ pub fn for_night(station: Station, night: Date) -> Plan {
     blackouts.push(Blackout { span, reason: "the sun is too high" })
   }
 
+  for rule in station.blackouts {
+    for span in rule.period.spans(window, station.zone) {
+      blackouts.push(Blackout { span, reason: rule.reason })
+    }
+  }
+
+  blackouts.sort_by(blackout => blackout.span.from)
   Plan { night, window, blackouts }
 }
 

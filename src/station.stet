@@ -5,6 +5,7 @@ import settings
 import system
 import time { Date }
 import zone { Zone }
+import ./blackout { Period }
 import ./night { Longitude, SolarOffset }
 import ./span { Second, Span }
 import ./sun { Depression, Latitude, Sky }
@@ -14,9 +15,19 @@ data Settings is Json {
   longitude: Longitude,
   sun_below_horizon: Depression,
   time_zone: Text? = none,
+  blackouts: List<BlackoutSettings> = [],
 }
 
-pub data Station { sky: Sky, zone: Zone, solar_offset: SolarOffset }
+data BlackoutSettings { from: Text, to: Text, reason: Text = "" }
+
+pub data BlackoutRule { period: Period, reason: Text }
+
+pub data Station {
+  sky: Sky,
+  zone: Zone,
+  solar_offset: SolarOffset,
+  blackouts: List<BlackoutRule> = [],
+}
 
 pub fn Station.new(sky: Sky, local: Zone) -> Station {
   Station { sky, zone: local, solar_offset: night.solar_offset(sky.longitude, local) }
@@ -24,13 +35,19 @@ pub fn Station.new(sky: Sky, local: Zone) -> Station {
 
 pub fn load(folder: Path) -> Station {
   given = settings.json_file<Settings>("{folder}/station.json")
-  sky = Sky {
-    latitude: given.latitude,
-    longitude: given.longitude,
-    depression: given.sun_below_horizon,
+  Settings { latitude, longitude, sun_below_horizon: depression, .. } = given
+  Station {
+    ..Station.new(Sky { latitude, longitude, depression }, find_zone(given.time_zone)),
+    blackouts: given.blackouts.map(parse_rule),
+  }
+}
+
+fn parse_rule(given: BlackoutSettings) -> BlackoutRule {
+  period = blackout.parse_period(given.from, given.to) catch problem {
+    fail error.other("the blackout from {given.from} to {given.to} {problem.message}")
   }
 
-  Station.new(sky, find_zone(given.time_zone))
+  BlackoutRule { period, reason: given.reason }
 }
 
 fn find_zone(name: Str?) -> Zone {

@@ -1,0 +1,91 @@
+// Blackout periods. One holds whenever the local clock shows a time inside it, so it holds twice in
+// an hour that's repeated, and not at all in one that's skipped.
+import zone { OffsetSeconds, Zone }
+import ./span { Second, Span, seconds_per_day }
+
+pub type SecondOfDay = Int where 0 <= it < seconds_per_day
+
+// Both kinds are in what the local clock shows, counted as if that were UTC. A daily period whose
+// end is earlier than its start runs past midnight.
+pub type Period = daily(from: SecondOfDay, to: SecondOfDay) | once(Span)
+
+pub table BadPeriod | message: LogLine {
+  not_times         | "needs two times such as 23:30, or two such as 2027-03-01 23:30"
+  empty             | "has to end after it begins"
+}
+
+pub fn parse_period(from: Str, to: Str) -> Period {
+  if (time_of_day(from), time_of_day(to)) is (some(start), some(end)) {
+    if start == end { fail BadPeriod.empty }
+    return :daily(start, end)
+  }
+
+  (some(start), some(end)) = (date_and_time(from), date_and_time(to)) else fail BadPeriod.not_times
+  if start >= end { fail BadPeriod.empty }
+  :once(Span { from: start, to: end })
+}
+
+fn time_of_day(text: Str) -> SecondOfDay? { SecondOfDay.of(try date_and_time("1970-01-01 {text}")) }
+
+fn date_and_time(text: Str) -> Second? {
+  parsed = try (zone.parse("%F %H:%M", text) else zone.parse("%F %H:%M:%S", text))
+  shown = parsed.local_time()
+  shown.date.at(shown.time).seconds()
+}
+
+// Whether the period holds while the local clock shows `shown`.
+pub spec fn holds(period: Period, shown: Int) -> Bool {
+  time = shown.floor_mod(seconds_per_day)
+  match period {
+    :daily(from, to) => if from <= to { from <= time < to } else { time >= from or time < to }
+    :once(span) => span.from <= shown < span.to
+  }
+}
+
+// Returns when the period holds during `within`, if the clock stays `offset` ahead of UTC.
+fn Period.spans_at_offset(self, within: Span, offset: OffsetSeconds) -> List<Span> {
+  require within.seconds() <= seconds_per_day
+  claim every second in within.from..within.to {
+    result.any(span => span.has(second)) == holds(self, second + offset)
+  }
+
+  var spans = List<Span>()
+  match self {
+    :once(shown) => if within.clipped(shown.from - offset, shown.to - offset) is some(span) {
+      spans.push(span)
+    }
+    :daily(from, to) => {
+      length = if from <= to { to - from } else { to - from + seconds_per_day }
+
+      // A day can only meet the last turn that began before it, and the turn after that.
+      earlier = within.from - (within.from + offset - from).floor_mod(seconds_per_day)
+      later = earlier + seconds_per_day
+      if within.clipped(earlier, earlier + length) is some(span) { spans.push(span) }
+      if within.clipped(later, later + length) is some(span) { spans.push(span) }
+    }
+  }
+
+  spans
+}
+
+// Returns when the period holds during `within`, in order.
+pub fn Period.spans(self, within: Span, local: Zone) -> List<Span> {
+  require within.seconds() <= seconds_per_day
+
+  var spans = List<Span>(), from = within.from
+  while from < within.to {
+    start = Moment.from_seconds(from)
+    to = min(local.next_change(start)?.seconds() else within.to, within.to)
+    for span in @spans_at_offset(Span { from, to }, local.offset_at(start).seconds) {
+      if edit spans.last() is some(last) and last.to == span.from {
+        last.to = span.to
+      } else {
+        spans.push(span)
+      }
+    }
+
+    from = to
+  }
+
+  spans
+}
