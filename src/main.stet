@@ -1,16 +1,21 @@
 // whiledark plan FOLDER [--night DATE] [--nights N]
+// whiledark run FOLDER -- COMMAND...
 //
 // Runs a meteor camera's capture command from dusk to dawn. FOLDER holds station.json.
 import cli
+import exec
 import io
 import time { Date }
+import ./capture { Launcher }
 import ./plan
+import ./runner
 import ./station { Station }
 import ./wording
 
 // Runs a capture command from dusk to dawn. FOLDER holds the station's settings, in station.json.
 type Action =
-  | plan(folder: cli.File, PlanOptions)  // show when it will be dark
+  | plan(folder: cli.File, PlanOptions)                                 // show when it will be dark
+  | run(folder: cli.File, program: cli.Setting, arguments: List<Text>)  // run a program every night
 
 data PlanOptions {
   night: Date?,       // the evening to begin with, if not tonight
@@ -33,6 +38,25 @@ fn show_plans(site: Station, options: PlanOptions) -> u8 {
   0
 }
 
+fn run_nightly(folder: Path, site: Station, command: Command) -> u8 {
+  // A mistyped command should be found now, and not at dusk when nobody is watching.
+  exec.check_exists(command) catch e {
+    return io.report(2, "whiledark: can't run the command: {e}")
+  }
+
+  // The system releases the lock however its holders end, so it's never left stale.
+  io.make_folders("{folder}/nights")
+  lock = io.open_to_write("{folder}/nights/lock")
+  lock.lock(wait: 0s) catch io.Error { reason: :busy, .. } {
+    return io.report(1, "whiledark: another whiledark, or its command, is using this station")
+  }
+
+  launcher = Launcher { command, stop_signal: site.stop_signal, closing: site.timing.closing, lock }
+  signal = runner.run(site, launcher)
+  Signals.exit_with_signal(signal)
+  signal.exit_code()
+}
+
 fn with_station(folder: Path, work: fn(Station) -> u8 fails io.Error) -> u8 {
   site = station.load(folder) catch e { return io.report(2, "whiledark: {e}") }
   work(site) catch e { io.report(1, "whiledark: {e}") }
@@ -42,5 +66,8 @@ fn main() -> u8 {
   action = cli.read<Action>("whiledark") catch e { return cli.report(e) }
   match action {
     :plan(folder, options) => with_station(folder.path(), site => show_plans(site, options))
+    :run(folder, program, arguments) => with_station(folder.path(), site => {
+      run_nightly(folder.path(), site, exec.any_program(program.setting(), arguments))
+    })
   }
 }

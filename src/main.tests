@@ -1,5 +1,11 @@
 // These tests run the real main on a simulated machine, whose date is 1 March 2027 at 09:00 UTC.
-import server/scenarios { CommandResult, run_command }
+import exec { Script }
+import sim
+import unix
+import server/scenarios {
+  CommandResult, HostProcess, checkpoint, move_clock, run_command, start_command, wait,
+}
+import ./helpers { at }
 
 const greenwich = `"latitude": 51.48, "longitude": 0, "sun_below_horizon": 12`
 
@@ -85,4 +91,139 @@ test "a misspelled setting, time zone or blackout is refused" {
     (`"time_zone": "Mars/Olympus"`, "no time zone named"),
   )
   expect_refused("{greenwich}, {field}", message)
+}
+
+// At Greenwich the night of 1 March is dark from 18:51:59 to 05:31:42.
+
+// Runs a scene whose `camera` keeps going until it's stopped.
+fn with_camera(more_settings: Str, scene: fn()) {
+  with_settings("{greenwich}{more_settings}", () => {
+    Exec.register("camera", Script { steps: [:sleep(48h)] })
+    scene()
+  })
+}
+
+fn now() -> Moment { Moment.from_ms(checkpoint().at) }
+
+// Takes a UTC time on the night of 1 March.
+fn tonight(time: Str) -> Moment {
+  Moment.from_seconds(at("2027-03-0{if time < "12" { 2 } else { 1 }}T{time}Z"))
+}
+
+fn start_at(moment: Moment) -> HostProcess {
+  move_clock(moment - now())
+  start_command("run cam -- camera --gain 3")
+}
+
+// Waits until half a second after `time`. A longer wait than ten minutes would skip ahead.
+fn wait_until(time: Str) {
+  while now() < tonight(time) + 500ms { wait(min(tonight(time) + 500ms - now(), 5m)) }
+}
+
+fn variable(start: Int, name: Str) -> Text {
+  (Exec.start_settings[start].env.first_where(each_one => each_one.name == name)
+    else panic("unset")).value
+}
+
+test "capture starts at dusk, and not before" {
+  with_camera("", () => {
+    _ = start_at(tonight("18:51:00"))
+    wait_until("18:51:58")
+    expect Exec.calls.is_empty()
+    wait_until("18:51:59")
+    expect Exec.calls == [["camera", "--gain", "3"]]
+    expect variable(0, "WHILEDARK_NIGHT") == "2027-03-01"
+    expect variable(0, "WHILEDARK_SECONDS") == "38323"
+  })
+}
+
+test "the command is asked to stop a minute before dawn, and is killed at dawn if it won't" {
+  with_camera(`, "stop_signal": "SIGINT"`, () => {
+    Exec.register("camera", Script { steps: [:sleep(48h)], ignores_signals: true })
+    _ = start_at(tonight("05:25:00"))
+    wait_until("05:30:41")
+    expect variable(0, "WHILEDARK_NIGHT") == "2027-03-01" and Exec.signals.is_empty()
+    wait_until("05:30:42")
+    expect Exec.signals == [:int]
+    wait_until("05:31:41")
+    expect Exec.signals == [:int]
+    wait_until("05:31:42")
+    expect Exec.signals.has(:kill) and Exec.calls.size == 1
+  })
+}
+
+const floodlights = `, "blackouts": [{"from": "23:00", "to": "23:02", "reason": "floodlights"}]`
+
+test "capture stops before a blackout, and starts again after it" {
+  with_camera(floodlights, () => {
+    _ = start_at(tonight("22:53:00"))
+    wait_until("22:59:00")
+    expect Exec.signals == [:term]
+    wait_until("23:01:59")
+    expect Exec.calls.size == 1
+    wait_until("23:02:00")
+    expect Exec.calls.size == 2
+  })
+}
+
+test "a command that fails is restarted, until too little of the night is left" {
+  with_camera("", () => {
+    Exec.register("camera", Script { steps: [:sleep(99500ms)], code: 3 })
+    _ = start_at(tonight("05:23:00"))
+    wait_until("05:24:44")
+    expect Exec.calls.size == 1
+    wait_until("05:24:46")
+    expect Exec.calls.size == 2
+    wait_until("05:32:00")
+    expect Exec.calls.size == 2
+  })
+}
+
+test "a date with no darkness causes no launch" {
+  with_settings(`"latitude": 60, "longitude": 0, "sun_below_horizon": 12`, () => {
+    Exec.register("camera", Script {})
+    whiledark = start_at(Moment.from_seconds(at("2027-06-21T23:58:00Z")))
+    wait(5m)
+    expect Exec.calls.is_empty() and whiledark.stderr() == "Night of 2027-06-21: no darkness\n"
+  })
+}
+
+test "in the polar night, each night gets a capture of its own" {
+  with_settings(`"latitude": 90, "longitude": 0, "sun_below_horizon": 6`, () => {
+    Exec.register("camera", Script { steps: [:sleep(48h)] })
+    _ = start_at(Moment.from_seconds(at("2027-12-21T11:53:00Z")))
+    wait(8m)
+    expect variable(0, "WHILEDARK_NIGHT") == "2027-12-20"
+    expect variable(1, "WHILEDARK_NIGHT") == "2027-12-21" and Exec.calls.size == 2
+  })
+}
+
+test "a signal stops the command, and then whiledark" {
+  (signal, exit_code) = each((unix.SignalKind.term, 143), (:int, 130), (:hup, 129))
+  with_camera("", () => {
+    whiledark = start_at(tonight("22:00:00"))
+    wait(5s)
+    whiledark.signal(signal)
+    expect whiledark.wait_for_exit(5s) == exit_code and Exec.signals == [:term]
+  })
+}
+
+test "of several copies that start together, only one captures" {
+  with_camera("", () => {
+    move_clock(tonight("22:00:00") - now())
+    simulate(only: [], () => {
+      sim.set_max_delay(10ms)  // Otherwise a copy can be held back for longer than the wait below.
+      copies = List.filled_by(3, _ => start_command("run cam -- camera"))
+      wait(3s)
+      expect Exec.calls.size == 1 and copies.count(one => one.exit_code() == 1) == 2
+    })
+  })
+}
+
+test "a command that doesn't exist is refused at once" {
+  with_camera("", () => {
+    Exec.only_scripts = true
+    result = run_command("run cam -- cmaera")
+    expect result.exit_code == 2 and result.stderr.contains("can't run the command")
+  })
 }

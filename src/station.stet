@@ -6,7 +6,9 @@ import system
 import time { Date }
 import zone { Zone }
 import ./blackout { Period }
+import ./capture { StopSignal }
 import ./night { Longitude, SolarOffset }
+import ./schedule { Seconds, Timing }
 import ./span { Second, Span }
 import ./sun { Depression, Latitude, Sky }
 
@@ -16,6 +18,9 @@ data Settings is Json {
   sun_below_horizon: Depression,
   time_zone: Text? = none,
   blackouts: List<BlackoutSettings> = [],
+  shortest_run_seconds: Seconds = schedule.usual_shortest_run,
+  closing_seconds: Seconds = schedule.usual_closing,
+  stop_signal: StopSignal = :sigterm,
 }
 
 data BlackoutSettings { from: Text, to: Text, reason: Text = "" }
@@ -27,6 +32,8 @@ pub data Station {
   zone: Zone,
   solar_offset: SolarOffset,
   blackouts: List<BlackoutRule> = [],
+  timing: Timing = Timing {},
+  stop_signal: StopSignal = :sigterm,
 }
 
 pub fn Station.new(sky: Sky, local: Zone) -> Station {
@@ -39,6 +46,8 @@ pub fn load(folder: Path) -> Station {
   Station {
     ..Station.new(Sky { latitude, longitude, depression }, find_zone(given.time_zone)),
     blackouts: given.blackouts.map(parse_rule),
+    timing: Timing { shortest_run: given.shortest_run_seconds, closing: given.closing_seconds },
+    stop_signal: given.stop_signal,
   }
 }
 

@@ -1,0 +1,76 @@
+// The capture command, as a child process.
+import exec
+import io
+import json { Json }
+import time { Date }
+import unix
+import ./ending { Ending }
+import ./plan { Plan }
+import ./schedule { Seconds }
+import ./span { Second }
+
+// The signal that asks the command to close its files.
+pub table StopSignal | kind: unix.SignalKind {
+  sigterm            | :term
+  sigint             | :int
+}
+
+pub StopSignal is Json { casing = :upper }
+
+// `lock` is the station's. The command's processes hold it too, so that if whiledark is killed, no
+// other can start a second capture while they're still closing their files.
+pub data Launcher { command: Command, stop_signal: StopSignal, closing: Seconds, lock: io.File }
+
+pub type Capture { child: exec.Child, stop_signal: StopSignal }
+
+pub fn Launcher.launch(self, plan: Plan, now: Second, stop_at: Second) -> Capture {
+  proved require schedule.is_allowed_throughout(plan, now, stop_at) and now < stop_at
+
+  lock = match Exec.from_file(@lock.handle, 0) {
+    :ok(shared_lock) => shared_lock
+    :failed(reason) => fail Ending.not_started("{reason}")
+  }
+
+  options = exec.Start {
+    output: :inherit,
+    error: :inherit,
+    extra_fds: [lock.id()],
+    env: variables(plan.night, now, stop_at),
+    // The command may be a script, so whatever it starts is stopped with it.
+    group: :tree(0s),
+    ends_group: :after(Duration.from_seconds(@closing)),
+    parent_death_signal: @stop_signal.kind,
+  }
+
+  match exec.start(@command, options) {
+    :started(child) => Capture { child, stop_signal: @stop_signal }
+    :not_runnable => fail Ending.not_started("it isn't a program")
+    :failed(reason) => fail Ending.not_started("{reason}")
+  }
+}
+
+fn variables(night: Date, now: Second, stop_at: Second) -> List<exec.Variable> {
+  [
+    exec.Variable { name: "WHILEDARK_NIGHT", value: "{night}" },
+    exec.Variable { name: "WHILEDARK_SECONDS", value: "{stop_at - now}" },
+  ]
+}
+
+// Returns none while any of its processes is still running.
+pub fn Capture.ending(self) -> Ending? {
+  if not Exec.has_ended(@child) { return none }
+  match exec.wait_for_end(@child) {
+    :exited(code) => :exited(code)
+    :killed(signal) => :killed(signal)
+    :gone | :timed_out => :lost
+  }
+}
+
+pub fn Capture.ask_to_close(self) {
+  if Exec.signal(@child, @stop_signal.kind, true) is :failed(reason) {
+    Log.line("couldn't ask the command to stop: {reason}")
+  }
+}
+
+// Returns false if it's still there, as when it's stuck in the camera's driver.
+pub fn Capture.kill(self) -> Bool { exec.stop(@child, :kill, 0s) is not :timed_out }

@@ -1,0 +1,23 @@
+// How a run of the capture command ended, when nobody had asked it to.
+import json { Json }
+import unix
+
+pub type Ending = exited(code: Int) | killed(signal: Int) | not_started(reason: Text) | lost
+pub Ending is Json
+
+pub fn Ending.describe(self) -> Text {
+  match self {
+    :exited(code) => "the command exited with code {code}"
+    :killed(signal) => "the command was killed by {signal_name(signal)}"
+    :not_started(reason) => "the command couldn't be started ({reason})"
+    :lost => "the command ended in an unknown way"
+  }
+}
+
+pub fn signal_name(number: Int) -> Text {
+  kind = unix.SignalKind.of_number(number) else return "signal {number}"
+  "SIG{kind.name.upper_ascii()}"
+}
+
+expect Ending.killed(11).describe() == "the command was killed by SIGSEGV"
+expect signal_name(33) == "signal 33"
