@@ -1,0 +1,103 @@
+#!/bin/sh
+# Tests the built program, $PROGRAM, with real processes, signals and time. It runs in an empty
+# folder.
+set -eu
+
+whiledark=
+trap 'code=$?; kill $whiledark 2> /dev/null || true; [ $code = 0 ] || tail -n 20 ./*/log' EXIT
+
+# wait_for TEST...: waits up to a minute for the test to pass.
+wait_for() {
+  for _ in $(seq 600); do
+    if "$@"; then return; fi
+    sleep 0.1
+  done
+  echo "still not true: $*"
+  exit 1
+}
+
+is_gone() { ! kill -0 "$1" 2> /dev/null; }
+utc() { date -u -d "@$1" '+%F %T'; }
+
+# station NAME SETTINGS: makes a station on the equator, wherever it's now about midnight.
+station() {
+  mkdir "$1"
+  longitude=$(( (540 - $(date +%s) % 86400 / 240) % 360 - 180 ))
+  cat > "$1/station.json" <<END
+{"latitude": 0, "longitude": $longitude, "sun_below_horizon": 12, "time_zone": "UTC",
+ "shortest_run_seconds": 1, $2}
+END
+}
+
+# start NAME COMMAND...
+start() {
+  name=$1
+  shift
+  "$PROGRAM" run "$name" -- "$@" >> "$name/log" 2>&1 &
+  whiledark=$!
+}
+
+stop() {
+  kill -TERM $whiledark
+  status=0
+  wait $whiledark || status=$?
+  test $status = 143  # This is how the shell reports SIGTERM.
+}
+
+# The script exits as soon as it's signaled. The program that it runs takes longer to close.
+cat > tidy <<'END'
+#!/bin/sh
+sh -c "trap 'trap \"\" TERM; sleep $2; echo closed >> $1/events; exit' TERM
+       echo started >> $1/events; sleep 120 & wait"
+exit 1
+END
+
+# Neither this nor the process that it sends to another session will stop when asked.
+cat > stubborn <<'END'
+#!/bin/sh
+trap '' TERM
+setsid sh -c "echo \$\$ > $1/escaped; exec sleep 120" &
+exec sleep 120
+END
+chmod +x tidy stubborn
+
+events_are() { [ "$(cat "$1/events" 2> /dev/null | tr '\n' ' ')" = "$2 " ]; }
+
+echo "A blackout closes the capture, which starts again afterward."
+from=$(( $(date +%s) + 12 ))
+station blackout "\"closing_seconds\": 4, \"blackouts\": [
+  {\"from\": \"$(utc $from)\", \"to\": \"$(utc $((from + 2)))\"}]"
+start blackout ./tidy blackout 1
+wait_for events_are blackout "started closed started"
+test "$(date +%s)" -ge $((from + 2))
+stop
+events_are blackout "started closed started closed"
+
+echo "A command that won't stop is killed, with everything that it started."
+station stuck '"closing_seconds": 1'
+start stuck ./stubborn stuck
+wait_for test -s stuck/escaped
+stop
+is_gone "$(cat stuck/escaped)"
+grep -q 'it was killed' stuck/log
+
+echo "If whiledark is killed, the command closes its files, and no other starts until it has."
+station killed '"closing_seconds": 30'
+start killed ./tidy killed 5
+wait_for events_are killed started
+kill -KILL $whiledark
+wait $whiledark || true
+status=0
+timeout 20 "$PROGRAM" run killed -- ./tidy killed 0 2> refusal || status=$?
+test $status = 1
+grep -q 'is using this station' refusal
+wait_for events_are killed "started closed"
+wait_for flock -n killed/nights/lock true
+
+echo "A command that crashes is restarted, under the same night's name."
+station crash '"closing_seconds": 1'
+start crash sh -c 'echo $WHILEDARK_NIGHT >> crash/events; kill -SEGV $$'
+night=$("$PROGRAM" plan crash | cut -c 10-19)
+wait_for events_are crash "$night $night"
+stop
+grep -q 'killed by SIGSEGV' crash/log
