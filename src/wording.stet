@@ -1,6 +1,7 @@
 // Plans, as people read them.
 import zone { Zone }
-import ./plan { Blackout, Plan }
+import ./activity { Activity }
+import ./plan { Plan }
 import ./span { Second, Span }
 
 // Formats a number of seconds, as in 9h 05m 00s.
@@ -24,16 +25,10 @@ pub fn headline(plan: Plan, local: Zone) -> Text {
   "Night of {plan.night}: dark from {from_to(window, local)} ({length(window.seconds())})"
 }
 
-fn describe_blackouts(blackouts: [Blackout]) -> Text {
-  reasons =
-    Set.of(blackouts.map(blackout => blackout.reason)).filter(reason => not reason.is_blank())
-  if reasons.is_empty() { "blackout" } else { "blackout ({reasons.keys().join(", ")})" }
-}
-
 pub fn describe_plan(plan: Plan, local: Zone) -> Text {
   var text = "{headline(plan, local)}\n"
   for blackout in plan.blackouts {
-    text.add("  {from_to(blackout.span, local)}  {describe_blackouts([blackout])}\n")
+    text.add("  {from_to(blackout.span, local)}  {Activity.blackout(blackout.reason).describe()}\n")
   }
 
   text
