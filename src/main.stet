@@ -1,5 +1,6 @@
 // whiledark plan FOLDER [--night DATE] [--nights N]
 // whiledark run FOLDER -- COMMAND...
+// whiledark report FOLDER [--night DATE]
 //
 // Runs a meteor camera's capture command from dusk to dawn. FOLDER holds station.json.
 import cli
@@ -7,25 +8,33 @@ import exec
 import io
 import time { Date }
 import ./capture { Launcher }
+import ./journal
 import ./plan
+import ./report
 import ./runner
 import ./station { Station }
 import ./wording
 
 // Runs a capture command from dusk to dawn. FOLDER holds the station's settings, in station.json.
 type Action =
-  | plan(folder: cli.File, PlanOptions)                                 // show when it will be dark
+  | plan(folder: cli.File, PlanOptions)  // show when it will be dark
   | run(folder: cli.File, program: cli.Setting, arguments: List<Text>)  // run a program every night
+  | report(folder: cli.File, ReportOptions)  // show what was covered, and why the rest was missed
 
 data PlanOptions {
   night: Date?,       // the evening to begin with, if not tonight
   nights: Count = 1,  // how many nights to show
 }
 
+data ReportOptions {
+  night: Date?,  // the date of its evening, if not the latest
+}
+
 type Count = Int where it >= 1, "must be at least 1"
 
 Action is cli.Cli
 PlanOptions is cli.Cli { night as "--night DATE" }
+ReportOptions is cli.Cli { night as "--night DATE" }
 
 fn show_plans(site: Station, options: PlanOptions) -> u8 {
   first = options.night else plan.upcoming(site, Clock.now().seconds()).night
@@ -38,15 +47,22 @@ fn show_plans(site: Station, options: PlanOptions) -> u8 {
   0
 }
 
-fn run_nightly(folder: Path, site: Station, command: Command) -> u8 {
+fn show_report(nights: Path, site: Station, options: ReportOptions) -> u8 {
+  now = Clock.now().seconds()
+  night = options.night else report.latest_night(site, now)
+  io.write_stdout(report.write(site, night, journal.read(nights, night), now))
+  0
+}
+
+fn run_nightly(nights: Path, site: Station, command: Command) -> u8 {
   // A mistyped command should be found now, and not at dusk when nobody is watching.
   exec.check_exists(command) catch e {
     return io.report(2, "whiledark: can't run the command: {e}")
   }
 
   // The system releases the lock however its holders end, so it's never left stale.
-  io.make_folders("{folder}/nights")
-  lock = io.open_to_write("{folder}/nights/lock")
+  io.make_folders(nights)
+  lock = io.open_to_write("{nights}/lock")
   lock.lock(wait: 0s) catch io.Error { reason: :busy, .. } {
     return io.report(1, "whiledark: another whiledark, or its command, is using this station")
   }
@@ -67,7 +83,9 @@ fn main() -> u8 {
   match action {
     :plan(folder, options) => with_station(folder.path(), site => show_plans(site, options))
     :run(folder, program, arguments) => with_station(folder.path(), site => {
-      run_nightly(folder.path(), site, exec.any_program(program.setting(), arguments))
+      run_nightly("{folder.path()}/nights", site, exec.any_program(program.setting(), arguments))
     })
+    :report(folder, options) =>
+      with_station(folder.path(), site => { show_report("{folder.path()}/nights", site, options) })
   }
 }

@@ -93,6 +93,15 @@ test "a misspelled setting, time zone or blackout is refused" {
   expect_refused("{greenwich}, {field}", message)
 }
 
+test "a night on which whiledark never ran is one gap" {
+  with_settings(greenwich, () => {
+    expect run_command("report cam") == run_command("report cam --night 2027-02-28")
+    expect run_command("report cam").stdout.lines()[1..3]
+      == ["Covered: 0s (0.0% of the window)", "Missed: 10h 43m 32s in 1 gap"]
+    expect run_command("report cam").stdout.ends_with("whiledark wasn't running\n")
+  })
+}
+
 // At Greenwich the night of 1 March is dark from 18:51:59 to 05:31:42.
 
 // Runs a scene whose `camera` keeps going until it's stopped.

@@ -7,7 +7,7 @@ import ./station { Station }
 pub data Blackout is Json { span: Span, reason: Text }
 
 // From dusk to dawn.
-pub type Window = Span where it.to - it.from <= seconds_per_day
+pub type Window = Span where 0 < it.to - it.from <= seconds_per_day
 
 // A date with no darkness has no window.
 pub data Plan is Json { night: Date, window: Window?, blackouts: List<Blackout> = [] }

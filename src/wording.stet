@@ -16,7 +16,7 @@ pub fn clock_time(second: Second, local: Zone) -> Text {
   local.format("%H:%M:%S %Z", Moment.from_seconds(second))
 }
 
-fn from_to(span: Span, local: Zone) -> Text {
+pub fn from_to(span: Span, local: Zone) -> Text {
   "{clock_time(span.from, local)} to {clock_time(span.to, local)}"
 }
 

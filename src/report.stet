@@ -1,0 +1,96 @@
+// The morning report: how much of a night was covered, and the cause of each gap.
+import time { Date }
+import zone { Zone }
+import ./account { Account }
+import ./activity { Entry }
+import ./journal { Journal }
+import ./plan { Plan, Window }
+import ./span { Second, Span }
+import ./station { Station }
+import ./wording { from_to, length }
+
+// A running whiledark may not have written this many of the latest seconds yet.
+const unwritten = journal.write_interval + 10
+
+// Returns the latest night that has begun.
+pub fn latest_night(site: Station, now: Second) -> Date {
+  current = plan.for_night(site, site.night_at(now))
+  has_begun = current.is_over(site, now) or current.window is some(window) and window.has(now)
+  if has_begun { current.night } else { site.night_at(site.noon_to_noon(current.night).from - 1) }
+}
+
+// Pass `now` if whiledark may still add to the journal.
+pub fn write(site: Station, night: Date, recorded: Journal, now: Second?) -> Text {
+  planned = recorded.plan else plan.for_night(site, night)
+  var lines: List<Text> = [wording.headline(planned, site.zone)]
+  if planned.window is some(window) {
+    lines += describe(account_for(planned, window, recorded.entries, now), window, site.zone)
+  }
+
+  if recorded.damaged_lines > 0 {
+    lines += [
+      "",
+      "{recorded.damaged_lines.with_noun("line", "lines")} of the journal couldn't be read.",
+    ]
+  }
+
+  lines.join("\n") + "\n"
+}
+
+fn account_for(planned: Plan, window: Window, recorded: [Entry], now: Second?) -> Account {
+  var entries = copy recorded
+  if now is some(second) and window.clipped(second - unwritten, window.to) is some(span) {
+    entries.push(Entry { span, activity: :not_yet_known })
+  }
+
+  // Blackouts come last, since that time would have been missed whatever else went wrong.
+  for blackout in planned.blackouts {
+    entries.push(Entry { span: blackout.span, activity: :blackout(blackout.reason) })
+  }
+
+  account.of(window, entries)
+}
+
+fn describe(result: Account, window: Window, local: Zone) -> List<Text> {
+  Account { covered, gaps } = result
+  var shares = "{percent(covered, window.seconds())} of the window"
+  blacked_out = seconds_in(gaps.filter(gap => gap.activity is :blackout(_)))
+  if 0 < blacked_out < window.seconds() {
+    shares += ", {percent(covered, window.seconds() - blacked_out)} of the time outside blackouts"
+  }
+
+  var lines: List<Text> = ["Covered: {length(covered)} ({shares})"]
+  if gaps.is_empty() { return lines }
+
+  lines.push("Missed: {length(seconds_in(gaps))} in {gaps.size.with_noun("gap", "gaps")}")
+  for (cause, seconds) in totals_by_cause(gaps) { lines.push("  {column(seconds)}  {cause}") }
+
+  lines += ["", "Gaps:"]
+  for gap in gaps {
+    lines.push(
+      "  {from_to(gap.span, local)}  {column(gap.span.seconds())}  {gap.activity.describe()}"
+    )
+  }
+
+  lines
+}
+
+// Returns each cause with its seconds, from the most to the fewest.
+fn totals_by_cause(gaps: [Entry]) -> List<(Text, Int)> {
+  var totals = Map<Text, Int>()
+  for gap in gaps {
+    totals.get_or_insert(gap.activity.describe(), 0) += gap.span.seconds()
+  }
+
+  totals.map((cause, seconds) => (cause, seconds)).sorted_by(((_, seconds)) => -seconds)
+}
+
+fn seconds_in(gaps: [Entry]) -> Int { gaps.sum(gap => gap.span.seconds()) }
+
+fn column(seconds: Int) -> Text { length(seconds).pad_start("24h 00m 00s".size) }
+
+// This rounds down, so that only a whole is 100.0%.
+fn percent(part: Int, whole: Int) -> Text {
+  tenths = part * 1000 / whole
+  "{tenths / 10}.{tenths % 10}%"
+}

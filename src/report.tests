@@ -1,0 +1,66 @@
+import ./activity { Activity }
+import ./helpers { at, between, date, station_at }
+import ./plan { Blackout }
+
+fn greenwich() -> Station { station_at(51.48, 0.0, "Europe/London") }
+
+// Takes UTC times on the morning that the clocks go back.
+fn span(from: Str, to: Str) -> Span { between("2027-10-31T{from}Z", "2027-10-31T{to}Z") }
+
+fn entry(from: Str, to: Str, activity: Activity) -> Entry {
+  Entry { span: span(from, to), activity }
+}
+
+fn report_on(entries: [Entry], damaged_lines: Int = 0, now: Second? = none) -> Text {
+  night = date("2027-10-30")
+  blackout = Blackout { span: span("00:30:00", "01:30:00"), reason: "floodlights" }
+  planned = Plan { night, window: span("00:00:00", "04:00:00"), blackouts: [blackout] }
+  write(greenwich(), night, Journal { plan: planned, entries: copy entries, damaged_lines }, now)
+}
+
+test "a report has the coverage, the totals by cause, and each gap" {
+  entries = [
+    entry("00:00:00", "00:29:00", :capturing),
+    entry("00:29:00", "00:30:00", :closing),
+    entry("01:00:00", "02:00:00", :awaiting_restart(:exited(3))),
+    entry("02:00:00", "03:59:00", :capturing),
+    entry("03:59:00", "04:00:00", :closing),
+  ]
+  expect report_on(entries, damaged_lines: 1) == """
+    Night of 2027-10-30: dark from 01:00:00 BST to 04:00:00 GMT (4h 00m 00s)
+    Covered: 2h 28m 00s (61.6% of the window, 82.2% of the time outside blackouts)
+    Missed: 1h 32m 00s in 4 gaps
+       1h 00m 00s  blackout (floodlights)
+          30m 00s  the command exited with code 3; waiting to restart
+           2m 00s  time kept for closing files
+
+    Gaps:
+      01:29:00 BST to 01:30:00 BST       1m 00s  time kept for closing files
+      01:30:00 BST to 01:30:00 GMT   1h 00m 00s  blackout (floodlights)
+      01:30:00 GMT to 02:00:00 GMT      30m 00s  the command exited with code 3; waiting to restart
+      03:59:00 GMT to 04:00:00 GMT       1m 00s  time kept for closing files
+
+    1 line of the journal couldn't be read.
+
+    """
+}
+
+test "a night that's under way doesn't blame whiledark for what it hasn't written yet" {
+  entries = [entry("00:00:00", "04:00:00", :interrupted), entry("00:00:00", "02:00:00", :capturing)]
+  report = report_on(entries, now: at("2027-10-31T02:01:00Z"))
+  expect report.ends_with(
+    "Gaps:\n  02:00:00 GMT to 04:00:00 GMT   2h 00m 00s  still to come, or not recorded yet\n"
+  )
+}
+
+test "any journal can be reported" (recorded: Journal, now: Second?) {
+  expect write(greenwich(), date("2027-10-30"), recorded, now).starts_with("Night of ")
+}
+
+test "the latest night changes at dusk" {
+  expect latest_night(greenwich(), at("2027-03-01T09:00:00Z")) == date("2027-02-28")
+  expect latest_night(greenwich(), at("2027-03-01T18:51:58Z")) == date("2027-02-28")
+  expect latest_night(greenwich(), at("2027-03-01T18:51:59Z")) == date("2027-03-01")
+}
+
+expect percent(86_399, 86_400) == "99.9%"
