@@ -7,6 +7,7 @@ pub type Activity =
   | capturing
   | blackout(reason: Text)
   | daylight
+  | starting
   | closing
   | killed_while_closing
   | awaiting_restart(Ending)
@@ -28,6 +29,7 @@ pub fn Activity.describe(self) -> Text {
     :capturing => "capturing"
     :blackout(reason) => if reason.is_blank() { "blackout" } else { "blackout ({reason})" }
     :daylight => "it wasn't dark by the settings of that time"
+    :starting => "the command was about to be started"
     :closing => "time kept for closing files"
     :killed_while_closing => "the command didn't close its files in time, and was killed"
     :awaiting_restart(ending) => "{ending.describe()}; waiting to restart"

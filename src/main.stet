@@ -68,7 +68,7 @@ fn run_nightly(nights: Path, site: Station, command: Command) -> u8 {
   }
 
   launcher = Launcher { command, stop_signal: site.stop_signal, closing: site.timing.closing, lock }
-  signal = runner.run(site, launcher)
+  signal = runner.run(site, launcher, nights)
   Signals.exit_with_signal(signal)
   signal.exit_code()
 }

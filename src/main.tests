@@ -3,8 +3,10 @@ import exec { Script }
 import sim
 import unix
 import server/scenarios {
-  CommandResult, HostProcess, checkpoint, move_clock, run_command, start_command, wait,
+  CommandResult, HostProcess, checkpoint, move_clock, power_loss, run_command, set_disk_fault,
+  start_command, wait, write_file,
 }
+import ./activity { Activity }
 import ./helpers { at }
 
 const greenwich = `"latitude": 51.48, "longitude": 0, "sun_below_horizon": 12`
@@ -129,6 +131,12 @@ fn wait_until(time: Str) {
   while now() < tonight(time) + 500ms { wait(min(tonight(time) + 500ms - now(), 5m)) }
 }
 
+// Returns the start, the end and the cause of each gap in the report on the night of 1 March.
+fn gaps() -> List<Text> {
+  (_, listed) = run_command("report cam --night 2027-03-01").stdout.cut_text("Gaps:\n")
+  (listed else "").lines().map(line => "{line[2..10]} {line[18..26]} {line[45..]}")
+}
+
 fn variable(start: Int, name: Str) -> Text {
   (Exec.start_settings[start].env.first_where(each_one => each_one.name == name)
     else panic("unset")).value
@@ -158,6 +166,11 @@ test "the command is asked to stop a minute before dawn, and is killed at dawn i
     expect Exec.signals == [:int]
     wait_until("05:31:42")
     expect Exec.signals.has(:kill) and Exec.calls.size == 1
+    wait_until("05:33:00")
+    expect gaps() == [
+      "18:51:59 05:25:00 whiledark wasn't running",
+      "05:30:42 05:31:42 the command didn't close its files in time, and was killed",
+    ]
   })
 }
 
@@ -172,6 +185,11 @@ test "capture stops before a blackout, and starts again after it" {
     expect Exec.calls.size == 1
     wait_until("23:02:00")
     expect Exec.calls.size == 2
+    wait_until("23:04:00")
+    expect gaps()[1..3] == [
+      "22:59:00 23:00:00 time kept for closing files",
+      "23:00:00 23:02:00 blackout (floodlights)",
+    ]
   })
 }
 
@@ -183,8 +201,12 @@ test "a command that fails is restarted, until too little of the night is left" 
     expect Exec.calls.size == 1
     wait_until("05:24:46")
     expect Exec.calls.size == 2
-    wait_until("05:32:00")
+    wait_until("05:33:00")
     expect Exec.calls.size == 2
+    expect gaps()[1..] == [
+      "05:24:39 05:24:45 the command exited with code 3; waiting to restart",
+      "05:26:24 05:31:42 the command exited with code 3; too little time left to restart",
+    ]
   })
 }
 
@@ -234,5 +256,76 @@ test "a command that doesn't exist is refused at once" {
     Exec.only_scripts = true
     result = run_command("run cam -- cmaera")
     expect result.exit_code == 2 and result.stderr.contains("can't run the command")
+  })
+}
+
+fn stop(whiledark: HostProcess) {
+  whiledark.signal(:term)
+  expect whiledark.wait_for_exit(2m) == 143
+}
+
+test "a night goes on in the same journal after a stop, past midnight" {
+  with_camera("", () => {
+    first = start_at(tonight("23:58:00"))
+    wait_until("23:59:00")
+    stop(first)
+    _ = start_at(tonight("00:01:00"))
+    wait_until("00:04:00")
+    expect variable(1, "WHILEDARK_NIGHT") == "2027-03-01"
+    expect gaps()[..2] == [
+      "18:51:59 23:58:00 whiledark wasn't running",
+      "23:59:00 00:01:00 whiledark was stopped by SIGTERM",
+    ]
+  })
+}
+
+test "a power cut costs at most a minute of the record, and is explained" {
+  with_camera("", () => {
+    _ = start_at(tonight("22:00:00"))
+    wait_until("22:02:30")
+    power_loss()
+    move_clock(12h)
+    expect gaps()[1..] == ["22:02:00 05:31:42 {Activity.interrupted.describe()}"]
+  })
+}
+
+test "a command that fails at once covers nothing" {
+  script = each(Script { code: 1 }, Script { runnable: false })
+  with_camera("", () => {
+    _ = start_at(tonight("18:51:00"))
+    wait(5s)
+    Exec.register("camera", script)
+    wait_until("18:55:00")
+
+    // That's at dusk, and after pauses of 5, 10, 20, 40 and 80 seconds.
+    expect Exec.calls.size == 6
+    expect run_command("report cam").stdout.contains("Covered: 0s") and gaps().size == 2
+  })
+}
+
+test "capture goes on while the disk is full, and the journal catches up" {
+  with_camera("", () => {
+    whiledark = start_at(tonight("22:00:00"))
+    wait(5s)
+    set_disk_fault(:full)
+    wait_until("22:03:30")
+    set_disk_fault(:ok)
+    wait_until("22:04:30")
+    expect whiledark.stderr().contains("couldn't write the journal") and Exec.signals.is_empty()
+    expect run_command("report cam").stdout.contains("Covered: 4m 00s")
+  })
+}
+
+test "settings that are changed after dawn don't alter the night" {
+  with_camera("", () => {
+    first = start_at(tonight("05:24:00"))
+    wait_until("05:33:00")
+    stop(first)
+    before = run_command("report cam")
+    write_file("cam/station.json", `{"latitude": 51.48, "longitude": 0, "sun_below_horizon": 80}`)
+    second = start_at(tonight("09:00:00"))
+    wait(2m)
+    stop(second)
+    expect run_command("report cam") == before
   })
 }

@@ -43,6 +43,8 @@ pub fn upcoming(station: Station, now: Second) -> Plan {
 }
 
 // A night is over at dawn, or if it has no darkness, at solar midnight.
-pub fn Plan.is_over(self, station: Station, now: Second) -> Bool {
-  now >= (@window?.to else station.noon_to_noon(@night).from + seconds_per_day / 2)
+pub fn Plan.end(self, station: Station) -> Second {
+  @window?.to else station.noon_to_noon(@night).from + seconds_per_day / 2
 }
+
+pub fn Plan.is_over(self, station: Station, now: Second) -> Bool { now >= @end(station) }

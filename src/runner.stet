@@ -3,11 +3,14 @@
 import sockets
 import system
 import unix
+import ./activity { Activity, Entry }
 import ./capture { Capture, Launcher }
 import ./ending { Ending }
+import ./journal
 import ./plan { Plan }
+import ./recorder { Recorder }
 import ./schedule { Seconds }
-import ./span { Second }
+import ./span { Second, Span }
 import ./station { Station }
 import ./wording
 
@@ -25,10 +28,14 @@ data Setback { ending: Ending, pause: Seconds, retry_at: MonotonicTime }
 type Runner {
   station: Station,
   launcher: Launcher,
+  recorder: Recorder,
   plan: Plan,
+  last_step: Reading,
   phase: Phase = :idle,
   setback: Setback? = none,
   exit_signal: unix.SignalKind? = none,
+  has_recorded_plan: Bool = false,
+  next_write: MonotonicTime = MonotonicTime.distant_past(),
 }
 
 fn read_clocks() -> Reading {
@@ -38,9 +45,17 @@ fn read_clocks() -> Reading {
 fn log(message: Str) { Log.line("{system.unquoted_line(message)}") }
 
 // Runs until a signal arrives and the command has closed its files. Returns that signal.
-pub fn run(site: Station, take launcher: Launcher) -> unix.SignalKind {
-  tonight = plan.for_night(site, site.night_at(read_clocks().second))
-  var runner = Runner { station: site, launcher, plan: tonight }
+pub fn run(site: Station, take launcher: Launcher, nights: Path) -> unix.SignalKind {
+  now = read_clocks()
+  tonight = plan.for_night(site, site.night_at(now.second))
+  var runner = Runner {
+    station: site,
+    launcher,
+    recorder: Recorder.new(nights),
+    plan: tonight,
+    last_step: now,
+  }
+
   sockets.receive_signals([:term, :int, :hup], signals => runner.run_until_signal(signals))
 }
 
@@ -48,8 +63,13 @@ fn Runner.run_until_signal(edit self, signals: sockets.SignalQueue) -> unix.Sign
   @begin_night()
   loop {
     @step(read_clocks())
-    if @phase is :idle and @exit_signal is some(signal) { return signal }
+    if @phase is :idle and @exit_signal is some(signal) {
+      @record_rest_of_night(:stopped(signal.number))
+      @write_journal()
+      return signal
+    }
 
+    if @last_step.steady >= @next_write { @write_journal() }
     received = signals.next(wait: @time_to_next_step())
     @exit_signal = @exit_signal else received
   }
@@ -64,30 +84,49 @@ fn Runner.time_to_next_step(self) -> Duration {
 
 fn Runner.begin_night(edit self) {
   @setback = none
+  @has_recorded_plan = false
   log(wording.headline(@plan, @station.zone))
 }
 
+// A step that starts the command writes nothing first, not even to the log, so a slow disk can't
+// come between reading the clock and acting on it.
 fn Runner.step(edit self, now: Reading) {
+  @record_plan_once()
+
+  // Looking first means that a second is only covered if the command was still there at its end.
+  was_idle = @phase is :idle
+  @notice_ending(now)
+  @record_until(now)
+
   match @phase {
-    :idle => @step_idle(now)
-    :capturing(running, since) => if running.ending() is some(ending) {
-      @note_failure(ending, (now.steady - since).seconds(), now)
-    } else if @exit_signal is not none or schedule.must_stop(@plan, @station.timing, now.second) {
+    :idle => if was_idle and @exit_signal is none { @step_idle(now) }
+    :capturing(_, _) => if @exit_signal is not none
+        or schedule.must_stop(@plan, @station.timing, now.second) {
       @begin_closing(now)
     }
-    :closing(running, kill_at) => if running.ending() is not none {
-      log("capture has stopped")
-      @phase = :idle
-    } else if now.steady >= kill_at and running.kill() {
+    :closing(running, kill_at) => if now.steady >= kill_at and running.kill() {
       log("the command didn't close in time, so it was killed")
+      span = Span { from: now.second - @station.timing.closing, to: now.second }
+      @record(Entry { span, activity: :killed_while_closing })
+      @phase = :idle
+    }
+  }
+}
+
+fn Runner.notice_ending(edit self, now: Reading) {
+  match @phase {
+    :idle => {}
+    :capturing(running, since) => if running.ending() is some(ending) {
+      @note_failure(ending, (now.steady - since).seconds(), now)
+    }
+    :closing(running, _) => if running.ending() is not none {
+      log("capture has stopped")
       @phase = :idle
     }
   }
 }
 
 fn Runner.step_idle(edit self, now: Reading) {
-  if @exit_signal is not none { return }
-
   night = @station.night_at(now.second)
   if night != @plan.night {
     @plan = plan.for_night(@station, night)
@@ -119,4 +158,64 @@ fn Runner.begin_closing(edit self, now: Reading) {
   running.ask_to_close()
   @phase = :closing(running, now.steady + Duration.from_seconds(@station.timing.closing))
   @setback = none
+}
+
+// Settings that are changed after dawn mustn't alter the night that's over, so that gets no plan.
+fn Runner.record_plan_once(edit self) {
+  if @has_recorded_plan or @plan.is_over(@station, @last_step.second) { return }
+
+  @has_recorded_plan = true
+  @recorder.add_plan(@plan)
+  @record_rest_of_night(:interrupted)
+  @next_write = @last_step.steady
+}
+
+// Says in advance why the rest of the night was missed. Any later entry takes this one's place, so
+// it only explains the time for which nothing else could be written.
+fn Runner.record_rest_of_night(edit self, activity: Activity) {
+  (from, to) = (@last_step.second, @plan.end(@station))
+  if from < to { @record(Entry { span: Span { from, to }, activity }) }
+}
+
+fn Runner.record_until(edit self, now: Reading) {
+  from = @last_step.second
+  @last_step = now
+  if now.second <= from { return }
+
+  entry = Entry { span: Span { from, to: now.second }, activity: @activity_at(from) }
+  @record(entry)
+
+  // The next night may have begun before its plan could be taken up.
+  night = @station.night_at(now.second)
+  if night != @plan.night and entry.activity is not :daylight { @recorder.add(night, entry) }
+}
+
+fn Runner.record(edit self, entry: Entry) {
+  if not @plan.is_over(@station, entry.span.from) { @recorder.add(@plan.night, entry) }
+}
+
+fn Runner.activity_at(self, second: Second) -> Activity {
+  if @phase is :capturing(_, _) { return :capturing }
+  if @exit_signal is some(signal) { return :stopped(signal.number) }
+  if @phase is :closing(_, _) { return :closing }
+  if @station.night_at(second) != @plan.night { return :starting }
+
+  match (schedule.decide(@plan, @station.timing, second), @setback?.ending) {
+    (:wait(:daylight), _) => :daylight
+    (:wait(:blackout), _) => :blackout("")
+    (:wait(:closing_time | :too_little_left), some(ending)) => :too_late_to_restart(ending)
+    (:wait(:closing_time), none) => :closing
+    (:wait(:too_little_left), none) => :too_late_to_start
+    (:start(_), some(ending)) => :awaiting_restart(ending)
+    (:start(_), none) => :starting
+  }
+}
+
+// Capture matters more than its record, so it goes on if this fails.
+fn Runner.write_journal(edit self) {
+  if not @recorder.has_news() { return }
+
+  // Steps are a second apart, so half a second less keeps this from slipping to the step after.
+  @next_write = @last_step.steady + Duration.from_seconds(journal.write_interval) - 500ms
+  @recorder.write() catch e { log("couldn't write the journal, and will try again: {e}") }
 }
