@@ -21,6 +21,9 @@ pub fn path(nights: Path, night: Date) -> Path {
   "{nights}/{name}"
 }
 
+// Returns none unless the file is a journal.
+pub fn night_of(file_name: Str) -> Date? { Date.parse(try file_name.strip_suffix(".jsonl")) }
+
 pub fn encode(records: [Record]) -> Text {
   records.map(record => "{json.encode(record)}\n").join("")
 }

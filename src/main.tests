@@ -3,8 +3,8 @@ import exec { Script }
 import sim
 import unix
 import server/scenarios {
-  CommandResult, HostProcess, checkpoint, move_clock, power_loss, run_command, set_disk_fault,
-  start_command, wait, write_file,
+  CommandResult, HostProcess, checkpoint, main_host, move_clock, power_loss, read_file, run_command,
+  set_disk_fault, start_command, wait, write_file,
 }
 import ./activity { Activity }
 import ./helpers { at }
@@ -215,7 +215,10 @@ test "a date with no darkness causes no launch" {
     Exec.register("camera", Script {})
     whiledark = start_at(Moment.from_seconds(at("2027-06-21T23:58:00Z")))
     wait(5m)
-    expect Exec.calls.is_empty() and whiledark.stderr() == "Night of 2027-06-21: no darkness\n"
+    expect Exec.calls.is_empty()
+    expect whiledark.stderr()
+      == "Night of 2027-06-21: no darkness\nsaved the report for 2027-06-21\n"
+    expect read_file("cam/nights/2027-06-21.txt") == "Night of 2027-06-21: no darkness\n"
   })
 }
 
@@ -327,5 +330,124 @@ test "settings that are changed after dawn don't alter the night" {
     wait(2m)
     stop(second)
     expect run_command("report cam") == before
+  })
+}
+
+test "time that the machine sleeps through isn't counted as covered" {
+  with_camera("", () => {
+    _ = start_at(tonight("22:00:00"))
+    wait_until("22:00:30")
+    move_clock(1h)
+    wait_until("23:03:00")
+    expect gaps()[1] == "22:00:30 23:00:31 {Activity.clock_jumped.describe()}"
+    expect Exec.calls.size == 1 and Exec.signals.is_empty()
+  })
+}
+
+test "after sleeping past dawn, the command is stopped at once, with all of its closing time" {
+  with_camera("", () => {
+    Exec.register("camera", Script { steps: [:sleep(48h)], ignores_signals: true })
+    _ = start_at(tonight("22:00:00"))
+    wait_until("22:00:30")
+    move_clock(10h)
+    wait_until("08:01:30")
+    expect Exec.signals == [:term]
+    wait_until("08:01:31")
+    expect Exec.signals.has(:kill)
+  })
+}
+
+test "a sleep into the next night starts a capture under that night's name" {
+  with_camera("", () => {
+    _ = start_at(tonight("22:00:00") - 24h)
+    wait(10500ms)
+    move_clock(24h)
+    wait_until("22:03:00")
+    expect [variable(0, "WHILEDARK_NIGHT"), variable(1, "WHILEDARK_NIGHT")]
+      == ["2027-02-28", "2027-03-01"]
+    expect gaps()[0] == "18:51:59 22:00:11 {Activity.clock_jumped.describe()}"
+  })
+}
+
+test "a clock that's set back into a blackout stops the capture, and nothing is counted twice" {
+  with_camera(floodlights, () => {
+    whiledark = start_at(tonight("23:02:00"))
+    wait_until("23:03:00")
+    move_clock(-2m)
+    wait_until("23:01:59")
+    expect Exec.signals == [:term] and Exec.calls.size == 1
+    wait_until("23:04:00")
+    stop(whiledark)
+    expect run_command("report cam").stdout.contains("Covered: 2m 00s")
+  })
+}
+
+test "time during which whiledark is paused isn't counted as covered" {
+  with_camera("", () => {
+    _ = start_at(tonight("22:00:00"))
+    wait_until("22:00:30")
+    main_host().pause(2m)
+    wait_until("22:05:00")
+    expect gaps()[1] == "22:00:30 22:02:30 {Activity.stalled.describe()}"
+  })
+}
+
+test "the report is saved within a minute of dawn" {
+  with_camera("", () => {
+    _ = start_at(tonight("05:24:00"))
+    wait_until("05:31:41")
+    expect read_file("cam/nights/2027-03-01.txt") is none
+    wait_until("05:32:42")
+    expect read_file("cam/nights/2027-03-01.txt") == """
+      Night of 2027-03-01: dark from 18:51:59 GMT to 05:31:42 GMT (10h 39m 43s)
+      Covered: 6m 42s (1.0% of the window)
+      Missed: 10h 33m 01s in 2 gaps
+        10h 32m 01s  whiledark wasn't running
+             1m 00s  time kept for closing files
+
+      Gaps:
+        18:51:59 GMT to 05:24:00 GMT  10h 32m 01s  whiledark wasn't running
+        05:30:42 GMT to 05:31:42 GMT       1m 00s  time kept for closing files
+
+      """
+  })
+}
+
+test "after days without power, each missed night gets its report" {
+  with_camera("", () => {
+    _ = start_at(tonight("22:00:00"))
+    wait_until("22:01:30")
+    power_loss()
+    _ = start_at(tonight("22:00:00") + 48h)
+    wait(5s)
+    expect read_file("cam/nights/2027-03-01.txt") is some(first)
+      and first.contains("Covered: 1m 00s")
+    expect read_file("cam/nights/2027-03-02.txt") is some(second)
+      and second.contains("wasn't running")
+    expect read_file("cam/nights/2027-02-28.txt") is none
+    expect read_file("cam/nights/2027-03-03.txt") is none
+  })
+}
+
+test "a report waits for a full disk, and is then complete" {
+  with_camera("", () => {
+    _ = start_at(tonight("05:24:00"))
+    wait(5s)
+    set_disk_fault(:full)
+    wait_until("05:35:00")
+    set_disk_fault(:ok)
+    wait_until("05:36:00")
+    expect read_file("cam/nights/2027-03-01.txt") is some(text) and text.contains("Covered: 6m 42s")
+  })
+}
+
+test "capture runs straight through the hour that's repeated, as one night" {
+  with_camera("", () => {
+    whiledark = start_at(Moment.from_seconds(at("2027-10-31T01:59:00+01:00")))
+    wait(120500ms)
+    stop(whiledark)
+    report = run_command("report cam --night 2027-10-30").stdout
+    expect Exec.calls.size == 1 and variable(0, "WHILEDARK_NIGHT") == "2027-10-30"
+    expect report.contains("Covered: 2m 00s")
   })
 }

@@ -39,7 +39,7 @@ pub fn upcoming(station: Station, now: Second) -> Plan {
   night = station.night_at(now)
   current = for_night(station, night)
   if not current.is_over(station, now) { return current }
-  for_night(station, station.night_at(station.noon_to_noon(night).to))
+  for_night(station, station.night_after(night))
 }
 
 // A night is over at dawn, or if it has no darkness, at solar midnight.

@@ -16,7 +16,7 @@ const unwritten = journal.write_interval + 10
 pub fn latest_night(site: Station, now: Second) -> Date {
   current = plan.for_night(site, site.night_at(now))
   has_begun = current.is_over(site, now) or current.window is some(window) and window.has(now)
-  if has_begun { current.night } else { site.night_at(site.noon_to_noon(current.night).from - 1) }
+  if has_begun { current.night } else { site.night_before(current.night) }
 }
 
 // Pass `now` if whiledark may still add to the journal.

@@ -1,21 +1,22 @@
 // The loop that starts and stops the command. It looks at the clock once a second and decides
 // afresh, so a clock that's set or a machine that sleeps can't leave it acting on an old decision.
+import io
 import sockets
 import system
+import time { Date }
 import unix
 import ./activity { Activity, Entry }
 import ./capture { Capture, Launcher }
+import ./clocks { Reading }
 import ./ending { Ending }
 import ./journal
+import ./mornings
 import ./plan { Plan }
 import ./recorder { Recorder }
 import ./schedule { Seconds }
 import ./span { Second, Span }
 import ./station { Station }
 import ./wording
-
-// Times of day come from the wall clock, and lengths of time from the steady one.
-data Reading { second: Second, steady: MonotonicTime }
 
 type Phase =
   | idle
@@ -28,6 +29,7 @@ data Setback { ending: Ending, pause: Seconds, retry_at: MonotonicTime }
 type Runner {
   station: Station,
   launcher: Launcher,
+  nights: Path,
   recorder: Recorder,
   plan: Plan,
   last_step: Reading,
@@ -35,22 +37,20 @@ type Runner {
   setback: Setback? = none,
   exit_signal: unix.SignalKind? = none,
   has_recorded_plan: Bool = false,
+  reported: Date? = none,  // the latest night whose report has been saved
   next_write: MonotonicTime = MonotonicTime.distant_past(),
-}
-
-fn read_clocks() -> Reading {
-  Reading { second: Clock.now().seconds(), steady: Clock.monotonic() }
 }
 
 fn log(message: Str) { Log.line("{system.unquoted_line(message)}") }
 
 // Runs until a signal arrives and the command has closed its files. Returns that signal.
 pub fn run(site: Station, take launcher: Launcher, nights: Path) -> unix.SignalKind {
-  now = read_clocks()
+  now = clocks.read()
   tonight = plan.for_night(site, site.night_at(now.second))
   var runner = Runner {
     station: site,
     launcher,
+    nights,
     recorder: Recorder.new(nights),
     plan: tonight,
     last_step: now,
@@ -62,14 +62,14 @@ pub fn run(site: Station, take launcher: Launcher, nights: Path) -> unix.SignalK
 fn Runner.run_until_signal(edit self, signals: sockets.SignalQueue) -> unix.SignalKind {
   @begin_night()
   loop {
-    @step(read_clocks())
+    @step(clocks.read())
     if @phase is :idle and @exit_signal is some(signal) {
       @record_rest_of_night(:stopped(signal.number))
-      @write_journal()
+      @write_files()
       return signal
     }
 
-    if @last_step.steady >= @next_write { @write_journal() }
+    if @last_step.steady >= @next_write { @write_files() }
     received = signals.next(wait: @time_to_next_step())
     @exit_signal = @exit_signal else received
   }
@@ -108,6 +108,7 @@ fn Runner.step(edit self, now: Reading) {
       log("the command didn't close in time, so it was killed")
       span = Span { from: now.second - @station.timing.closing, to: now.second }
       @record(Entry { span, activity: :killed_while_closing })
+      if @reported == @plan.night { @reported = none }  // It was saved without this news.
       @phase = :idle
     }
   }
@@ -179,15 +180,16 @@ fn Runner.record_rest_of_night(edit self, activity: Activity) {
 
 fn Runner.record_until(edit self, now: Reading) {
   from = @last_step.second
+  activity = clocks.lapse(@last_step, now) else @activity_at(from)
   @last_step = now
   if now.second <= from { return }
 
-  entry = Entry { span: Span { from, to: now.second }, activity: @activity_at(from) }
+  entry = Entry { span: Span { from, to: now.second }, activity }
   @record(entry)
 
   // The next night may have begun before its plan could be taken up.
   night = @station.night_at(now.second)
-  if night != @plan.night and entry.activity is not :daylight { @recorder.add(night, entry) }
+  if night != @plan.night and activity is not :daylight { @recorder.add(night, entry) }
 }
 
 fn Runner.record(edit self, entry: Entry) {
@@ -212,10 +214,38 @@ fn Runner.activity_at(self, second: Second) -> Activity {
 }
 
 // Capture matters more than its record, so it goes on if this fails.
-fn Runner.write_journal(edit self) {
-  if not @recorder.has_news() { return }
+fn Runner.write_files(edit self) {
+  is_over = @plan.is_over(@station, @last_step.second)
+  finished = if is_over { @plan.night } else { @station.night_before(@plan.night) }
+  if not @recorder.has_news() and @reported == finished { return }
 
   // Steps are a second apart, so half a second less keeps this from slipping to the step after.
   @next_write = @last_step.steady + Duration.from_seconds(journal.write_interval) - 500ms
-  @recorder.write() catch e { log("couldn't write the journal, and will try again: {e}") }
+  @recorder.write() catch e {
+    return log("couldn't write the journal, and will try again: {e}")
+  }
+
+  // A report comes from the journal on disk, so it has to wait for that to be complete.
+  if @reported != finished and save_reports(@nights, @station, finished) { @reported = finished }
+}
+
+// Returns whether all were saved. One that can't be doesn't hold up the others.
+fn save_reports(nights: Path, site: Station, finished: Date) -> Bool {
+  file_names = io.list_names(nights) catch e {
+    log("couldn't look for reports, and will try again: {e}")
+    return false
+  }
+
+  var saved_all = true
+  for night in mornings.due(file_names, finished) {
+    mornings.save(nights, site, night) catch e {
+      log("couldn't save the report for {night}, and will try again: {e}")
+      saved_all = false
+      continue
+    }
+
+    log("saved the report for {night}")
+  }
+
+  saved_all
 }

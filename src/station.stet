@@ -67,4 +67,8 @@ fn find_zone(name: Str?) -> Zone {
 
 pub fn Station.night_at(self, second: Second) -> Date { night.containing(second, @solar_offset) }
 
+pub fn Station.night_before(self, date: Date) -> Date { @night_at(@noon_to_noon(date).from - 1) }
+
+pub fn Station.night_after(self, date: Date) -> Date { @night_at(@noon_to_noon(date).to) }
+
 pub fn Station.noon_to_noon(self, date: Date) -> Span { night.noon_to_noon(date, @solar_offset) }

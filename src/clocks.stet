@@ -1,0 +1,23 @@
+// The two clocks, and what it means when they disagree.
+import ./activity { Activity }
+import ./span { Second }
+
+// Times of day come from the wall clock, and lengths of time from the steady one. The steady clock
+// can't be set, and stands still while the machine sleeps.
+pub data Reading { second: Second, steady: MonotonicTime }
+
+// Readings are meant to be a second apart. This leaves room for a memory card's slow writes.
+const longest_step = 30s
+
+pub fn read() -> Reading {
+  Reading { second: Clock.now().seconds(), steady: Clock.monotonic() }
+}
+
+// Returns why nothing can be vouched for between two readings, or none if time passed as usual.
+pub fn lapse(before: Reading, after: Reading) -> Activity? {
+  elapsed = after.steady - before.steady
+
+  // Rounding to whole seconds can put the wall clock one ahead, and one more is allowed for drift.
+  if after.second - before.second > elapsed.seconds() + 2 { return :clock_jumped }
+  if elapsed > longest_step { :stalled } else { none }
+}
