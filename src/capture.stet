@@ -5,6 +5,7 @@ import json { Json }
 import time { Date }
 import unix
 import ./ending { Ending }
+import ./log
 import ./plan { Plan }
 import ./schedule { Seconds }
 import ./span { Second }
@@ -31,14 +32,19 @@ pub fn Launcher.launch(self, plan: Plan, now: Second, stop_at: Second) -> Captur
     :failed(reason) => fail Ending.not_started("{reason}")
   }
 
+  // Once a script has exited, what it started gets a minute from the stop signal. To give it
+  // longer, the tree has to wait that long after any exit, which also delays a restart.
+  closing = Duration.from_seconds(@closing)
+  patience = if closing > 1m { closing } else { 0s }
+
   options = exec.Start {
     output: :inherit,
     error: :inherit,
     extra_fds: [lock.id()],
     env: variables(plan.night, now, stop_at),
     // The command may be a script, so whatever it starts is stopped with it.
-    group: :tree(0s),
-    ends_group: :after(Duration.from_seconds(@closing)),
+    group: :tree(patience),
+    ends_group: :after(closing),
     parent_death_signal: @stop_signal.kind,
   }
 
@@ -68,7 +74,7 @@ pub fn Capture.ending(self) -> Ending? {
 
 pub fn Capture.ask_to_close(self) {
   if Exec.signal(@child, @stop_signal.kind, true) is :failed(reason) {
-    Log.line("couldn't ask the command to stop: {reason}")
+    log.line("couldn't ask the command to stop: {reason}")
   }
 }
 

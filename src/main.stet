@@ -86,6 +86,6 @@ fn main() -> u8 {
       run_nightly("{folder.path()}/nights", site, exec.any_program(program.setting(), arguments))
     })
     :report(folder, options) =>
-      with_station(folder.path(), site => { show_report("{folder.path()}/nights", site, options) })
+      with_station(folder.path(), site => show_report("{folder.path()}/nights", site, options))
   }
 }

@@ -3,9 +3,10 @@ import exec { Script }
 import sim
 import unix
 import server/scenarios {
-  CommandResult, HostProcess, checkpoint, main_host, move_clock, power_loss, read_file, run_command,
-  set_disk_fault, start_command, wait, write_file,
+  CommandResult, HostProcess, checkpoint, main_host, move_clock, power_loss, read_file,
+  read_file_bytes, run_command, set_disk_fault, start_command, wait, write_file,
 }
+import ./account
 import ./activity { Activity }
 import ./helpers { at }
 
@@ -441,6 +442,18 @@ test "a report waits for a full disk, and is then complete" {
   })
 }
 
+test "a journal that can't be written doesn't hold up later nights" {
+  with_camera("", () => {
+    write_file("cam/nights/2027-02-28.jsonl/in the way", "")
+    whiledark = start_at(tonight("05:24:00") - 24h)
+    wait(10500ms)
+    move_clock(24h)
+    wait_until("05:36:00")
+    expect read_file("cam/nights/2027-03-01.txt") is some(text) and text.contains("Covered: 6m")
+    expect whiledark.stderr().count("saved the report") == 1
+  })
+}
+
 test "capture runs straight through the hour that's repeated, as one night" {
   with_camera("", () => {
     whiledark = start_at(Moment.from_seconds(at("2027-10-31T01:59:00+01:00")))
@@ -450,4 +463,55 @@ test "capture runs straight through the hour that's repeated, as one night" {
     expect Exec.calls.size == 1 and variable(0, "WHILEDARK_NIGHT") == "2027-10-30"
     expect report.contains("Covered: 2m 00s")
   })
+}
+
+test "a whole night, from the afternoon to the morning" {
+  set_time_limit(120s)
+  with_camera(floodlights, () => {
+    Exec.register_once("camera", Script { steps: [:sleep(3_600_500ms)], code: 3 })
+    _ = start_at(tonight("18:45:00"))
+    wait_until("05:35:00")
+    expect Exec.calls.size == 3
+    expect gaps() == [
+      "19:51:59 19:52:05 the command exited with code 3; waiting to restart",
+      "22:59:00 23:00:00 time kept for closing files",
+      "23:00:00 23:02:00 blackout (floodlights)",
+      "05:30:42 05:31:42 time kept for closing files",
+    ]
+    expect read_file("cam/nights/2027-03-01.txt") == run_command("report cam").stdout
+  })
+}
+
+test "whatever fails, earlier coverage is kept, none is invented, and the report is saved" {
+  set_time_limit(120s)
+  with_camera(`, "shortest_run_seconds": 1, "closing_seconds": 2`, () => {
+    first = start_at(tonight("05:31:20"))
+    wait_until("05:31:30")
+    stop(first)
+    expect covered_seconds() == 10
+
+    move_clock(tonight("05:31:36") - now())
+
+    // A clock that jumps really does change how much room the second run has. Tests above try that.
+    simulate(except: [:clock_jump], () => {
+      second = start_command("run cam -- camera")
+      wait(8s)
+      second.signal(:term)
+      expect second.wait_for_exit(20m) is some(code) and code != 101
+    })
+
+    last = start_at(tonight("09:00:00"))
+    wait(2s)
+    stop(last)
+    expect read_file("cam/nights/2027-03-01.txt") == run_command("report cam").stdout
+
+    // A second capture is due to stop after 4 seconds, but runs on until dawn if whiledark is
+    // paused.
+    expect 10 <= covered_seconds() <= if Exec.calls.size > 1 { 16 } else { 10 }
+  })
+}
+
+fn covered_seconds() -> Int {
+  recorded = journal.decode(read_file_bytes("cam/nights/2027-03-01.jsonl") else panic("no journal"))
+  account.of(recorded.plan?.window else panic("no plan"), recorded.entries).covered
 }

@@ -1,22 +1,34 @@
-// Collects records in memory, and adds them to their journals in batches.
+// Collects records in memory, adds them to their journals in batches, and has each report saved.
+// Capture matters more than its record, so a failure here is logged and tried again later.
 import io
 import time { Date }
 import ./activity { Entry }
 import ./journal { Record }
+import ./log
+import ./mornings
 import ./plan { Plan }
+import ./station { Station }
 
 // Nobody else should lock a journal, and capture mustn't wait long for someone who has.
 const lock_wait = 1s
 
-pub type Recorder { nights: Path, unwritten: Map<Date, List<Record>> = Map() }
+pub type Recorder {
+  nights: Path,
+  unwritten: Map<Date, List<Record>> = Map(),
+  next_write: MonotonicTime = MonotonicTime.distant_past(),
+  reported: Date? = none,  // the latest night whose report is saved and up to date
+}
 
 pub fn Recorder.new(nights: Path) -> Recorder { Recorder { nights } }
 
 pub fn Recorder.add_plan(edit self, plan: Plan) {
   @unwritten.get_or_insert(plan.night, []).push(:plan(plan))
+  @next_write = MonotonicTime.distant_past()
 }
 
 pub fn Recorder.add(edit self, night: Date, entry: Entry) {
+  if @reported == night { @reported = none }
+
   edit records = @unwritten.get_or_insert(night, [])
   if edit records.last() is some(:entry(last))
       and last.activity == entry.activity
@@ -28,21 +40,52 @@ pub fn Recorder.add(edit self, night: Date, entry: Entry) {
 }
 
 // Daylight alone isn't worth a write, since stations often run from a memory card.
-pub fn Recorder.has_news(self) -> Bool {
+fn Recorder.has_news(self) -> Bool {
   @unwritten.any(
     (_, records) => records.any(record => record is not :entry(Entry { activity: :daylight, .. }))
   )
 }
 
-// What can't be written is kept for the next call. It does no harm if that repeats some lines.
-pub fn Recorder.write(edit self) {
-  io.make_folders(@nights)
+pub fn Recorder.is_due(self) -> Bool { Clock.monotonic() >= @next_write }
+
+// Writes the journals, and the reports for `finished` and the nights before it.
+pub fn Recorder.write(edit self, site: Station, finished: Date) {
+  if not @has_news() and @reported == finished { return }
+
+  // Calls are a second apart, so half a second less keeps this from slipping to the call after.
+  @next_write = Clock.monotonic() + Duration.from_seconds(journal.write_interval) - 500ms
   for night in @unwritten.keys() {
-    io.append_lines(
-      journal.path(@nights, night),
-      journal.encode(@unwritten[night]),
-      wait: lock_wait,
-    )
-    @unwritten.swap_remove(night)
+    _ = @write_journal(night) catch e {
+      log.line("couldn't write the journal, and will try again: {e}")
+    }
   }
+
+  if @reported == finished { return }
+  _ = @save_reports(site, finished) catch e {
+    log.line("couldn't look for reports, and will try again: {e}")
+  }
+}
+
+// If this fails, the records are kept. It does no harm if the next try repeats some lines.
+fn Recorder.write_journal(edit self, night: Date) {
+  io.make_folders(@nights)
+  io.append_lines(journal.path(@nights, night), journal.encode(@unwritten[night]), wait: lock_wait)
+  @unwritten.swap_remove(night)
+}
+
+// The report for `finished` is tried again at the next write, and an older one the next morning.
+fn Recorder.save_reports(edit self, site: Station, finished: Date) {
+  var is_done = not @unwritten.has(finished)
+  for night in mornings.due(io.list_names(@nights), finished) {
+    if @unwritten.has(night) { continue }  // A report comes from the journal on disk.
+    mornings.save(@nights, site, night) catch e {
+      log.line("couldn't save the report for {night}, and will try again: {e}")
+      if night == finished { is_done = false }
+      continue
+    }
+
+    log.line("saved the report for {night}")
+  }
+
+  if is_done { @reported = finished }
 }

@@ -1,16 +1,12 @@
 // The loop that starts and stops the command. It looks at the clock once a second and decides
 // afresh, so a clock that's set or a machine that sleeps can't leave it acting on an old decision.
-import io
 import sockets
-import system
-import time { Date }
 import unix
 import ./activity { Activity, Entry }
 import ./capture { Capture, Launcher }
 import ./clocks { Reading }
 import ./ending { Ending }
-import ./journal
-import ./mornings
+import ./log
 import ./plan { Plan }
 import ./recorder { Recorder }
 import ./schedule { Seconds }
@@ -29,7 +25,6 @@ data Setback { ending: Ending, pause: Seconds, retry_at: MonotonicTime }
 type Runner {
   station: Station,
   launcher: Launcher,
-  nights: Path,
   recorder: Recorder,
   plan: Plan,
   last_step: Reading,
@@ -37,11 +32,7 @@ type Runner {
   setback: Setback? = none,
   exit_signal: unix.SignalKind? = none,
   has_recorded_plan: Bool = false,
-  reported: Date? = none,  // the latest night whose report has been saved
-  next_write: MonotonicTime = MonotonicTime.distant_past(),
 }
-
-fn log(message: Str) { Log.line("{system.unquoted_line(message)}") }
 
 // Runs until a signal arrives and the command has closed its files. Returns that signal.
 pub fn run(site: Station, take launcher: Launcher, nights: Path) -> unix.SignalKind {
@@ -50,7 +41,6 @@ pub fn run(site: Station, take launcher: Launcher, nights: Path) -> unix.SignalK
   var runner = Runner {
     station: site,
     launcher,
-    nights,
     recorder: Recorder.new(nights),
     plan: tonight,
     last_step: now,
@@ -69,7 +59,7 @@ fn Runner.run_until_signal(edit self, signals: sockets.SignalQueue) -> unix.Sign
       return signal
     }
 
-    if @last_step.steady >= @next_write { @write_files() }
+    if @recorder.is_due() { @write_files() }
     received = signals.next(wait: @time_to_next_step())
     @exit_signal = @exit_signal else received
   }
@@ -85,7 +75,7 @@ fn Runner.time_to_next_step(self) -> Duration {
 fn Runner.begin_night(edit self) {
   @setback = none
   @has_recorded_plan = false
-  log(wording.headline(@plan, @station.zone))
+  log.line(wording.headline(@plan, @station.zone))
 }
 
 // A step that starts the command writes nothing first, not even to the log, so a slow disk can't
@@ -105,10 +95,9 @@ fn Runner.step(edit self, now: Reading) {
       @begin_closing(now)
     }
     :closing(running, kill_at) => if now.steady >= kill_at and running.kill() {
-      log("the command didn't close in time, so it was killed")
+      log.line("the command didn't close in time, so it was killed")
       span = Span { from: now.second - @station.timing.closing, to: now.second }
       @record(Entry { span, activity: :killed_while_closing })
-      if @reported == @plan.night { @reported = none }  // It was saved without this news.
       @phase = :idle
     }
   }
@@ -121,7 +110,7 @@ fn Runner.notice_ending(edit self, now: Reading) {
       @note_failure(ending, (now.steady - since).seconds(), now)
     }
     :closing(running, _) => if running.ending() is not none {
-      log("capture has stopped")
+      log.line("capture has stopped")
       @phase = :idle
     }
   }
@@ -142,11 +131,11 @@ fn Runner.step_idle(edit self, now: Reading) {
   }
 
   @phase = :capturing(started, now.steady)
-  log("capturing until {wording.clock_time(stop_at, @station.zone)}")
+  log.line("capturing until {wording.clock_time(stop_at, @station.zone)}")
 }
 
 fn Runner.note_failure(edit self, ending: Ending, ran_for: Int, now: Reading) {
-  log(ending.describe())
+  log.line(ending.describe())
   pause = schedule.next_pause(@setback?.pause, ran_for)
   @setback = Setback { ending, pause, retry_at: now.steady + Duration.from_seconds(pause) }
   @phase = :idle
@@ -168,7 +157,6 @@ fn Runner.record_plan_once(edit self) {
   @has_recorded_plan = true
   @recorder.add_plan(@plan)
   @record_rest_of_night(:interrupted)
-  @next_write = @last_step.steady
 }
 
 // Says in advance why the rest of the night was missed. Any later entry takes this one's place, so
@@ -213,39 +201,7 @@ fn Runner.activity_at(self, second: Second) -> Activity {
   }
 }
 
-// Capture matters more than its record, so it goes on if this fails.
 fn Runner.write_files(edit self) {
   is_over = @plan.is_over(@station, @last_step.second)
-  finished = if is_over { @plan.night } else { @station.night_before(@plan.night) }
-  if not @recorder.has_news() and @reported == finished { return }
-
-  // Steps are a second apart, so half a second less keeps this from slipping to the step after.
-  @next_write = @last_step.steady + Duration.from_seconds(journal.write_interval) - 500ms
-  @recorder.write() catch e {
-    return log("couldn't write the journal, and will try again: {e}")
-  }
-
-  // A report comes from the journal on disk, so it has to wait for that to be complete.
-  if @reported != finished and save_reports(@nights, @station, finished) { @reported = finished }
-}
-
-// Returns whether all were saved. One that can't be doesn't hold up the others.
-fn save_reports(nights: Path, site: Station, finished: Date) -> Bool {
-  file_names = io.list_names(nights) catch e {
-    log("couldn't look for reports, and will try again: {e}")
-    return false
-  }
-
-  var saved_all = true
-  for night in mornings.due(file_names, finished) {
-    mornings.save(nights, site, night) catch e {
-      log("couldn't save the report for {night}, and will try again: {e}")
-      saved_all = false
-      continue
-    }
-
-    log("saved the report for {night}")
-  }
-
-  saved_all
+  @recorder.write(@station, if is_over { @plan.night } else { @station.night_before(@plan.night) })
 }

@@ -72,6 +72,8 @@ wait_for events_are blackout "started closed started"
 test "$(date +%s)" -ge $((from + 2))
 stop
 events_are blackout "started closed started closed"
+"$PROGRAM" report blackout | grep -q " 2s  blackout$"
+grep -q capturing blackout/nights/*.jsonl
 
 echo "A command that won't stop is killed, with everything that it started."
 station stuck '"closing_seconds": 1'
@@ -101,3 +103,4 @@ night=$("$PROGRAM" plan crash | cut -c 10-19)
 wait_for events_are crash "$night $night"
 stop
 grep -q 'killed by SIGSEGV' crash/log
+grep -qF '{"awaiting_restart":{"killed":11}}' "crash/nights/$night.jsonl"

@@ -1,0 +1,32 @@
+#!/usr/bin/env python3
+# Reports on the busiest journal that a night can have: a polar night with a gap every other second,
+# and a restart of whiledark every ten. It runs in an empty folder, with the program in $PROGRAM.
+import json, os, subprocess
+
+NOON = 1_797_854_400  # 2026-12-21T12:00:00Z
+END = NOON + 86400
+
+
+def entry(start, end, activity):
+    return json.dumps({"entry": {"span": {"from": start, "to": end}, "activity": activity}}) + "\n"
+
+
+with open("station.json", "w") as file:
+    json.dump({"latitude": 90, "longitude": 0, "sun_below_horizon": 12, "time_zone": "UTC"}, file)
+
+os.mkdir("nights")
+with open("nights/2026-12-21.jsonl", "w") as file:
+    for second in range(NOON, END, 2):
+        if second % 10 == 0:
+            file.write(entry(second, END, "interrupted"))
+        file.write(entry(second, second + 1, "capturing"))
+        file.write(entry(second + 1, second + 2, "closing"))
+
+command = [os.environ["PROGRAM"], "report", ".", "--night", "2026-12-21"]
+lines = subprocess.check_output(command, text=True).splitlines()
+assert lines[1:4] == [
+    "Covered: 12h 00m 00s (50.0% of the window)",
+    "Missed: 12h 00m 00s in 43,200 gaps",
+    "  12h 00m 00s  time kept for closing files",
+], lines[:4]
+assert len(lines) == 6 + 43200
