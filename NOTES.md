@@ -18,3 +18,29 @@
 5. Covered seconds and explained gaps add up to the whole window.
 6. A second is never reported as covered unless the command was seen to be running.
 7. A station never has two captures running at once.
+
+## Other rules
+- A night runs from one mean solar noon to the next. In the polar night, capture closes before that
+  noon and starts again after it, under the new night's name.
+- Dusk and dawn go by the sun's center, with no allowance for refraction or the station's height.
+- If the sun comes too high between a night's first darkness and its last, as it can near the poles,
+  that's shown as a blackout.
+- Any exit that wasn't asked for leads to a restart, even with code 0. The pause before it starts at 5
+  seconds and doubles up to 5 minutes. It starts over after a run of a minute, or a planned stop.
+- What the command started counts as part of it. If it exits and leaves processes behind, they're
+  stopped before the restart, and count as covering until they're gone. With `closing_seconds` over 60,
+  they first get that long to end by themselves.
+- The command always gets its whole closing time, even if a sleep or a change of the clock makes that
+  run into dawn or a blackout.
+- If whiledark is killed, the command is asked to stop, and `run` is refused until it has.
+- The journal is written once a minute, so a power cut or a kill can turn up to a minute of capture
+  into a gap. If it can't be written, capture goes on, and the records wait in memory.
+- If whiledark is held up for over 30 seconds, that time is a gap, even if the command kept running.
+- A second that's captured twice, after the clock was set back, counts once.
+- Missed time during a blackout is put down to the blackout, whatever else went wrong.
+- A report uses the last settings that `run` started with before that night's dawn. If `run` never saw
+  the night, it uses today's.
+- A report is saved within a minute of dawn, or of solar midnight if there's no darkness. Missing ones
+  are made up for the last 30 nights, back to the station's first journal.
+- `report` on a night that's under way shows the rest of it, and the last 70 seconds or so, as a gap
+  that's still to come.

@@ -75,7 +75,10 @@ fn run_nightly(nights: Path, site: Station, command: Command) -> u8 {
 
 fn with_station(folder: Path, work: fn(Station) -> u8 fails io.Error) -> u8 {
   site = station.load(folder) catch e { return io.report(2, "whiledark: {e}") }
-  work(site) catch e { io.report(1, "whiledark: {e}") }
+  work(site) catch e {
+    // A reader such as `head` may leave early, which isn't worth a message.
+    if e.reason is :closed { 141 } else { io.report(1, "whiledark: {e}") }
+  }
 }
 
 fn main() -> u8 {

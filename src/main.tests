@@ -70,6 +70,14 @@ test "plan reaches both ends of the calendar, and no further" {
   })
 }
 
+test "a reader that goes away ends the output quietly" {
+  with_settings(greenwich, () => {
+    process = start_command("plan cam --nights 9")
+    process.close_output()
+    expect process.wait_for_exit(1m) == 141 and process.stderr() == ""
+  })
+}
+
 fn expect_refused(fields: Str, message: Str) {
   with_settings(fields, () => {
     result = run_command("plan cam")
