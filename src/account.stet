@@ -50,7 +50,6 @@ fn deciding_entries(window: Window, entries: [Entry]) -> List<Size?> {
 
   var sources = List<Size?>.filled(window.seconds(), none)
   for index, entry in entries {
-    invariant sources.size == window.seconds()
     invariant every at, source in sources {
       is_capture(entries, source) == was_captured(entries[..index], window.from + at)
     }
