@@ -10,12 +10,21 @@ pub spec fn was_captured(entries: [Entry], second: Int) -> Bool {
   any entry in entries { entry.activity is :capturing and entry.span.has(second) }
 }
 
+pub spec fn is_in_gap(gaps: [Entry], second: Int) -> Bool {
+  any gap in gaps { gap.span.from <= second < gap.span.to }
+}
+
 // Entries may overlap and come in any order. A second is covered if any of them says so, since
 // nothing that happens later can undo a capture. Otherwise the last entry for it gives the cause.
 pub fn of(window: Window, entries: [Entry]) -> Account {
   claim result.covered + result.gaps.sum(gap => gap.span.seconds()) == window.seconds()
   claim result.covered
     == range_list(window.from, window.to).count(second => was_captured(entries, second))
+
+  // The gaps hold the very seconds that weren't captured.
+  claim every second in window.from..window.to {
+    is_in_gap(result.gaps, second) == not was_captured(entries, second)
+  }
 
   // The gaps lie in the window, and no second is in two of them.
   claim every gap in result.gaps {
@@ -29,6 +38,9 @@ pub fn of(window: Window, entries: [Entry]) -> Account {
     invariant covered == range_list(window.from, window.from + elapsed)
       .count(second => was_captured(entries, second))
     invariant every gap in gaps { gap.span.to <= window.from + elapsed }
+    invariant every second in window.from..window.from + elapsed {
+      is_in_gap(gaps, second) == not was_captured(entries, second)
+    }
 
     activity = if source is some(index) { entries[index].activity } else { Activity.not_running }
     if activity is :capturing {

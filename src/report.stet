@@ -38,6 +38,13 @@ pub fn write(site: Station, night: Date, recorded: Journal, now: Second?) -> Tex
 }
 
 fn account_for(planned: Plan, window: Window, recorded: [Entry], now: Second?) -> Account {
+  // What's added here only gives causes. Which seconds are covered is up to the journal alone.
+  claim every second in window.from..window.to {
+    account.is_in_gap(result.gaps, second) == not account.was_captured(recorded, second)
+  }
+
+  claim result.covered + result.gaps.sum(gap => gap.span.seconds()) == window.seconds()
+
   var entries = copy recorded
   if now is some(second) and window.clipped(second - unwritten, window.to) is some(span) {
     entries.push(Entry { span, activity: :not_yet_known })

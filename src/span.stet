@@ -9,9 +9,18 @@ pub type Second = Int where -300_000_000_000 <= it <= 300_000_000_000
 // The seconds from `from` up to, but not including, `to`.
 pub data Span is Json { from: Second, to: Second } where from <= to
 
-pub fn Span.seconds(self) -> Int { @to - @from }
+// Most claims are worded with these two, so a slip in one would otherwise change those as well.
+pub fn Span.seconds(self) -> Int {
+  claim @from + result == @to
 
-pub fn Span.has(self, second: Int) -> Bool { @from <= second < @to }
+  @to - @from
+}
+
+pub fn Span.has(self, second: Int) -> Bool {
+  claim result == (@from <= second and second < @from + @seconds())
+
+  @from <= second < @to
+}
 
 // Returns the part of this span that lies from `from` up to `to`, or none if there isn't any.
 pub fn Span.clipped(self, from: Int, to: Int) -> Span? {
