@@ -1,7 +1,7 @@
 // Blackout periods. One holds whenever the local clock shows a time inside it, so it holds twice in
 // an hour that's repeated, and not at all in one that's skipped.
 import zone { OffsetSeconds, Zone }
-import ./span { Second, Span, seconds_per_day }
+import ./span { Second, Span, covers, seconds_per_day }
 
 pub type SecondOfDay = Int where 0 <= it < seconds_per_day
 
@@ -42,11 +42,16 @@ pub spec fn holds(period: Period, shown: Int) -> Bool {
   }
 }
 
+// Whether the period holds at a second of UTC, by the clock in `local`.
+pub spec fn holds_at(period: Period, local: Zone, second: Int) -> Bool {
+  holds(period, second + local.offset_at(Moment.from_seconds(second)).seconds)
+}
+
 // Returns when the period holds during `within`, if the clock stays `offset` ahead of UTC.
 fn Period.spans_at_offset(self, within: Span, offset: OffsetSeconds) -> List<Span> {
   require within.seconds() <= seconds_per_day
-  claim every second in within.from..within.to {
-    result.any(span => span.has(second)) == holds(self, second + offset)
+  claim every second: Int {
+    covers(result, second) == (within.has(second) and holds(self, second + offset))
   }
 
   var spans = List<Span>()
@@ -71,21 +76,41 @@ fn Period.spans_at_offset(self, within: Span, offset: OffsetSeconds) -> List<Spa
 // Returns when the period holds during `within`, in order.
 pub fn Period.spans(self, within: Span, local: Zone) -> List<Span> {
   require within.seconds() <= seconds_per_day
+  claim every second: Int {
+    covers(result, second) == (within.has(second) and holds_at(self, local, second))
+  }
 
   var spans = List<Span>(), from = within.from
   while from < within.to {
-    start = Moment.from_seconds(from)
-    to = min(local.next_change(start)?.seconds() else within.to, within.to)
-    for span in @spans_at_offset(Span { from, to }, local.offset_at(start).seconds) {
-      if edit spans.last() is some(last) and last.to == span.from {
-        last.to = span.to
-      } else {
-        spans.push(span)
-      }
+    invariant within.from <= from <= within.to
+    invariant every second: Int {
+      covers(spans, second) == (within.from <= second < from and holds_at(self, local, second))
     }
 
+    start = Moment.from_seconds(from)
+    to = min(local.next_change(start)?.seconds() else within.to, within.to)
+    extend_joining(edit spans, @spans_at_offset(Span { from, to }, local.offset_at(start).seconds))
     from = to
   }
 
   spans
+}
+
+// A span that begins where the last one ends is joined to it.
+fn extend_joining(edit spans: List<Span>, later: [Span]) {
+  claim every second: Int {
+    covers(spans, second) == (covers(old spans, second) or covers(later, second))
+  }
+
+  for at, span in later {
+    invariant every second: Int {
+      covers(spans, second) == (covers(old spans, second) or covers(later[..at], second))
+    }
+
+    if edit spans.last() is some(last) and last.to == span.from {
+      last.to = span.to
+    } else {
+      spans.push(span)
+    }
+  }
 }

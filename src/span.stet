@@ -22,6 +22,10 @@ pub fn Span.has(self, second: Int) -> Bool {
   @from <= second < @to
 }
 
+pub spec fn covers(spans: [Span], second: Int) -> Bool {
+  any span in spans { span.from <= second < span.to }
+}
+
 // Returns the part of this span that lies from `from` up to `to`, or none if there isn't any.
 pub fn Span.clipped(self, from: Int, to: Int) -> Span? {
   claim every second: Int {
