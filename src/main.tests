@@ -202,6 +202,35 @@ test "capture stops before a blackout, and starts again after it" {
   })
 }
 
+test "a blackout holds in both passes of the hour that's repeated" {
+  offset = each("+01:00", "+00:00")
+  with_camera(`, "blackouts": [{"from": "01:10", "to": "01:12"}]`, () => {
+    _ = start_at(Moment.from_seconds(at("2027-10-31T01:11:00{offset}")))
+    wait(59500ms)
+    expect Exec.calls.is_empty()
+    wait(1s)
+    expect Exec.calls.size == 1
+  })
+}
+
+test "a daily blackout that runs through the day takes both ends of the night" {
+  with_camera(`, "blackouts": [{"from": "05:10", "to": "18:55"}]`, () => {
+    _ = start_at(tonight("18:51:00"))
+    wait_until("18:54:59")
+    expect Exec.calls.is_empty()
+    wait_until("18:55:00")
+    expect Exec.calls.size == 1
+
+    move_clock(10h + 13m)
+    wait_until("05:08:59")
+    expect Exec.signals.is_empty()
+    wait_until("05:09:00")
+    expect Exec.signals == [:term]
+    wait_until("05:33:00")
+    expect Exec.calls.size == 1 and gaps().last() == "05:10:00 05:31:42 blackout"
+  })
+}
+
 test "a command that fails is restarted, until too little of the night is left" {
   with_camera("", () => {
     Exec.register("camera", Script { steps: [:sleep(99500ms)], code: 3 })

@@ -1,7 +1,9 @@
 // One night's window, and the parts of it in which capture isn't allowed.
 import json { Json }
 import time { Date }
-import ./span { Second, Span, seconds_per_day }
+import ./blackout { holds_at }
+import ./schedule
+import ./span { Second, Span, covers, seconds_per_day }
 import ./station { Station }
 
 pub data Blackout is Json { span: Span, reason: Text }
@@ -13,25 +15,75 @@ pub type Window = Span where 0 < it.to - it.from <= seconds_per_day
 pub data Plan is Json { night: Date, window: Window?, blackouts: List<Blackout> = [] }
 
 pub fn for_night(station: Station, night: Date) -> Plan {
+  spec darkness = station.sky.dark_spans(station.noon_to_noon(night))
+  claim result.night == night
+
+  // The window runs from the night's first darkness to its last, whatever the blackouts are.
+  claim match result.window {
+    some(window) => window.from == darkness.first()?.from and window.to == darkness.last()?.to
+    none => darkness.is_empty()
+  }
+
+  // Capture is allowed at just those dark seconds that are in none of the station's blackouts.
+  claim every second: Int {
+    schedule.is_allowed(result, second)
+      == (covers(darkness, second) and not station.is_blacked_out(second))
+  }
+
   dark = station.sky.dark_spans(station.noon_to_noon(night))
   (some(first), some(last)) = (dark.first(), dark.last()) else return Plan { night, window: none }
   window = Span { from: first.from, to: last.to }
 
-  // At the edge of the polar night, the sun can come too high for a while after it has been dark.
+  var blackouts = spells_of_light(dark) + blackouts_during(station, window)
+  blackouts.sort_by(blackout => blackout.span.from)
+  Plan { night, window, blackouts }
+}
+
+spec fn is_in(blackouts: [Blackout], second: Int) -> Bool {
+  any blackout in blackouts { blackout.span.from <= second < blackout.span.to }
+}
+
+// At the edge of the polar night, the sun can come too high for a while after it has been dark.
+fn spells_of_light(dark: [Span]) -> List<Blackout> {
+  proved require dark.size > 0 and every i in 1..dark.size { dark[i - 1].to <= dark[i].from }
+  claim every second: Int {
+    covers(dark, second)
+      == (dark[0].from <= second < dark[dark.size - 1].to and not is_in(result, second))
+  }
+
   var blackouts = List<Blackout>()
   for i in 1..dark.size {
+    invariant dark[0].from <= dark[i - 1].to
+    invariant every blackout in blackouts { blackout.span.to <= dark[i - 1].to }
+    invariant every second: Int {
+      covers(dark[..i], second)
+        == (dark[0].from <= second < dark[i - 1].to and not is_in(blackouts, second))
+    }
+
     span = Span { from: dark[i - 1].to, to: dark[i].from }
     blackouts.push(Blackout { span, reason: "the sun is too high" })
   }
 
-  for rule in station.blackouts {
-    for span in rule.period.spans(window, station.zone) {
-      blackouts.push(Blackout { span, reason: rule.reason })
-    }
+  blackouts
+}
+
+fn blackouts_during(station: Station, window: Window) -> List<Blackout> {
+  claim every second in window.from..window.to {
+    is_in(result, second) == station.is_blacked_out(second)
   }
 
-  blackouts.sort_by(blackout => blackout.span.from)
-  Plan { night, window, blackouts }
+  var blackouts = List<Blackout>()
+  for at, rule in station.blackouts {
+    invariant every second in window.from..window.to {
+      is_in(blackouts, second)
+        == any done in station.blackouts[..at] { holds_at(done.period, station.zone, second) }
+    }
+
+    spans = rule.period.spans(window, station.zone)
+    blackouts += spans.map(span => Blackout { span, reason: rule.reason })
+  }
+
+  blackouts
 }
 
 // Returns the plan for the night that's under way, or after dawn for the next one.

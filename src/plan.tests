@@ -1,4 +1,5 @@
 import ./helpers { at, date, station_at }
+import ./station { BlackoutRule }
 
 test "the upcoming night changes at dawn" {
   greenwich = station_at(51.48, 0.0, "Europe/London")
@@ -20,4 +21,20 @@ test "at the edge of the polar night, a short spell of twilight is left out" {
   plan = for_night(edge, date("2027-02-12"))
   expect plan.blackouts.map(blackout => blackout.reason) == ["the sun is too high"]
   expect not edge.sky.is_dark(plan.blackouts[0].span.from)
+}
+
+test "each blackout keeps its own reason, however many times it falls in the night" {
+  blackouts: List<BlackoutRule> = [
+    BlackoutRule { period: blackout.parse_period("01:10", "01:20"), reason: "bakery" },
+    BlackoutRule { period: blackout.parse_period("05:00", "20:00"), reason: "office" },
+  ]
+  site = Station { ..station_at(51.48, 0.0, "Europe/London"), blackouts }
+  plan = for_night(site, date("2027-10-30"))
+  window = plan.window else panic("October has darkness")
+  expect plan.blackouts.map(one => (one.span.from, one.span.to, one.reason)) == [
+    (window.from, at("2027-10-30T20:00:00+01:00"), "office"),
+    (at("2027-10-31T01:10:00+01:00"), at("2027-10-31T01:20:00+01:00"), "bakery"),
+    (at("2027-10-31T01:10:00Z"), at("2027-10-31T01:20:00Z"), "bakery"),
+    (at("2027-10-31T05:00:00Z"), window.to, "office"),
+  ]
 }

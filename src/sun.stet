@@ -2,7 +2,7 @@
 // of a degree from 1950 to 2050, and drift slowly after that. Refraction is left out, as it is in
 // the definitions of twilight.
 import ./night { Longitude }
-import ./span { Span }
+import ./span { Second, Span, covers }
 
 pub type Latitude = F64 where -90.0 <= it <= 90.0, "must be -90 to 90"
 pub type Depression = F64 where 0.0 <= it <= 90.0, "must be 0 to 90"
@@ -36,16 +36,44 @@ pub fn Sky.altitude(self, second: Int) -> F64 {
 
 pub fn Sky.is_dark(self, second: Int) -> Bool { @altitude(second) <= -@depression }
 
+// Whether the sky was dark, or else light, at some time in the minute that ends with `second`.
+pub spec fn Sky.was_lately(self, dark: Bool, second: Int) -> Bool {
+  any earlier: Second {
+    second - 60 < earlier <= second and @is_dark(earlier) == dark
+  }
+}
+
 // Returns the dark parts of `within`, in order. Scanning for them needs no special case for the
 // midnight sun, the polar night or the poles themselves.
 pub fn Sky.dark_spans(self, within: Span) -> List<Span> {
+  claim every span in result { within.from <= span.from < span.to <= within.to }
+  claim every i in 1..result.size { result[i - 1].to <= result[i].from }
+
+  // The scan can only miss a spell of light or darkness that's shorter than a minute.
+  claim every second in within.from..within.to { @was_lately(covers(result, second), second) }
+
   var spans = List<Span>(), dusk = within.from, was_dark = @is_dark(within.from)
   for from in within.from..within.to by scan_step {
+    invariant within.from <= dusk <= from and was_dark == @is_dark(from)
+    invariant every span in spans {
+      within.from <= span.from < span.to <= if was_dark { dusk } else { from }
+    }
+
+    invariant every i in 1..spans.size { spans[i - 1].to <= spans[i].from }
+    invariant every second in within.from..from {
+      @was_lately(covers(spans, second) or (was_dark and dusk <= second), second)
+    }
+
     to = min(from + scan_step, within.to)
     if @is_dark(to) == was_dark { continue }
 
     var change = from + 1
-    while @is_dark(change) == was_dark { change += 1 }
+    while @is_dark(change) == was_dark {
+      invariant from < change <= to
+
+      change += 1
+    }
+
     if was_dark { spans.push(Span { from: dusk, to: change }) } else { dusk = change }
     was_dark = not was_dark
   }
