@@ -32,6 +32,22 @@ test "the skipped hour has no blackout, and shortens one that runs through it" {
     == [between("2027-03-28T01:30:00+01:00", "2027-03-28T03:30:00+02:00")]
 }
 
+fn written(time: SecondOfDay) -> Text {
+  minutes = "{(time / 3600).zero_pad(2)}:{(time / 60 % 60).zero_pad(2)}"
+  if time % 60 == 0 { minutes } else { "{minutes}:{(time % 60).zero_pad(2)}" }
+}
+
+test "any two times are read as they were written" (from: SecondOfDay, to: SecondOfDay) {
+  if from != to {
+    expect parse_period(written(from), written(to)) == :daily(from, to)
+  }
+
+  midnight = at("2028-02-29T00:00:00Z")
+  expect parse_period("2028-02-29 {written(from)}", "2028-03-01 {written(to)}")
+    == :once(Span { from: midnight + from, to: midnight + seconds_per_day + to })
+}
+
+expect parse_period("2027-01-01 00:00", "2027-01-01 00:00") fails BadPeriod.empty
 expect parse_period("23:00", "23:00") fails BadPeriod.empty
 expect parse_period("2027-01-02 00:00", "2027-01-01 00:00") fails BadPeriod.empty
 expect parse_period("23:00", "2027-01-01 00:00") fails BadPeriod.not_times

@@ -99,6 +99,9 @@ test "a misspelled setting, time zone or blackout is refused" {
   (field, message) = each(
     (`"blackouts": [{"from": "9pm", "to": "10pm"}]`, "needs two times"),
     (`"timezone": "UTC"`, "timezone"),
+    (`"closing_seconds": 0`, "must be 1 to 86400"),
+    (`"shortest_run_seconds": 86401`, "must be 1 to 86400"),
+    (`"stop_signal": "SIGKILL"`, "stop_signal"),
     (`"time_zone": "Mars/Olympus"`, "no time zone named"),
   )
   expect_refused("{greenwich}, {field}", message)
@@ -245,6 +248,24 @@ test "a command that fails is restarted, until too little of the night is left" 
       "05:24:39 05:24:45 the command exited with code 3; waiting to restart",
       "05:26:24 05:31:42 the command exited with code 3; too little time left to restart",
     ]
+  })
+}
+
+test "the last start leaves just the shortest run and the closing time" {
+  (setting, shortest_run) =
+    each(("", 300), (`, "shortest_run_seconds": 20`, 20), (`, "shortest_run_seconds": 7200`, 7200))
+  is_late = each(false, true)
+  with_camera(setting, () => {
+    last_chance = tonight("05:30:42") - Duration.from_seconds(shortest_run)
+    whiledark = start_at(if is_late { last_chance + 1s } else { last_chance })
+    wait(10500ms)
+    stop(whiledark)
+    if is_late {
+      move_clock(3h)
+      expect Exec.calls.is_empty() and gaps()[1].ends_with(" too little time left to start")
+    } else {
+      expect variable(0, "WHILEDARK_SECONDS") == "{shortest_run}"
+    }
   })
 }
 

@@ -41,6 +41,20 @@ pub fn Station.new(sky: Sky, local: Zone) -> Station {
 }
 
 pub fn load(folder: Path) -> Station {
+  // The station has each setting just as it was given. Finding its zone is left to the tests.
+  claim if succeeds {
+    last settings.json_file<Settings>(_, _) returned given
+      and result.sky.latitude == given.latitude
+      and result.sky.longitude == given.longitude
+      and result.sky.depression == given.sun_below_horizon
+      and result.solar_offset == night.solar_offset(given.longitude, result.zone)
+      and result.timing.shortest_run == given.shortest_run_seconds
+      and result.timing.closing == given.closing_seconds
+      and result.stop_signal == given.stop_signal
+      and result.blackouts.size == given.blackouts.size
+      and every i, written in given.blackouts { result.blackouts[i] == parse_rule(written) }
+  }
+
   given = settings.json_file<Settings>("{folder}/station.json")
   Settings { latitude, longitude, sun_below_horizon: depression, .. } = given
   Station {
