@@ -8,6 +8,7 @@ import exec
 import io
 import time { Date }
 import ./capture { Launcher }
+import ./clocks
 import ./journal
 import ./plan
 import ./report
@@ -35,6 +36,21 @@ type Count = Int where it >= 1, "must be at least 1"
 Action is cli.Cli
 PlanOptions is cli.Cli { night as "--night DATE" }
 ReportOptions is cli.Cli { night as "--night DATE" }
+
+// The command is only started in the dark and outside the blackouts, under the name of that night.
+// This goes by the settings that were loaded and the latest reading of the clock, not by the plan.
+claim before Launcher.launch(launcher, tonight, now, _) {
+  last station.load(_) returned site
+    and last clocks.read() returned reading
+    and now == reading.second
+    and site.sky.was_lately(true, now)
+    and not site.is_blacked_out(now)
+    and site.noon_to_noon(tonight.night).has(now)
+    and launcher.closing == site.timing.closing
+    and launcher.stop_signal == site.stop_signal
+}
+
+claim never uses exec.Exec.spawn except [Launcher.launch]
 
 fn show_plans(site: Station, options: PlanOptions) -> u8 {
   first = options.night else plan.upcoming(site, Clock.now().seconds()).night

@@ -14,9 +14,20 @@ pub type Window = Span where 0 < it.to - it.from <= seconds_per_day
 // A date with no darkness has no window.
 pub data Plan is Json { night: Date, window: Window?, blackouts: List<Blackout> = [] }
 
+// Whether capture is only allowed in the dark of the plan's own night, and outside the blackouts.
+pub spec fn Plan.keeps_to(self, station: Station) -> Bool {
+  every second: Int {
+    if schedule.is_allowed(self, second) {
+      station.noon_to_noon(@night).has(second)
+        and station.sky.was_lately(true, second)
+        and not station.is_blacked_out(second)
+    }
+  }
+}
+
 pub fn for_night(station: Station, night: Date) -> Plan {
   spec darkness = station.sky.dark_spans(station.noon_to_noon(night))
-  claim result.night == night
+  claim result.night == night and result.keeps_to(station)
 
   // The window runs from the night's first darkness to its last, whatever the blackouts are.
   claim match result.window {

@@ -33,9 +33,15 @@ type Runner {
   exit_signal: unix.SignalKind? = none,
   has_recorded_plan: Bool = false,
 }
+  claim @plan.keeps_to(@station)
+  claim @launcher.closing == @station.timing.closing
+    and @launcher.stop_signal == @station.stop_signal
 
 // Runs until a signal arrives and the command has closed its files. Returns that signal.
 pub fn run(site: Station, take launcher: Launcher, nights: Path) -> unix.SignalKind {
+  proved require launcher.closing == site.timing.closing
+    and launcher.stop_signal == site.stop_signal
+
   now = clocks.read()
   tonight = plan.for_night(site, site.night_at(now.second))
   var runner = Runner {
