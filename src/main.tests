@@ -251,6 +251,65 @@ test "a command that fails is restarted, until too little of the night is left" 
   })
 }
 
+// Returns the seconds from each start to the next. They all have to be due to stop at one time.
+fn seconds_between_starts(first: Int = 0) -> List<Int> {
+  List.filled_by(
+    Exec.calls.size - first - 1,
+    i => seconds_given(first + i) - seconds_given(first + i + 1),
+  )
+}
+
+fn seconds_given(start: Int) -> Int {
+  variable(start, "WHILEDARK_SECONDS").to_int() else panic("not a number")
+}
+
+// The command exits half a second before a step, so whiledark sees it run for `seconds`.
+fn exits_after(seconds: Int, code: Int) -> Script {
+  Script { steps: [:sleep(Duration.from_seconds(seconds) - 500ms)], code }
+}
+
+test "a command that exits with code 0 is restarted like any other" {
+  with_camera("", () => {
+    Exec.register_once("camera", exits_after(10, 0))
+    _ = start_at(tonight("22:00:00"))
+    wait_until("22:02:00")
+    expect seconds_between_starts() == [10 + 5]
+    expect gaps()[1] == "22:00:09 22:00:15 the command exited with code 0; waiting to restart"
+  })
+}
+
+test "the pause before a restart starts over after a run of a minute, and not a shorter one" {
+  (run, pause) = each((59, 20), (60, 5))
+  with_camera("", () => {
+    for seconds in [1, 1, run, 1] { Exec.register_once("camera", exits_after(seconds, 1)) }
+    _ = start_at(tonight("22:00:00"))
+    wait_until("22:03:00")
+    expect seconds_between_starts() == [1 + 5, 1 + 10, run + pause, 1 + 2 * pause]
+  })
+}
+
+test "the pause before a restart starts over after a planned stop" {
+  with_camera(floodlights, () => {
+    for seconds in [1, 1, 3600, 1] { Exec.register_once("camera", exits_after(seconds, 1)) }
+    _ = start_at(tonight("22:53:00"))
+    wait_until("23:03:00")
+    expect seconds_between_starts(first: 3) == [1 + 5]
+  })
+}
+
+test "one night's failures don't lengthen a pause on the next" {
+  with_camera("", () => {
+    Exec.register("camera", exits_after(1, 1))
+    _ = start_at(tonight("22:00:00") - 24h)
+    wait(45500ms)
+    expect seconds_between_starts() == [1 + 5, 1 + 10, 1 + 20]
+    move_clock(tonight("18:51:55") + 500ms - now())
+    wait_until("18:52:10")
+    expect variable(4, "WHILEDARK_SECONDS") == "38323"
+    expect seconds_between_starts(first: 4) == [1 + 5]
+  })
+}
+
 test "the last start leaves just the shortest run and the closing time" {
   (setting, shortest_run) =
     each(("", 300), (`, "shortest_run_seconds": 20`, 20), (`, "shortest_run_seconds": 7200`, 7200))
@@ -389,6 +448,21 @@ test "settings that are changed after dawn don't alter the night" {
     wait(2m)
     stop(second)
     expect run_command("report cam") == before
+  })
+}
+
+test "each night of a run has its plan recorded, and a power cut explained" {
+  with_camera("", () => {
+    _ = start_at(tonight("22:00:00") - 24h)
+    wait(10500ms)
+    move_clock(tonight("18:50:00") + 500ms - now())
+    wait_until("18:55:00")
+    power_loss()
+    move_clock(14h)
+    write_file("cam/station.json", `{"latitude": 51.48, "longitude": 0, "sun_below_horizon": 80}`)
+    expect run_command("report cam").stdout
+      .starts_with("Night of 2027-03-01: dark from 18:51:59 GMT to 05:31:42 GMT")
+    expect gaps().size == 1 and gaps()[0].ends_with(" 05:31:42 {Activity.interrupted.describe()}")
   })
 }
 

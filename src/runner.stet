@@ -9,7 +9,7 @@ import ./ending { Ending }
 import ./log
 import ./plan { Plan }
 import ./recorder { Recorder }
-import ./schedule { Seconds }
+import ./schedule { Seconds, is_allowed_throughout }
 import ./span { Second, Span }
 import ./station { Station }
 import ./wording
@@ -87,6 +87,30 @@ fn Runner.begin_night(edit self) {
 // A step that starts the command writes nothing first, not even to the log, so a slow disk can't
 // come between reading the clock and acting on it.
 fn Runner.step(edit self, now: Reading) {
+  spec needed = (old @station).timing.shortest_run + (old @station).timing.closing
+
+  // With nothing running, it launches exactly when enough night remains and no pause is under way.
+  claim if old @phase is :idle and @station.night_at(now.second) == (old @plan).night {
+    (Launcher.launch called)
+      == (@exit_signal is none
+        and is_allowed_throughout(@plan, now.second, now.second + needed)
+        and not (old @setback is some(setback) and now.steady < setback.retry_at))
+  }
+
+  // It moves on to a new night as soon as it's idle, and keeps nothing from the last one.
+  claim if old @phase is :idle and @exit_signal is none {
+    @plan.night == @station.night_at(now.second)
+  }
+
+  claim if @plan.night != (old @plan).night { @setback is none and not @has_recorded_plan }
+
+  // It never starts a second command, or loses track of one that may still be running.
+  claim Launcher.launch.calls.size <= if old @phase is :idle { 1 } else { 0 }
+  claim if Launcher.launch returned _ { @phase is :capturing(_, _) }
+  claim if old @phase is not :idle and @phase is :idle {
+    Capture.ending returned some(_) or Capture.kill returned true
+  }
+
   @record_plan_once()
 
   // Looking first means that a second is only covered if the command was still there at its end.
@@ -110,6 +134,15 @@ fn Runner.step(edit self, now: Reading) {
 }
 
 fn Runner.notice_ending(edit self, now: Reading) {
+  // Any ending that wasn't asked for, even with code 0, only delays the next start by a pause.
+  claim if old @phase is :capturing(_, since) and Capture.ending returned some(_) {
+    pause = schedule.next_pause((old @setback)?.pause, (now.steady - since).seconds())
+    @phase is :idle
+      and @setback is some(setback)
+      and setback.pause == pause
+      and setback.retry_at == now.steady + Duration.from_seconds(pause)
+  }
+
   match @phase {
     :idle => {}
     :capturing(running, since) => if running.ending() is some(ending) {

@@ -83,7 +83,11 @@ pub fn must_stop(plan: Plan, timing: Timing, now: Second) -> Bool {
 // Returns how many seconds to wait before a restart. It doubles while the command keeps failing
 // quickly, as it does when the camera is unplugged.
 pub fn next_pause(last_pause: Seconds?, ran_for: Int) -> Seconds {
-  claim first_pause <= result <= longest_pause
+  claim 5 <= result <= 300
+  claim if last_pause is none or ran_for >= 60 { result == 5 }
+  claim if last_pause is some(pause) and pause >= 5 and ran_for < 60 {
+    result == min(2 * pause, 300)
+  }
 
   if last_pause is some(pause) and ran_for < steady_run {
     (pause * 2).clamp(first_pause, longest_pause)
