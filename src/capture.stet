@@ -26,6 +26,14 @@ pub type Capture { child: exec.Child, stop_signal: StopSignal }
 
 pub fn Launcher.launch(self, plan: Plan, now: Second, stop_at: Second) -> Capture {
   proved require schedule.is_allowed_throughout(plan, now, stop_at) and now < stop_at
+  claim if succeeds { result.stop_signal == @stop_signal }
+
+  // Even if whiledark is killed, the command gets its own stop signal and its whole closing time.
+  claim before exec.start(_, start) {
+    start.parent_death_signal == @stop_signal.kind
+      and start.ends_group is :after(grace)
+      and grace == Duration.from_seconds(@closing)
+  }
 
   lock = match Exec.from_file(@lock.handle, 0) {
     :ok(shared_lock) => shared_lock
@@ -73,6 +81,8 @@ pub fn Capture.ending(self) -> Ending? {
 }
 
 pub fn Capture.ask_to_close(self) {
+  claim any Exec.signal(_, kind, to_group) returned _ { kind == @stop_signal.kind and to_group }
+
   if Exec.signal(@child, @stop_signal.kind, true) is :failed(reason) {
     log.line("couldn't ask the command to stop: {reason}")
   }

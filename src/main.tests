@@ -138,10 +138,12 @@ fn start_at(moment: Moment) -> HostProcess {
   start_command("run cam -- camera --gain 3")
 }
 
-// Waits until half a second after `time`. A longer wait than ten minutes would skip ahead.
-fn wait_until(time: Str) {
-  while now() < tonight(time) + 500ms { wait(min(tonight(time) + 500ms - now(), 5m)) }
+// Waits until half a second after `moment`. A longer wait than ten minutes would skip ahead.
+fn wait_past(moment: Moment) {
+  while now() < moment + 500ms { wait(min(moment + 500ms - now(), 5m)) }
 }
+
+fn wait_until(time: Str) { wait_past(tonight(time)) }
 
 // Returns the start, the end and the cause of each gap in the report on the night of 1 March.
 fn gaps() -> List<Text> {
@@ -183,6 +185,37 @@ test "the command is asked to stop a minute before dawn, and is killed at dawn i
       "18:51:59 05:25:00 whiledark wasn't running",
       "05:30:42 05:31:42 the command didn't close its files in time, and was killed",
     ]
+  })
+}
+
+test "the command gets all of a closing time of any length, before dawn" {
+  closing = Duration.from_seconds(each(1, 61, 900))
+  with_camera(`, "shortest_run_seconds": 5, "closing_seconds": ` + "{closing.seconds()}", () => {
+    Exec.register("camera", Script { steps: [:sleep(48h)], ignores_signals: true })
+    dawn = tonight("05:31:42")
+    _ = start_at(dawn - closing - 5s)
+    wait_past(dawn - closing - 1s)
+    expect Exec.calls.size == 1 and Exec.signals.is_empty()
+    wait_past(dawn - closing)
+    expect Exec.signals == [:term]
+    wait_past(dawn - 1s)
+    expect Exec.signals == [:term]
+    wait_past(dawn)
+    expect Exec.signals.has(:kill)
+  })
+}
+
+// The system acts on these, so only the scripts in test/ and slow/ can see what they lead to.
+test "the command is started with the stop signal and closing time that it gets without whiledark" {
+  (name, signal) = each(("SIGTERM", unix.SignalKind.term), ("SIGINT", :int))
+  (closing, patience) = each((60s, 0s), (61s, 61s), (2h, 2h))
+  with_camera(", \"stop_signal\": \"{name}\", \"closing_seconds\": {closing.seconds()}", () => {
+    _ = start_at(tonight("22:00:00"))
+    wait(1s)
+    start = Exec.start_settings[0]
+    expect start.parent_death_signal == signal and start.extra_fds.size == 1
+    expect start.group is :tree(waits) and waits == patience
+    expect start.ends_group is :after(grace) and grace == closing
   })
 }
 

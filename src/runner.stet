@@ -87,7 +87,8 @@ fn Runner.begin_night(edit self) {
 // A step that starts the command writes nothing first, not even to the log, so a slow disk can't
 // come between reading the clock and acting on it.
 fn Runner.step(edit self, now: Reading) {
-  spec needed = (old @station).timing.shortest_run + (old @station).timing.closing
+  spec closing = (old @station).timing.closing
+  spec needed = (old @station).timing.shortest_run + closing
 
   // With nothing running, it launches exactly when enough night remains and no pause is under way.
   claim if old @phase is :idle and @station.night_at(now.second) == (old @plan).night {
@@ -95,6 +96,26 @@ fn Runner.step(edit self, now: Reading) {
       == (@exit_signal is none
         and is_allowed_throughout(@plan, now.second, now.second + needed)
         and not (old @setback is some(setback) and now.steady < setback.retry_at))
+  }
+
+  // A capture goes on exactly while more than its closing time is left, unless a signal has come.
+  claim if old @phase is :capturing(_, _) and @phase is not :idle {
+    if @exit_signal is none and is_allowed_throughout(@plan, now.second, now.second + closing + 1) {
+      @phase is :capturing(_, _) and not Capture.ask_to_close called
+    } else {
+      Capture.ask_to_close called
+        and @phase is :closing(_, kill_at)
+        and kill_at == now.steady + Duration.from_seconds(closing)
+    }
+  }
+
+  // It's killed once the whole of that time has passed, and no sooner.
+  claim (Capture.kill called)
+    == (old @phase is :closing(_, kill_at)
+      and now.steady >= kill_at
+      and not (Capture.ending returned some(_)))
+  claim if old @phase is :closing(_, kill_at) and @phase is not :idle {
+    @phase is :closing(_, kept) and kept == kill_at
   }
 
   // It moves on to a new night as soon as it's idle, and keeps nothing from the last one.
@@ -105,6 +126,7 @@ fn Runner.step(edit self, now: Reading) {
   claim if @plan.night != (old @plan).night { @setback is none and not @has_recorded_plan }
 
   // It never starts a second command, or loses track of one that may still be running.
+  claim (Capture.ending called) == (old @phase is not :idle)
   claim Launcher.launch.calls.size <= if old @phase is :idle { 1 } else { 0 }
   claim if Launcher.launch returned _ { @phase is :capturing(_, _) }
   claim if old @phase is not :idle and @phase is :idle {

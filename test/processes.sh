@@ -59,7 +59,18 @@ trap '' TERM
 setsid sh -c "echo \$\$ > $1/escaped; exec sleep 120" &
 exec sleep 120
 END
-chmod +x tidy stubborn
+
+# This notes each signal that it gets, and takes a second to close.
+cat > listener <<'END'
+#!/bin/sh
+trap "echo INT >> $1/events; asked=yes" INT
+trap "echo TERM >> $1/events; asked=yes" TERM
+echo started >> $1/events
+for _ in $(seq 120); do [ -n "$asked" ] || sleep 1; done
+sleep 1
+echo closed >> $1/events
+END
+chmod +x tidy stubborn listener
 
 events_are() { [ "$(cat "$1/events" 2> /dev/null | tr '\n' ' ')" = "$2 " ]; }
 
@@ -95,6 +106,17 @@ test $status = 1
 grep -q 'is using this station' refusal
 wait_for events_are killed "started closed"
 wait_for flock -n killed/nights/lock true
+
+echo "With SIGINT as the stop signal, that's all that the command gets, even if whiledark is killed."
+for signal in TERM KILL; do
+  station $signal '"closing_seconds": 30, "stop_signal": "SIGINT"'
+  start $signal ./listener $signal
+  wait_for events_are $signal started
+  kill -$signal $whiledark
+  wait $whiledark || true
+  wait_for flock -n $signal/nights/lock true
+  events_are $signal "started INT closed"
+done
 
 echo "A command that crashes is restarted, under the same night's name."
 station crash '"closing_seconds": 1'
