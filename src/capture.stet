@@ -72,6 +72,8 @@ fn variables(night: Date, now: Second, stop_at: Second) -> List<exec.Variable> {
 
 // Returns none while any of its processes is still running.
 pub fn Capture.ending(self) -> Ending? {
+  claim (result is none) == (Exec.has_ended returned false)
+
   if not Exec.has_ended(@child) { return none }
   match exec.wait_for_end(@child) {
     :exited(code) => :exited(code)

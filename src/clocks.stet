@@ -15,6 +15,14 @@ pub fn read() -> Reading {
 
 // Returns why nothing can be vouched for between two readings, or none if time passed as usual.
 pub fn lapse(before: Reading, after: Reading) -> Activity? {
+  // No step vouches for more than 32 seconds, or for more than two beyond those that really passed.
+  claim if result is none {
+    after.steady - before.steady <= 30s
+      and after.second - before.second <= (after.steady - before.steady).seconds() + 2
+  }
+
+  claim result is none | some(:clock_jumped | :stalled)
+
   elapsed = after.steady - before.steady
 
   // Rounding to whole seconds can put the wall clock one ahead, and one more is allowed for drift.

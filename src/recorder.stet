@@ -2,7 +2,7 @@
 // Capture matters more than its record, so a failure here is logged and tried again later.
 import io
 import time { Date }
-import ./activity { Entry }
+import ./activity { Activity, Entry }
 import ./journal { Record }
 import ./log
 import ./mornings
@@ -29,7 +29,24 @@ pub fn Recorder.add_plan(edit self, plan: Plan) {
 pub fn Recorder.add(edit self, night: Date, entry: Entry) {
   if @reported == night { @reported = none }
 
-  edit records = @unwritten.get_or_insert(night, [])
+  add_entry(edit @unwritten.get_or_insert(night, []), entry)
+}
+
+spec fn says(records: [Record], activity: Activity, second: Int) -> Bool {
+  any record in records {
+    record is :entry(entry) and entry.activity == activity and entry.span.has(second)
+  }
+}
+
+// An entry that carries on from the last one is joined to it, to keep the journal short.
+fn add_entry(edit records: List<Record>, entry: Entry) {
+  // Joining never adds a second to an activity, or takes one away.
+  claim every activity: Activity, second: Int {
+    says(records, activity, second)
+      == (says(old records, activity, second)
+        or (entry.activity == activity and entry.span.has(second)))
+  }
+
   if edit records.last() is some(:entry(last))
       and last.activity == entry.activity
       and last.span.to == entry.span.from {

@@ -118,6 +118,19 @@ fn Runner.step(edit self, now: Reading) {
     @phase is :closing(_, kept) and kept == kill_at
   }
 
+  // Time is only recorded as captured if the command was running before it, is seen to be running
+  // after it, and the clocks kept step in between.
+  claim before Recorder.add(_, _, entry) {
+    if entry.activity is :capturing {
+      old @phase is :capturing(_, _)
+        and last Capture.ending returned none
+        and entry.span == Span { from: (old @last_step).second, to: now.second }
+        and clocks.lapse(old @last_step, now) is none
+    }
+  }
+
+  claim @last_step == now
+
   // It moves on to a new night as soon as it's idle, and keeps nothing from the last one.
   claim if old @phase is :idle and @exit_signal is none {
     @plan.night == @station.night_at(now.second)
