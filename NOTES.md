@@ -36,6 +36,8 @@
 - The journal is written once a minute, so a power cut or a kill can turn up to a minute of capture
   into a gap. If it can't be written, capture goes on, and the records wait in memory.
 - If whiledark is held up for over 30 seconds, that time is a gap, even if the command kept running.
+- The journal is also written 30 seconds before each planned stop, so that only a write that takes
+  longer than that can make the stop late.
 - A second that's captured twice, after the clock was set back, counts once.
 - Missed time during a blackout is put down to the blackout, whatever else went wrong.
 - A report uses the last settings that `run` started with before that night's dawn. If `run` never saw

@@ -470,6 +470,22 @@ test "capture goes on while the disk is full, and the journal catches up" {
   })
 }
 
+test "a slow disk doesn't make the stop late" {
+  // The journal is written each minute from the start, so a write falls due this long before the
+  // stop.
+  early = each(0s, 1s, 10s, 29s, 30s, 31s, 45s, 59s)
+  delay = each(1s, 9s)  // A write syncs three times, so it takes up to 27 seconds.
+  with_camera(floodlights, () => {
+    _ = start_at(tonight("22:53:00") - early)
+    wait_until("22:57:30")
+    set_disk_fault(:slow(delay))
+    wait_until("22:58:59")
+    expect Exec.signals.is_empty()
+    wait_until("22:59:00")
+    expect Exec.signals == [:term]
+  })
+}
+
 test "settings that are changed after dawn don't alter the night" {
   with_camera("", () => {
     first = start_at(tonight("05:24:00"))

@@ -6,6 +6,7 @@ import ./activity { Activity, Entry }
 import ./capture { Capture, Launcher }
 import ./clocks { Reading }
 import ./ending { Ending }
+import ./journal
 import ./log
 import ./plan { Plan }
 import ./recorder { Recorder }
@@ -65,10 +66,18 @@ fn Runner.run_until_signal(edit self, signals: sockets.SignalQueue) -> unix.Sign
       return signal
     }
 
-    if @recorder.is_due() { @write_files() }
+    if @recorder.is_due() or @is_last_chance_to_write() { @write_files() }
     received = signals.next(wait: @time_to_next_step())
     @exit_signal = @exit_signal else received
   }
+}
+
+// A slow write would hold up a stop that's about to fall due. Writing half a minute before each
+// stop gets one out of the way, and puts the next well after it.
+fn Runner.is_last_chance_to_write(self) -> Bool {
+  ahead = @last_step.second + journal.write_interval / 2
+  schedule.must_stop(@plan, @station.timing, ahead)
+    and not schedule.must_stop(@plan, @station.timing, ahead - 1)
 }
 
 fn Runner.time_to_next_step(self) -> Duration {
