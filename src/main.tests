@@ -321,6 +321,17 @@ test "the pause before a restart starts over after a run of a minute, and not a 
   })
 }
 
+test "a step that's a little late doesn't add a second to a pause" {
+  with_camera("", () => {
+    Exec.register("camera", exits_after(1, 1))
+    _ = start_at(tonight("22:00:00"))
+    wait(900ms)
+    main_host().pause(200ms)
+    wait_until("22:00:10")
+    expect seconds_between_starts() == [1 + 5]
+  })
+}
+
 test "the pause before a restart starts over after a planned stop" {
   with_camera(floodlights, () => {
     for seconds in [1, 1, 3600, 1] { Exec.register_once("camera", exits_after(seconds, 1)) }
@@ -695,4 +706,106 @@ test "whatever fails, earlier coverage is kept, none is invented, and the report
 fn covered_seconds() -> Int {
   recorded = journal.decode(read_file_bytes("cam/nights/2027-03-01.jsonl") else panic("no journal"))
   account.of(recorded.plan?.window else panic("no plan"), recorded.entries).covered
+}
+
+// A plain model of the night's last minutes, written from the rules in NOTES.md. Its times are in
+// seconds from when whiledark is started.
+const until_dawn = 300
+
+type Time = Int where 0 <= it < until_dawn
+type Length = Int where 1 <= it <= 70
+data Run { seconds: Length, is_failure: Bool, ignores_signals: Bool }
+
+// Once `runs` are used up, the command keeps going until it's stopped.
+data Night {
+  shortest_run: Length,
+  closing: Length,
+  blackouts: List<(Time, Length)>,
+  runs: List<Run>,
+} where blackouts.size <= 3 and runs.size <= 6
+
+data Outcome { starts: List<Int> = [], stops: List<Int> = [], covered: List<Int> = [] }
+
+fn Night.room_at(self, time: Int) -> Int {
+  var end = time
+  while end < until_dawn and not @blackouts.any(((from, length)) => from <= end < from + length) {
+    end += 1
+  }
+
+  end - time
+}
+
+fn Night.expected(self) -> Outcome {
+  var outcome = Outcome {}, time = 0, pause = 0
+  while time < until_dawn {
+    if @room_at(time) < @shortest_run + @closing {
+      time += 1
+      continue
+    }
+
+    stop_at = time + @room_at(time) - @closing
+    lasts = @runs.get(outcome.starts.size)?.seconds else until_dawn
+    outcome.starts.push(time)
+
+    // The command is gone halfway through its last second, so that one isn't covered.
+    if time + lasts <= stop_at {
+      for second in time..time + lasts - 1 { outcome.covered.push(second) }
+      pause = if pause == 0 or lasts >= 60 { 5 } else { min(2 * pause, 300) }
+      time += lasts + pause
+    } else {
+      for second in time..stop_at { outcome.covered.push(second) }
+      outcome.stops.push(stop_at)
+      (time, pause) = (stop_at + @closing, 0)
+    }
+  }
+
+  outcome
+}
+
+fn modeled(time: Int) -> Moment {
+  tonight("05:31:42") + Duration.from_seconds(time - until_dawn)
+}
+
+fn on_the_clock(time: Int) -> Text { "{modeled(time)}"[11..19] }
+
+fn Night.settings(self) -> Text {
+  blackouts = @blackouts.map(((from, length)) => {
+    "\{\"from\": \"{on_the_clock(from)}\", \"to\": \"{on_the_clock(from + length)}\"}"
+  })
+
+  """
+    , "shortest_run_seconds": {@shortest_run}, "closing_seconds": {@closing},
+    "blackouts": [{blackouts.join(", ")}]
+    """
+}
+
+test "starts, stops and the report agree with a plain model" (night: Night) {
+  set_time_limit(120s)
+  with_camera(night.settings(), () => {
+    for run in night.runs {
+      script = exits_after(run.seconds, if run.is_failure { 1 } else { 0 })
+      Exec.register_once("camera", Script { ..script, ignores_signals: run.ignores_signals })
+    }
+
+    _ = start_at(modeled(0))
+    var seen = Outcome {}
+    for time in 0..=until_dawn {
+      wait_past(modeled(time))
+      while seen.starts.size < Exec.calls.size { seen.starts.push(time) }
+      while seen.stops.size < Exec.signals.count(kind => kind == :term) { seen.stops.push(time) }
+    }
+
+    wait(71s)
+    expect read_file("cam/nights/2027-03-01.txt") == run_command("report cam").stdout
+
+    // A gap that began in the evening is open at the front.
+    missed = gaps().map(gap => (if gap[..8] > "12" { "" } else { gap[..8] }, gap[9..17]))
+    for time in 0..until_dawn {
+      shown = on_the_clock(time)
+      if not missed.any(((from, to)) => from <= shown < to) { seen.covered.push(time) }
+    }
+
+    expect seen == night.expected()
+    expect not gaps().any(gap => gap.ends_with(Activity.interrupted.describe()))
+  })
 }

@@ -83,8 +83,15 @@ fn Runner.is_last_chance_to_write(self) -> Bool {
 fn Runner.time_to_next_step(self) -> Duration {
   now = Clock.now()
   to_next_second = now.round_down(1s) + 1s - now
-  :closing(_, kill_at) = @phase else return to_next_second
-  (kill_at - Clock.monotonic()).clamp(0s, to_next_second)
+  deadline = @next_deadline() else return to_next_second
+  (deadline - Clock.monotonic()).clamp(0s, to_next_second)
+}
+
+// These needn't fall on a whole second, so they get a step of their own.
+fn Runner.next_deadline(self) -> MonotonicTime? {
+  if @phase is :closing(_, kill_at) { return kill_at }
+  retry_at = try @setback?.retry_at
+  if retry_at > @last_step.steady { retry_at } else { none }
 }
 
 fn Runner.begin_night(edit self) {
