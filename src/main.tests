@@ -214,6 +214,7 @@ test "the command is started with the stop signal and closing time that it gets 
     wait(1s)
     start = Exec.start_settings[0]
     expect start.parent_death_signal == signal and start.extra_fds.size == 1
+    expect start.output is :inherit and start.error is :inherit
     expect start.group is :tree(waits) and waits == patience
     expect start.ends_group is :after(grace) and grace == closing
   })
@@ -391,6 +392,11 @@ test "in the polar night, each night gets a capture of its own" {
     wait(8m)
     expect variable(0, "WHILEDARK_NIGHT") == "2027-12-20"
     expect variable(1, "WHILEDARK_NIGHT") == "2027-12-21" and Exec.calls.size == 2
+
+    // The change of night costs one step.
+    wait(3m)
+    expect run_command("report cam").stdout
+      .contains("12:00:00 GMT to 12:00:01 GMT           1s  {Activity.starting.describe()}")
   })
 }
 
@@ -401,6 +407,20 @@ test "a signal stops the command, and then whiledark" {
     wait(5s)
     whiledark.signal(signal)
     expect whiledark.wait_for_exit(5s) == exit_code and Exec.signals == [:term]
+  })
+}
+
+test "whiledark waits out the closing time, however many signals it gets, and ends by the first" {
+  with_camera("", () => {
+    Exec.register("camera", Script { steps: [:sleep(48h)], ignores_signals: true })
+    whiledark = start_at(tonight("22:00:00"))
+    wait_until("22:00:05")
+    whiledark.signal(:int)
+    wait(10s)
+    whiledark.signal(:term)
+    wait(49900ms)
+    expect whiledark.exit_code() is none and Exec.signals == [:term]
+    expect whiledark.wait_for_exit(200ms) == 130 and Exec.signals.has(:kill)
   })
 }
 

@@ -19,6 +19,16 @@ test "a night keeps its name and its length when the clocks change" {
   }
 }
 
+test "a night begins at mean solar noon, which is four minutes earlier for each degree east" {
+  (longitude, zone_name, noon) = each(
+    (13.4, "Europe/Berlin", "2027-07-01T11:06:24Z"),
+    (-157.9, "Pacific/Honolulu", "2027-07-01T22:31:36Z"),
+    (-175.2, "Pacific/Tongatapu", "2027-06-30T23:40:48Z"),
+  )
+  offset = solar_offset(longitude, zone_named(zone_name))
+  expect noon_to_noon(date("2027-07-01"), offset).from == at(noon)
+}
+
 test "a night is named by the local calendar, on either side of the date line" {
   expect night_at("2027-01-07T23:00:00-10:00", -157.9, "Pacific/Honolulu") == "2027-01-07"
   expect night_at("2027-01-07T23:00:00+14:00", -157.4, "Pacific/Kiritimati") == "2027-01-07"
