@@ -666,6 +666,57 @@ test "a journal that can't be written doesn't hold up later nights" {
   })
 }
 
+// A folder that takes a file's name makes that one file fail, while the rest of the disk works.
+fn block(name: Str) { write_file("cam/nights/{name}/in the way", "") }
+
+fn unblock(name: Str) {
+  _ = main_host().edit_disk(disk => {
+    disk.files.swap_remove("cam/nights/{name}/in the way")
+    disk.folders.swap_remove("cam/nights/{name}")
+  })
+}
+
+test "a report that can't be saved is tried again a minute later" {
+  with_camera("", () => {
+    block("2027-03-01.txt")
+    whiledark = start_at(tonight("05:24:00"))
+    wait_until("05:33:00")
+    expect whiledark.stderr().contains("couldn't save the report for 2027-03-01")
+    unblock("2027-03-01.txt")
+    wait_until("05:34:00")
+    expect read_file("cam/nights/2027-03-01.txt") is some(text) and text.contains("Covered: 6m 42s")
+  })
+}
+
+test "a journal that can't be read is an error, and not a night that was missed" {
+  with_camera("", () => {
+    block("2027-02-28.jsonl")
+    result = run_command("report cam")
+    expect result.exit_code == 1 and result.stdout == ""
+  })
+}
+
+test "a saved report is brought up to date if the clock is set back into its night" {
+  with_camera("", () => {
+    _ = start_at(tonight("05:24:00"))
+    wait_until("05:33:00")
+    move_clock(-10m)
+    wait_until("05:33:00")
+    expect read_file("cam/nights/2027-03-01.txt") is some(text) and text.contains("Covered: 7m 41s")
+  })
+}
+
+test "nothing is written in daylight, but a new night's plan is written at once" {
+  with_camera("", () => {
+    _ = start_at(tonight("12:00:00") - 10s)
+    wait(12s)
+    planned = read_file("cam/nights/2027-03-01.jsonl")
+    expect planned is some(text) and text.starts_with(`{"plan":`)
+    wait(5m)
+    expect read_file("cam/nights/2027-03-01.jsonl") == planned
+  })
+}
+
 test "capture runs straight through the hour that's repeated, as one night" {
   with_camera("", () => {
     whiledark = start_at(Moment.from_seconds(at("2027-10-31T01:59:00+01:00")))

@@ -92,9 +92,12 @@ fn Recorder.write_journal(edit self, night: Date) {
 
 // The report for `finished` is tried again at the next write, and an older one the next morning.
 fn Recorder.save_reports(edit self, site: Station, finished: Date) {
+  // A report comes from the journal on disk, so it has to wait for all of its night's records.
+  claim before mornings.save(_, _, night) { not (old @unwritten).has(night) }
+
   var is_done = not @unwritten.has(finished)
   for night in mornings.due(io.list_names(@nights), finished) {
-    if @unwritten.has(night) { continue }  // A report comes from the journal on disk.
+    if @unwritten.has(night) { continue }
     mornings.save(@nights, site, night) catch e {
       log.line("couldn't save the report for {night}, and will try again: {e}")
       if night == finished { is_done = false }

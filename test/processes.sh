@@ -118,6 +118,19 @@ for signal in TERM KILL; do
   events_are $signal "started INT closed"
 done
 
+echo "A journal that someone else has locked holds up neither the capture nor its stop."
+station locked '"closing_seconds": 30'
+mkdir locked/nights
+exec 8>> "locked/nights/$("$PROGRAM" plan locked | cut -c 10-19).jsonl"
+flock 8
+start locked ./listener locked 8>&-
+wait_for events_are locked started
+kill -TERM $whiledark
+wait_for events_are locked "started TERM closed"
+exec 8>&-
+wait $whiledark || true
+grep -q "couldn't write the journal" locked/log
+
 echo "A command that crashes is restarted, under the same night's name."
 station crash '"closing_seconds": 1'
 start crash sh -c 'echo $WHILEDARK_NIGHT >> crash/events; kill -SEGV $$'
