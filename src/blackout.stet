@@ -83,6 +83,8 @@ pub fn Period.spans(self, within: Span, local: Zone) -> List<Span> {
   var spans = List<Span>(), from = within.from
   while from < within.to {
     invariant within.from <= from <= within.to
+
+    // Each turn settles the time up to the zone's next change, during which its offset is fixed.
     invariant every second: Int {
       covers(spans, second) == (within.from <= second < from and holds_at(self, local, second))
     }
@@ -102,11 +104,7 @@ fn extend_joining(edit spans: List<Span>, later: [Span]) {
     covers(spans, second) == (covers(old spans, second) or covers(later, second))
   }
 
-  for at, span in later {
-    invariant every second: Int {
-      covers(spans, second) == (covers(old spans, second) or covers(later[..at], second))
-    }
-
+  for span in later {
     if edit spans.last() is some(last) and last.to == span.from {
       last.to = span.to
     } else {

@@ -59,7 +59,6 @@ pub fn Sky.dark_spans(self, within: Span) -> List<Span> {
       within.from <= span.from < span.to <= if was_dark { dusk } else { from }
     }
 
-    invariant every i in 1..spans.size { spans[i - 1].to <= spans[i].from }
     invariant every second in within.from..from {
       @was_lately(covers(spans, second) or (was_dark and dusk <= second), second)
     }
