@@ -706,6 +706,19 @@ test "a saved report is brought up to date if the clock is set back into its nig
   })
 }
 
+test "a saved report is brought up to date if the command is only killed afterward" {
+  with_camera("", () => {
+    Exec.register("camera", Script { steps: [:sleep(48h)], ignores_signals: true })
+    _ = start_at(tonight("05:24:00"))
+    wait_until("05:25:30")
+    move_clock(5m + 50s)  // This leaves less than the closing time before dawn.
+    wait_until("05:32:00")
+    expect read_file("cam/nights/2027-03-01.txt") is some(first) and not first.contains("killed")
+    wait_until("05:33:00")
+    expect read_file("cam/nights/2027-03-01.txt") is some(second) and second.contains("killed")
+  })
+}
+
 test "nothing is written in daylight, but a new night's plan is written at once" {
   with_camera("", () => {
     _ = start_at(tonight("12:00:00") - 10s)
