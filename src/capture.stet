@@ -92,6 +92,7 @@ pub fn Capture.ask_to_close(self) {
 
 // Returns false if it's still there, as when it's stuck in the camera's driver.
 pub fn Capture.kill(self) -> Bool {
+  claim exec.stop(_, :kill, _) called
   claim result == (exec.stop returned :exited(_) | :killed(_) | :gone)
 
   exec.stop(@child, :kill, 0s) is not :timed_out

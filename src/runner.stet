@@ -105,18 +105,19 @@ fn Runner.begin_night(edit self) {
 fn Runner.step(edit self, now: Reading) {
   spec closing = (old @station).timing.closing
   spec needed = (old @station).timing.shortest_run + closing
+  spec may_go_on = old @exit_signal is none
 
   // With nothing running, it launches exactly when enough night remains and no pause is under way.
   claim if old @phase is :idle and @station.night_at(now.second) == (old @plan).night {
     (Launcher.launch called)
-      == (@exit_signal is none
+      == (may_go_on
         and is_allowed_throughout(@plan, now.second, now.second + needed)
         and not (old @setback is some(setback) and now.steady < setback.retry_at))
   }
 
   // A capture goes on exactly while more than its closing time is left, unless a signal has come.
   claim if old @phase is :capturing(_, _) and @phase is not :idle {
-    if @exit_signal is none and is_allowed_throughout(@plan, now.second, now.second + closing + 1) {
+    if may_go_on and is_allowed_throughout(@plan, now.second, now.second + closing + 1) {
       @phase is :capturing(_, _) and not Capture.ask_to_close called
     } else {
       Capture.ask_to_close called
@@ -148,11 +149,11 @@ fn Runner.step(edit self, now: Reading) {
   claim @last_step == now
 
   // It moves on to a new night as soon as it's idle, and keeps nothing from the last one.
-  claim if old @phase is :idle and @exit_signal is none {
-    @plan.night == @station.night_at(now.second)
-  }
+  claim if old @phase is :idle and may_go_on { @plan.night == @station.night_at(now.second) }
 
-  claim if @plan.night != (old @plan).night { @setback is none and not @has_recorded_plan }
+  claim if @plan != old @plan {
+    @plan == plan.for_night(@station, @plan.night) and @setback is none and not @has_recorded_plan
+  }
 
   // It never starts a second command, or loses track of one that may still be running.
   claim (Capture.ending called) == (old @phase is not :idle)

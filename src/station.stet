@@ -83,7 +83,11 @@ pub spec fn Station.is_blacked_out(self, second: Int) -> Bool {
   any rule in @blackouts { blackout.holds_at(rule.period, @zone, second) }
 }
 
-pub fn Station.night_at(self, second: Second) -> Date { night.containing(second, @solar_offset) }
+pub fn Station.night_at(self, second: Second) -> Date {
+  claim @noon_to_noon(result).has(second)
+
+  night.containing(second, @solar_offset)
+}
 
 pub fn Station.night_before(self, date: Date) -> Date { @night_at(@noon_to_noon(date).from - 1) }
 

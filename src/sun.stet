@@ -47,6 +47,7 @@ pub spec fn Sky.was_lately(self, dark: Bool, second: Int) -> Bool {
 // midnight sun, the polar night or the poles themselves.
 pub fn Sky.dark_spans(self, within: Span) -> List<Span> {
   claim every span in result { within.from <= span.from < span.to <= within.to }
+  claim every span in result { @is_dark(span.from) }
   claim every i in 1..result.size { result[i - 1].to <= result[i].from }
 
   // The scan can only miss a spell of light or darkness that's shorter than a minute.
@@ -55,6 +56,7 @@ pub fn Sky.dark_spans(self, within: Span) -> List<Span> {
   var spans = List<Span>(), dusk = within.from, was_dark = @is_dark(within.from)
   for from in within.from..within.to by scan_step {
     invariant within.from <= dusk <= from and was_dark == @is_dark(from)
+    invariant if was_dark { @is_dark(dusk) }
     invariant every span in spans {
       within.from <= span.from < span.to <= if was_dark { dusk } else { from }
     }
