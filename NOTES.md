@@ -26,12 +26,13 @@
 - If the sun comes too high between a night's first darkness and its last, as it can near the poles,
   that's shown as a blackout.
 - Any exit that wasn't asked for leads to a restart, even with code 0. The pause before it starts at 5
-  seconds and doubles up to 5 minutes. It starts over after a run of a minute, or a planned stop.
+  seconds and doubles up to 5 minutes. It starts over after a run of a minute or a planned stop, and
+  on each new night.
 - What the command started counts as part of it. If it exits and leaves processes behind, they're
   stopped before the restart, and count as covering until they're gone. With `closing_seconds` over 60,
   they first get that long to end by themselves.
-- The command always gets its whole closing time, even if a sleep or a change of the clock makes that
-  run into dawn or a blackout.
+- The command always gets its whole closing time, even if a sleep, a hold-up or a change of the clock
+  makes that run into dawn or a blackout.
 - If whiledark is killed, the command is asked to stop, and `run` is refused until it has.
 - The journal is written once a minute, so a power cut or a kill can turn up to a minute of capture
   into a gap. If it can't be written, capture goes on, and the records wait in memory.
