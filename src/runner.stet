@@ -126,7 +126,8 @@ fn Runner.step(edit self, now: Reading) {
     }
   }
 
-  // It's killed once the whole of that time has passed, and no sooner.
+  // It's only asked once. It's killed when the whole of that time has passed, and no sooner.
+  claim Capture.ask_to_close.calls.size <= if old @phase is :capturing(_, _) { 1 } else { 0 }
   claim (Capture.kill called)
     == (old @phase is :closing(_, kill_at)
       and now.steady >= kill_at
