@@ -605,6 +605,18 @@ test "time during which whiledark is paused isn't counted as covered" {
   })
 }
 
+test "a short hold-up doesn't make a blackout or daylight seem to last longer" {
+  (from, allowed, until) =
+    each(("23:01:50", "23:02:00", "23:02:10"), ("18:51:49", "18:51:59", "18:52:09"))
+  with_camera(floodlights, () => {
+    _ = start_at(tonight(from) - 5s)
+    wait_until(from)
+    main_host().pause(20s)
+    wait(3m)
+    expect gaps().has("{allowed} {until} {Activity.starting.describe()}")
+  })
+}
+
 test "the report is saved within a minute of dawn" {
   with_camera("", () => {
     _ = start_at(tonight("05:24:00"))
