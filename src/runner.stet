@@ -147,6 +147,13 @@ fn Runner.step(edit self, now: Reading) {
     }
   }
 
+  // Time is only put down to daylight or a blackout if the plan allowed no capture in any of it.
+  claim before Recorder.add(_, _, entry) {
+    if entry.activity is :daylight | :blackout(_) {
+      every second in entry.span.from..entry.span.to { not schedule.is_allowed(old @plan, second) }
+    }
+  }
+
   claim @last_step == now
 
   // It moves on to a new night as soon as it's idle, and keeps nothing from the last one.

@@ -58,6 +58,8 @@ pub fn decide(plan: Plan, timing: Timing, now: Second) -> Decision {
       and not is_allowed(plan, stop_at + timing.closing)
   }
 
+  claim (result is :wait(:daylight | :blackout)) == not is_allowed(plan, now)
+
   // The harms: a launch on a date with no darkness, or during a blackout.
   claim if plan.window is none { result is :wait(_) }
   claim if plan.blackouts.any(blackout => blackout.span.has(now)) { result is :wait(_) }
