@@ -267,15 +267,26 @@ fn Runner.record_rest_of_night(edit self, activity: Activity) {
 
 fn Runner.record_until(edit self, now: Reading) {
   from = @last_step.second
-  activity = clocks.lapse(@last_step, now) else @activity_at(from)
+  lapse = clocks.lapse(@last_step, now)
   @last_step = now
   if now.second <= from { return }
 
-  entry = Entry { span: Span { from, to: now.second }, activity }
+  if lapse is none and @phase is :idle {
+    // A late step may have passed dusk or the end of a blackout, so each second gets its own cause.
+    for second in from..now.second {
+      @record_past(Span { from: second, to: second + 1 }, @activity_at(second))
+    }
+  } else {
+    @record_past(Span { from, to: now.second }, lapse else @activity_at(from))
+  }
+}
+
+fn Runner.record_past(edit self, span: Span, activity: Activity) {
+  entry = Entry { span, activity }
   @record(entry)
 
   // The next night may have begun before its plan could be taken up.
-  night = @station.night_at(now.second)
+  night = @station.night_at(span.to)
   if night != @plan.night and activity is not :daylight { @recorder.add(night, entry) }
 }
 
@@ -284,6 +295,11 @@ fn Runner.record(edit self, entry: Entry) {
 }
 
 fn Runner.activity_at(self, second: Second) -> Activity {
+  claim (result is :capturing) == (@phase is :capturing(_, _))
+  claim if result is :daylight | :blackout(_) {
+    @phase is :idle and not schedule.is_allowed(@plan, second)
+  }
+
   if @phase is :capturing(_, _) { return :capturing }
   if @exit_signal is some(signal) { return :stopped(signal.number) }
   if @phase is :closing(_, _) { return :closing }
