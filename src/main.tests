@@ -595,6 +595,21 @@ test "a clock that's set back into a blackout stops the capture, and nothing is 
   })
 }
 
+test "a reboot with a clock that's behind doesn't erase the night's earlier causes" {
+  behind = each(30m, 24h * 365 * 57)  // A board with no battery has the last saved time, or 1970.
+  with_camera("", () => {
+    Exec.register_once("camera", exits_after(10, 3))
+    _ = start_at(tonight("22:00:00"))
+    wait_until("22:01:30")
+    power_loss()
+    _ = start_at(tonight("22:10:00") - behind)
+    wait(5s)
+    move_clock(behind)
+    wait_until("22:13:00")
+    expect gaps().has("22:00:09 22:00:15 the command exited with code 3; waiting to restart")
+  })
+}
+
 test "time during which whiledark is paused isn't counted as covered" {
   with_camera("", () => {
     _ = start_at(tonight("22:00:00"))
