@@ -43,3 +43,21 @@ test "each second gets the cause that a plain search finds" (drawn: List<(Early,
     expect before.span.to < after.span.from or before.activity != after.activity
   }
 }
+
+// These are what a run writes about time that it didn't watch, which a wrong clock can put
+// anywhere.
+test "a cause that was seen is never lost to a record of unwatched time" (
+  earlier: List<(Early, Early, Activity)>,
+  later: List<(Early, Early, Early)>,
+) {
+  kinds: List<Activity> = [:interrupted, :stopped(15), :clock_jumped]
+  before = earlier.map(((a, b, activity)) => entry(min(a, b), max(a, b), activity))
+  added = later.map(((a, b, kind)) => entry(min(a, b), max(a, b), kinds[kind % kinds.size]))
+
+  after = of(window, before + added)
+  for gap in of(window, before).gaps {
+    if gap.activity is not :interrupted | :stopped(_) | :clock_jumped | :not_running {
+      expect after.gaps.has(gap)
+    }
+  }
+}
