@@ -40,6 +40,8 @@
 - The journal is also written 30 seconds before each planned stop, so that only a write that takes
   longer than that can make the stop late.
 - A second that's captured twice, after the clock was set back, counts once.
+- A cause that whiledark saw is never replaced by a stop, a power cut or a jump of the clock, as it
+  could be after a reboot with a clock that's behind.
 - Missed time during a blackout is put down to the blackout, whatever else went wrong.
 - A report uses the last settings that `run` started with before that night's dawn. If `run` never saw
   the night, it uses today's.

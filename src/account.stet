@@ -15,7 +15,8 @@ pub spec fn is_in_gap(gaps: [Entry], second: Int) -> Bool {
 }
 
 // Entries may overlap and come in any order. A second is covered if any of them says so, since
-// nothing that happens later can undo a capture. Otherwise the last entry for it gives the cause.
+// nothing that happens later can undo a capture. Otherwise the last entry for it gives the cause,
+// though one that's only presumed never replaces one that was seen.
 pub fn of(window: Window, entries: [Entry]) -> Account {
   claim result.covered + result.gaps.sum(gap => gap.span.seconds()) == window.seconds()
   claim result.covered
@@ -77,7 +78,7 @@ fn overlay(edit sources: [Size?], from: Size, to: Size, entries: [Entry], index:
   require from <= to <= sources.size
   claim every at, source in sources {
     source
-      == if from <= at < to and not is_capture(entries, (old sources)[at]) {
+      == if from <= at < to and replaces(entries, index, (old sources)[at]) {
         index
       } else {
         (old sources)[at]
@@ -85,8 +86,16 @@ fn overlay(edit sources: [Size?], from: Size, to: Size, entries: [Entry], index:
   }
 
   for at in from..to {
-    if not is_capture(entries, sources[at]) { sources[at] = index }
+    if replaces(entries, index, sources[at]) { sources[at] = index }
   }
+}
+
+fn replaces(entries: [Entry], index: Size, source: Size?) -> Bool {
+  not is_capture(entries, source) and (is_seen(entries, index) or not is_seen(entries, source))
+}
+
+fn is_seen(entries: [Entry], source: Size?) -> Bool {
+  source is some(index) and entries.get(index) is some(entry) and not entry.activity.is_presumed()
 }
 
 fn is_capture(entries: [Entry], source: Size?) -> Bool {

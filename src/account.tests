@@ -24,7 +24,7 @@ test "a second that was captured twice, after the clock was set back, counts onc
 type Early = Int where 0 <= it <= 60
 
 test "each second gets the cause that a plain search finds" (drawn: List<(Early, Early, Early)>) {
-  kinds: List<Activity> = [:capturing, :closing, :stopped(2), :stopped(15)]
+  kinds: List<Activity> = [:capturing, :closing, :stalled, :stopped(2), :stopped(15)]
   entries = drawn.map(((a, b, kind)) => entry(min(a, b), max(a, b), kinds[kind % kinds.size]))
   account = of(window, entries)
 
@@ -34,7 +34,8 @@ test "each second gets the cause that a plain search finds" (drawn: List<(Early,
     if said.has(:capturing) {
       expect found.is_empty()
     } else {
-      expect found == [said.last() else :not_running]
+      seen = said.filter(activity => activity is not :stopped(_))
+      expect found == [seen.last() else said.last() else :not_running]
     }
   }
 

@@ -24,6 +24,10 @@ pub Activity is Json
 
 pub data Entry is Json { span: Span, activity: Activity }
 
+// Whether it's also written for time that whiledark didn't watch: in advance for the rest of a
+// night, or afterward for what the clock skipped.
+pub fn Activity.is_presumed(self) -> Bool { self is :interrupted | :stopped(_) | :clock_jumped }
+
 pub fn Activity.describe(self) -> Text {
   match self {
     :capturing => "capturing"
