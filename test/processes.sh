@@ -107,6 +107,18 @@ grep -q 'is using this station' refusal
 wait_for events_are killed "started closed"
 wait_for flock -n killed/nights/lock true
 
+echo "Clearing out the files in nights/ doesn't let a second capture start."
+station cleared '"closing_seconds": 30'
+start cleared ./listener cleared
+wait_for events_are cleared started
+rm cleared/nights/*
+status=0
+timeout 20 "$PROGRAM" run cleared -- ./listener cleared 2> refusal || status=$?
+test $status = 1
+grep -q 'is using this station' refusal
+stop
+events_are cleared "started TERM closed"
+
 echo "With SIGINT as the stop signal, that's all that the command gets, even if whiledark is killed."
 for signal in TERM KILL; do
   station $signal '"closing_seconds": 30, "stop_signal": "SIGINT"'
