@@ -34,6 +34,8 @@
 - The command always gets its whole closing time, even if a sleep, a hold-up or a change of the clock
   makes that run into dawn or a blackout.
 - If whiledark is killed, the command is asked to stop, and `run` is refused until it has.
+- The files in nights/ may be deleted during a run. Moving or deleting the folder itself loses the lock
+  that refuses a second `run`.
 - The journal is written once a minute, so a power cut or a kill can turn up to a minute of capture
   into a gap. If it can't be written, capture goes on, and the records wait in memory.
 - If whiledark is held up for over 30 seconds, that time is a gap, even if the command kept running.

@@ -20,7 +20,7 @@ pub StopSignal is Json { casing = :upper }
 
 // `lock` is the station's. The command's processes hold it too, so that if whiledark is killed, no
 // other can start a second capture while they're still closing their files.
-pub data Launcher { command: Command, stop_signal: StopSignal, closing: Seconds, lock: io.File }
+pub data Launcher { command: Command, stop_signal: StopSignal, closing: Seconds, lock: io.Lock }
 
 pub type Capture { child: exec.Child, stop_signal: StopSignal }
 
@@ -35,7 +35,7 @@ pub fn Launcher.launch(self, plan: Plan, now: Second, stop_at: Second) -> Captur
       and grace == Duration.from_seconds(@closing)
   }
 
-  lock = match Exec.from_file(@lock.handle, 0) {
+  lock = match Exec.from_file(@lock.file, 0) {
     :ok(shared_lock) => shared_lock
     :failed(reason) => fail Ending.not_started("{reason}")
   }

@@ -76,10 +76,13 @@ fn run_nightly(nights: Path, site: Station, command: Command) -> u8 {
     return io.report(2, "whiledark: can't run the command: {e}")
   }
 
-  // The system releases the lock however its holders end, so it's never left stale.
+  // The system releases a lock however its holders end, so it's never left stale. The folder's
+  // outlasts a clearing out of its files. The file's shows at once that they can be written.
   io.make_folders(nights)
-  lock = io.open_to_write("{nights}/lock")
-  lock.lock(wait: 0s) catch io.Error { reason: :busy, .. } {
+  (lock, _file_lock) = (
+    io.lock("{nights}/", 0s),
+    io.lock("{nights}/lock", 0s),
+  ) catch io.Error { reason: :busy, .. } {
     return io.report(1, "whiledark: another whiledark, or its command, is using this station")
   }
 

@@ -105,7 +105,7 @@ timeout 20 "$PROGRAM" run killed -- ./tidy killed 0 2> refusal || status=$?
 test $status = 1
 grep -q 'is using this station' refusal
 wait_for events_are killed "started closed"
-wait_for flock -n killed/nights/lock true
+wait_for flock -n killed/nights true
 
 echo "Clearing out the files in nights/ doesn't let a second capture start."
 station cleared '"closing_seconds": 30'
@@ -126,7 +126,7 @@ for signal in TERM KILL; do
   wait_for events_are $signal started
   kill -$signal $whiledark
   wait $whiledark || true
-  wait_for flock -n $signal/nights/lock true
+  wait_for flock -n $signal/nights true
   events_are $signal "started INT closed"
 done
 
