@@ -517,6 +517,26 @@ test "a slow disk doesn't make the stop late" {
   })
 }
 
+test "a disk that hangs holds up no stop or start, and the journal catches up" {
+  with_camera(floodlights, () => {
+    _ = start_at(tonight("22:53:00"))
+    wait_until("22:55:30")
+    set_disk_fault(:stalled("cam/nights"))
+    wait_until("22:59:00")
+    expect Exec.signals == [:term]
+    wait_until("23:02:00")
+    expect Exec.calls.size == 2
+    wait_until("23:03:00")
+    set_disk_fault(:ok)
+    wait_until("23:05:00")
+    expect gaps().size == 4
+      and gaps()[1..3] == [
+        "22:59:00 23:00:00 time kept for closing files",
+        "23:00:00 23:02:00 blackout (floodlights)",
+      ]
+  })
+}
+
 test "settings that are changed after dawn don't alter the night" {
   with_camera("", () => {
     first = start_at(tonight("05:24:00"))
