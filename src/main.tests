@@ -537,6 +537,18 @@ test "a disk that hangs holds up no stop or start, and the journal catches up" {
   })
 }
 
+test "an earlier night's journal or report that hangs holds up no stop" {
+  name = each("2027-02-28.jsonl", "2027-02-28.txt")
+  with_camera(floodlights, () => {
+    write_file("cam/nights/2027-02-28.jsonl", "")
+    write_file("cam/nights/2027-02-28.txt", "")
+    set_disk_fault(:stalled("cam/nights/{name}"))
+    _ = start_at(tonight("22:53:00"))
+    wait_until("22:59:00")
+    expect Exec.signals == [:term]
+  })
+}
+
 test "settings that are changed after dawn don't alter the night" {
   with_camera("", () => {
     first = start_at(tonight("05:24:00"))
@@ -847,12 +859,14 @@ type Time = Int where 0 <= it < until_dawn
 type Length = Int where 1 <= it <= 70
 data Run { seconds: Length, is_failure: Bool, ignores_signals: Bool }
 
-// Once `runs` are used up, the command keeps going until it's stopped.
+// Once `runs` are used up, the command keeps going until it's stopped. A disk that hangs
+// does so until dawn, and should change nothing.
 data Night {
   shortest_run: Length,
   closing: Length,
   blackouts: List<(Time, Length)>,
   runs: List<Run>,
+  disk_hangs_at: Time?,
 } where blackouts.size <= 3 and runs.size <= 6
 
 data Outcome { starts: List<Int> = [], stops: List<Int> = [], covered: List<Int> = [] }
@@ -922,10 +936,12 @@ test "starts, stops and the report agree with a plain model" (night: Night) {
     var seen = Outcome {}
     for time in 0..=until_dawn {
       wait_past(modeled(time))
+      if night.disk_hangs_at == time { set_disk_fault(:stalled("cam/nights"), optional: true) }
       while seen.starts.size < Exec.calls.size { seen.starts.push(time) }
       while seen.stops.size < Exec.signals.count(kind => kind == :term) { seen.stops.push(time) }
     }
 
+    set_disk_fault(:ok)
     wait(71s)
     expect read_file("cam/nights/2027-03-01.txt") == run_command("report cam").stdout
 
