@@ -39,8 +39,8 @@
 - The journal is written once a minute, so a power cut or a kill can turn up to a minute of capture
   into a gap. If it can't be written, capture goes on, and the records wait in memory.
 - If whiledark is held up for over 30 seconds, that time is a gap, even if the command kept running.
-- The journal is also written 30 seconds before each planned stop, so that only a write that takes
-  longer than that can make the stop late.
+- A disk that's slow or hangs doesn't hold up capture. If whiledark is told to exit, it stops the
+  command and then waits for that disk.
 - A second that's captured twice, after the clock was set back, counts once.
 - A cause that whiledark saw is never replaced by a stop, a power cut or a jump of the clock, as it
   could be after a reboot with a clock that's behind.

@@ -1,12 +1,13 @@
 // The loop that starts and stops the command. It looks at the clock once a second and decides
 // afresh, so a clock that's set or a machine that sleeps can't leave it acting on an old decision.
+import queue
 import sockets
+import tasks
 import unix
 import ./activity { Activity, Entry }
 import ./capture { Capture, Launcher }
 import ./clocks { Reading }
 import ./ending { Ending }
-import ./journal
 import ./log
 import ./plan { Plan }
 import ./recorder { Recorder }
@@ -14,6 +15,7 @@ import ./schedule { Seconds, is_allowed_throughout }
 import ./span { Second, Span }
 import ./station { Station }
 import ./wording
+import ./writer { Batch, Inbox, inbox }
 
 type Phase =
   | idle
@@ -48,12 +50,16 @@ pub fn run(site: Station, take launcher: Launcher, nights: Path) -> unix.SignalK
   var runner = Runner {
     station: site,
     launcher,
-    recorder: Recorder.new(nights),
+    recorder: Recorder {},
     plan: tonight,
     last_step: now,
   }
 
-  sockets.receive_signals([:term, :int, :hup], signals => runner.run_until_signal(signals))
+  with Inbox = queue.Queue<Batch>.new(1) {
+    sockets.receive_signals([:term, :int, :hup], signals => {
+      tasks.all(() => runner.run_until_signal(signals), () => writer.run(nights, site)).0
+    })
+  }
 }
 
 fn Runner.run_until_signal(edit self, signals: sockets.SignalQueue) -> unix.SignalKind {
@@ -65,22 +71,16 @@ fn Runner.run_until_signal(edit self, signals: sockets.SignalQueue) -> unix.Sign
     @step(clocks.read())
     if @phase is :idle and @exit_signal is some(signal) {
       @record_rest_of_night(:stopped(signal.number))
-      @write_files()
+      _ = queue.put(inbox, @batch())
+      queue.close(inbox)
       return signal
     }
 
-    if @recorder.is_due() or @is_last_chance_to_write() { @write_files() }
+    // While the writer is held up, the records stay here.
+    if queue.try_put(inbox, @batch()) { @recorder = Recorder {} }
     received = signals.next(wait: @time_to_next_step())
     @exit_signal = @exit_signal else received
   }
-}
-
-// A slow write would hold up a stop that's about to fall due. Writing half a minute before each
-// stop gets one out of the way, and puts the next well after it.
-fn Runner.is_last_chance_to_write(self) -> Bool {
-  ahead = @last_step.second + journal.write_interval / 2
-  schedule.must_stop(@plan, @station.timing, ahead)
-    and not schedule.must_stop(@plan, @station.timing, ahead - 1)
 }
 
 fn Runner.time_to_next_step(self) -> Duration {
@@ -319,7 +319,8 @@ fn Runner.activity_at(self, second: Second) -> Activity {
   }
 }
 
-fn Runner.write_files(edit self) {
+fn Runner.batch(self) -> Batch {
   is_over = @plan.is_over(@station, @last_step.second)
-  @recorder.write(@station, if is_over { @plan.night } else { @station.night_before(@plan.night) })
+  finished = if is_over { @plan.night } else { @station.night_before(@plan.night) }
+  Batch { news: @recorder, finished }
 }
