@@ -143,6 +143,22 @@ exec 8>&-
 wait $whiledark || true
 grep -q "couldn't write the journal" locked/log
 
+echo "A log that nobody is reading holds up neither a start, a stop nor the exit."
+from=$(( $(date +%s) + 12 ))
+station unread "\"closing_seconds\": 4, \"blackouts\": [
+  {\"from\": \"$(utc $from)\", \"to\": \"$(utc $((from + 2)))\"}]"
+mkfifo unread/pipe
+exec 8<> unread/pipe
+"$PROGRAM" run unread -- sh -c 'yes & exec ./listener unread 2> /dev/null' \
+  > unread/pipe 2>&1 8>&- &
+whiledark=$!
+wait_for events_are unread "started TERM closed started"
+kill -TERM $whiledark
+wait_for events_are unread "started TERM closed started TERM closed"
+wait_for flock -n unread/nights true
+wait $whiledark || true
+exec 8>&-
+
 echo "A command that crashes is restarted, under the same night's name."
 station crash '"closing_seconds": 1'
 start crash sh -c 'echo $WHILEDARK_NIGHT >> crash/events; kill -SEGV $$'
