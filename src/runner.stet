@@ -63,8 +63,9 @@ pub fn run(site: Station, take launcher: Launcher, nights: Path) -> unix.SignalK
 }
 
 fn Runner.run_until_signal(edit self, signals: sockets.SignalQueue) -> unix.SignalKind {
-  // A call on a file can hang, and the command would then run on through dawn or a blackout.
+  // A file or the log can hang, and the command would then run on through dawn or a blackout.
   claim never uses files except [Launcher.launch]
+  claim never uses Log
 
   @begin_night()
   loop {
