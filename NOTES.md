@@ -41,6 +41,7 @@
 - If whiledark is held up for over 30 seconds, that time is a gap, even if the command kept running.
 - A disk that's slow or hangs doesn't hold up capture. If whiledark is told to exit, it stops the
   command and then waits for that disk.
+- Nor does a log that isn't being read. Up to 1,000 lines wait for it, and they get a second at exit.
 - A second that's captured twice, after the clock was set back, counts once.
 - A cause that whiledark saw is never replaced by a stop, a power cut or a jump of the clock, as it
   could be after a reboot with a clock that's behind.

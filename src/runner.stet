@@ -8,7 +8,7 @@ import ./activity { Activity, Entry }
 import ./capture { Capture, Launcher }
 import ./clocks { Reading }
 import ./ending { Ending }
-import ./log
+import ./log { Lines }
 import ./plan { Plan }
 import ./recorder { Recorder }
 import ./schedule { Seconds, is_allowed_throughout }
@@ -55,9 +55,11 @@ pub fn run(site: Station, take launcher: Launcher, nights: Path) -> unix.SignalK
     last_step: now,
   }
 
-  with Inbox = queue.Queue<Batch>.new(1) {
+  with Inbox = queue.Queue<Batch>.new(1), Lines = queue.Queue<Text>.new(log.backlog) {
     sockets.receive_signals([:term, :int, :hup], signals => {
-      tasks.all(() => runner.run_until_signal(signals), () => writer.run(nights, site)).0
+      log.printing(() => {
+        tasks.all(() => runner.run_until_signal(signals), () => writer.run(nights, site)).0
+      })
     })
   }
 }
@@ -104,8 +106,6 @@ fn Runner.begin_night(edit self) {
   log.line(wording.headline(@plan, @station.zone))
 }
 
-// A step that starts the command writes nothing first, not even to the log, so a slow disk can't
-// come between reading the clock and acting on it.
 fn Runner.step(edit self, now: Reading) {
   spec closing = (old @station).timing.closing
   spec needed = (old @station).timing.shortest_run + closing
