@@ -701,6 +701,25 @@ test "after days without power, each missed night gets its report" {
   })
 }
 
+const never_dark = `{"latitude": 51.48, "longitude": 0, "sun_below_horizon": 81}`
+
+test "a report that was saved too soon is put right after days without power" {
+  with_camera("", () => {
+    write_file("cam/nights/2027-02-28.jsonl", "")
+    write_file("cam/station.json", never_dark)
+    mistaken = start_at(tonight("00:30:00"))
+    wait(5s)
+    stop(mistaken)
+    write_file("cam/station.json", "\{{greenwich}}")
+    _ = start_at(tonight("00:40:00"))
+    wait_until("00:42:30")
+    power_loss()
+    _ = start_at(tonight("09:00:00") + 24h)
+    wait(5s)
+    expect read_file("cam/nights/2027-03-01.txt") is some(text) and text.contains("Covered: 2m 00s")
+  })
+}
+
 test "a report waits for a full disk, and is then complete" {
   with_camera("", () => {
     _ = start_at(tonight("05:24:00"))
