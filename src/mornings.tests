@@ -15,3 +15,17 @@ test "nights without a report are made up, with or without a journal" {
 }
 
 expect due_on_9_january(["1969-12-31.jsonl"]).size == 31
+
+type Day = Int where 1 <= it <= 12
+
+fn named(day: Day, ending: Str) -> Text { "2027-01-{day.zero_pad(2)}{ending}" }
+
+test "the last night that was recorded is always reported again" (
+  journals: List<Day>,
+  reports: List<Day>,
+) {
+  names = journals.map(day => named(day, ".jsonl")) + reports.map(day => named(day, ".txt"))
+  if journals.filter(day => day <= 9).max() is some(last) {
+    expect due_on_9_january(names).has(named(last, ""))
+  }
+}
