@@ -49,6 +49,7 @@
 - A report uses the last settings that `run` started with before that night's dawn. If `run` never saw
   the night, it uses today's.
 - A report is saved within a minute of dawn, or of solar midnight if there's no darkness. Missing ones
-  are made up for the last 30 nights, back to the station's first journal.
+  are made up for the last 30 nights, back to the station's first journal. The report for the last night
+  with a journal is saved again each time that `run` starts.
 - `report` on a night that's under way shows the rest of it, and the last 70 seconds or so, as a gap
   that's still to come.

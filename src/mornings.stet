@@ -10,13 +10,15 @@ import ./station { Station }
 const nights_to_look_back = 30
 
 // Returns the nights whose reports are due, now that `latest` is over. That one always is, and so
-// is any recent night without a report, as when the machine was off at dawn. Nights from before the
-// station's first journal are left out.
+// is any recent night without a report, as when the machine was off at dawn. So is the last one
+// with a journal, which may have grown since its report was saved. Nights from before the station's
+// first journal are left out.
 pub fn due(file_names: [Text], latest: Date) -> List<Date> {
-  first = file_names.filter_map(journal.night_of).min_by(night => night) else return []
+  recorded = file_names.filter_map(journal.night_of).filter(night => night <= latest).sorted()
+  (some(first), some(last)) = (recorded.first(), recorded.last()) else return []
   recent = latest.plus_days(-nights_to_look_back) else first
   recent.through(latest).filter(night => {
-    night >= first and (night == latest or not file_names.has(file_name(night)))
+    night >= first and (night == latest or night == last or not file_names.has(file_name(night)))
   })
 }
 
