@@ -9,6 +9,18 @@
   capture has to stop there.
 - **What does a blackout mean when the clocks change?** Here it holds whenever the local clock shows
   a time inside it. So it holds twice in a repeated hour, and not at all in a skipped one.
+- **Should processes that a crashed command leaves behind count as covering?** Here they do. With
+  `closing_seconds` at 80, `sh -c 'sleep 300 & exit 1'` is reported as covering 80 seconds of every 86.
+  They could be stopped at once, but a script's camera would then get a second signal a minute into
+  a planned stop.
+- **Should a command that's paused count as covering?** Here one that got SIGSTOP does, like one that
+  has frozen. To tell, whiledark would need a sign of life, such as a file that keeps growing.
+- **Should `run` wait until the clock is synchronized?** Here it believes the clock at once. A board that
+  boots by day with last night's time captures in daylight until that's corrected, and counts it as
+  covered. Waiting would cost a station with no network all of its capture.
+- **Does it have to survive a SIGKILL of its helper, stet-exec?** Here it doesn't, which breaks rule 7:
+  a script's camera runs on, and a second is started. whiledark could adopt such orphans, but might then
+  stop processes that aren't the command's, and that wouldn't help if both were killed.
 
 ## Rules that must always hold
 1. Capture never starts during a blackout, in daylight, or on a date with no darkness.
@@ -34,8 +46,8 @@
 - The command always gets its whole closing time, even if a sleep, a hold-up or a change of the clock
   makes that run into dawn or a blackout.
 - If whiledark is killed, the command is asked to stop, and `run` is refused until it has.
-- The files in nights/ may be deleted during a run. Moving or deleting the folder itself loses the lock
-  that refuses a second `run`.
+- A second `run` is refused even if the files in nights/ have been deleted, but not if that folder itself
+  has been moved or deleted.
 - The journal is written once a minute, so a power cut or a kill can turn up to a minute of capture
   into a gap. If it can't be written, capture goes on, and the records wait in memory.
 - If whiledark is held up for over 30 seconds, that time is a gap, even if the command kept running.
@@ -46,8 +58,9 @@
 - A cause that whiledark saw is never replaced by a stop, a power cut or a jump of the clock, as it
   could be after a reboot with a clock that's behind.
 - Missed time during a blackout is put down to the blackout, whatever else went wrong.
-- A report uses the last settings that `run` started with before that night's dawn. If `run` never saw
-  the night, it uses today's.
+- A report uses the last settings that `run` started with before the dawn that those settings give.
+  If `run` never saw the night, it uses today's.
+- A night that the machine slept through from noon to noon is put down to whiledark not running.
 - A report is saved within a minute of dawn, or of solar midnight if there's no darkness. Missing ones
   are made up for the last 30 nights, back to the station's first journal. The report for the last night
   with a journal is saved again each time that `run` starts.
