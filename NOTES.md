@@ -1,23 +1,10 @@
 # Notes
 
 ## Open questions
-- **Is a blackout part of the window?** The spec subtracts blackouts, and also wants every missed
-  minute explained. Here the window is all of dusk to dawn, and a blackout is one cause of a gap.
-  The report also gives the coverage of the time outside blackouts.
-- **Does "enough night remains" apply to a night's first start too?** Here it does, so that
-  restarting whiledark can't get round it. What remains is counted up to the next blackout, since
-  capture has to stop there.
-- **What does a blackout mean when the clocks change?** Here it holds whenever the local clock shows
-  a time inside it. So it holds twice in a repeated hour, and not at all in a skipped one.
 - **Should processes that a crashed command leaves behind count as covering?** Here they do. With
   `closing_seconds` at 80, `sh -c 'sleep 300 & exit 1'` is reported as covering 80 seconds of every 86.
   They could be stopped at once, but a script's camera would then get a second signal a minute into
   a planned stop.
-- **Should a command that's paused count as covering?** Here one that got SIGSTOP does, like one that
-  has frozen. To tell, whiledark would need a sign of life, such as a file that keeps growing.
-- **Should `run` wait until the clock is synchronized?** Here it believes the clock at once. A board that
-  boots by day with last night's time captures in daylight until that's corrected, and counts it as
-  covered. Waiting would cost a station with no network all of its capture.
 - **Does it have to survive a SIGKILL of its helper, stet-exec?** Here it doesn't, which breaks rule 7:
   a script's camera runs on, and a second is started. whiledark could adopt such orphans, but might then
   stop processes that aren't the command's, and that wouldn't help if both were killed.
@@ -35,6 +22,13 @@
 - A night runs from one mean solar noon to the next. In the polar night, capture closes before that
   noon and starts again after it, under the new night's name.
 - Dusk and dawn go by the sun's center, with no allowance for refraction or the station's height.
+- The window is all of dusk to dawn, and a blackout is an explained gap inside it. The report also gives
+  the coverage of the time outside blackouts.
+- A blackout holds whenever the local clock shows a time inside it. So it holds twice in a repeated hour,
+  and not at all in a skipped one.
+- "Enough night" applies to a night's first start too. What remains is counted up to the next blackout.
+- The clock is believed at once, even before it's synchronized.
+- A command that's paused, as by SIGSTOP, counts as running.
 - If the sun comes too high between a night's first darkness and its last, as it can near the poles,
   that's shown as a blackout.
 - Any exit that wasn't asked for leads to a restart, even with code 0. The pause before it starts at 5
