@@ -1,5 +1,5 @@
 // These tests run the real main on a simulated machine, whose date is 1 March 2027 at 09:00 UTC.
-import exec { Script }
+import exec { Orphan, Script }
 import sim
 import unix
 import server/scenarios {
@@ -282,6 +282,29 @@ test "a command that fails is restarted, until too little of the night is left" 
       "05:24:39 05:24:45 the command exited with code 3; waiting to restart",
       "05:26:24 05:31:42 the command exited with code 3; too little time left to restart",
     ]
+  })
+}
+
+// When stet-exec is killed, the command ends, and its camera falls to whiledark. So this is called
+// just as a script ends.
+fn let_camera_loose(ignores_signals: Bool) {
+  Exec.orphans.push(Orphan { pid: 77, is_running: true, ignores_signals })
+}
+
+fn is_camera_loose() -> Bool { Exec.orphans.any(orphan => orphan.is_running) }
+
+test "a camera that gets loose is asked to stop, and is killed before the next one starts" {
+  with_camera("", () => {
+    Exec.register_once("camera", exits_after(10, 3))
+    _ = start_at(tonight("22:00:00"))
+    wait_until("22:00:09")
+    let_camera_loose(ignores_signals: true)
+    wait_until("22:01:09")
+    expect Exec.calls.size == 1 and Exec.signals == [:term] and is_camera_loose()
+    wait_until("22:01:11")
+    expect Exec.calls.size == 2 and not is_camera_loose()
+    wait_until("22:03:00")
+    expect gaps()[1] == "22:00:09 22:01:11 the command exited with code 3; waiting to restart"
   })
 }
 
