@@ -899,7 +899,21 @@ const until_dawn = 300
 
 type Time = Int where 0 <= it < until_dawn
 type Length = Int where 1 <= it <= 70
-data Run { seconds: Length, is_failure: Bool, ignores_signals: Bool }
+data Run { seconds: Length, is_failure: Bool, ignores_signals: Bool, leaves: Leftover }
+
+// What's still running when the command has ended, and for how many more seconds if it isn't
+// killed.
+type Leftover = nothing | loose(Length)
+
+fn Run.lingers(self) -> Int {
+  match @leaves {
+    :nothing => 0
+    :loose(seconds) => seconds
+  }
+}
+
+// It takes its time over a stop signal, or else ends at once and leaves nothing.
+fn Run.is_slow(self) -> Bool { @ignores_signals or @leaves is not :nothing }
 
 // Once `runs` are used up, the command keeps going until it's stopped. A disk that hangs
 // does so until dawn, and should change nothing.
@@ -911,7 +925,14 @@ data Night {
   disk_hangs_at: Time?,
 } where blackouts.size <= 3 and runs.size <= 6
 
-data Outcome { starts: List<Int> = [], stops: List<Int> = [], covered: List<Int> = [] }
+// `failed` has the seconds whose gap names an exit.
+data Outcome {
+  starts: List<Int> = [],
+  stops: List<Int> = [],
+  kills: List<Int> = [],
+  covered: List<Int> = [],
+  failed: List<Int> = [],
+}
 
 fn Night.room_at(self, time: Int) -> Int {
   var end = time
@@ -924,29 +945,47 @@ fn Night.room_at(self, time: Int) -> Int {
 
 fn Night.expected(self) -> Outcome {
   var outcome = Outcome {}, time = 0, pause = 0
+  var failed_at: Int? = none
   while time < until_dawn {
     if @room_at(time) < @shortest_run + @closing {
       time += 1
       continue
     }
 
+    if failed_at.take() is some(from) { outcome.failed.append(@allowed_between(from, time)) }
     stop_at = time + @room_at(time) - @closing
-    lasts = @runs.get(outcome.starts.size)?.seconds else until_dawn
+    run = @runs.get(outcome.starts.size)
+    ends_at = time + (run?.seconds else until_dawn)
+    gone_at = ends_at + (run?.lingers() else 0)
     outcome.starts.push(time)
 
     // The command is gone halfway through its last second, so that one isn't covered.
-    if time + lasts <= stop_at {
-      for second in time..time + lasts - 1 { outcome.covered.push(second) }
-      pause = if pause == 0 or lasts >= 60 { 5 } else { min(2 * pause, 300) }
-      time += lasts + pause
+    if ends_at <= stop_at {
+      for second in time..ends_at - 1 { outcome.covered.push(second) }
+      failed_at = ends_at - 1
+      pause = if pause == 0 or ends_at - time >= 60 { 5 } else { min(2 * pause, 300) }
+      time = ends_at + pause
+      if gone_at > ends_at {
+        outcome.stops.push(ends_at)
+        if gone_at > ends_at + @closing { outcome.kills.push(ends_at + @closing) }
+
+        // Seeing that all of it is gone takes a step.
+        time = max(time, min(gone_at, ends_at + @closing) + 1)
+      }
     } else {
       for second in time..stop_at { outcome.covered.push(second) }
       outcome.stops.push(stop_at)
       (time, pause) = (stop_at + @closing, 0)
+      if (run?.is_slow() else false) and gone_at > time { outcome.kills.push(time) }
     }
   }
 
+  if failed_at is some(from) { outcome.failed.append(@allowed_between(from, until_dawn)) }
   outcome
+}
+
+fn Night.allowed_between(self, from: Int, to: Int) -> List<Int> {
+  List.filled_by(max(to - from, 0), i => from + i).filter(time => @room_at(time) > 0)
 }
 
 fn modeled(time: Int) -> Moment {
@@ -966,32 +1005,64 @@ fn Night.settings(self) -> Text {
     """
 }
 
+// Makes the latest run leave something behind when it ends, and has that end in its turn. `age` is
+// the number of seconds since it started, plus a half.
+fn Run.play(self, age: Int) {
+  if @leaves is :loose(lingers) {
+    if age == @seconds - 1 { let_camera_loose(ignores_signals: true) }
+    if age == @seconds - 1 + lingers {
+      for edit orphan in Exec.orphans { orphan.is_running = false }
+    }
+  }
+}
+
+fn sent(kind: unix.SignalKind) -> Int { Exec.signals.count(one => one == kind) }
+
 test "starts, stops and the report agree with a plain model" (night: Night) {
   set_time_limit(120s)
   with_camera(night.settings(), () => {
     for run in night.runs {
       script = exits_after(run.seconds, if run.is_failure { 1 } else { 0 })
-      Exec.register_once("camera", Script { ..script, ignores_signals: run.ignores_signals })
+      Exec.register_once("camera", Script { ..script, ignores_signals: run.is_slow() })
     }
 
     _ = start_at(modeled(0))
-    var seen = Outcome {}
+    var seen = Outcome {}, kills = 0, is_killed = false
     for time in 0..=until_dawn {
       wait_past(modeled(time))
       if night.disk_hangs_at == time { set_disk_fault(:stalled("cam/nights"), optional: true) }
-      while seen.starts.size < Exec.calls.size { seen.starts.push(time) }
-      while seen.stops.size < Exec.signals.count(kind => kind == :term) { seen.stops.push(time) }
+      while seen.stops.size < sent(:term) { seen.stops.push(time) }
+      if kills < sent(:kill) {
+        seen.kills.push(time)
+        (kills, is_killed) = (sent(:kill), true)
+      }
+
+      while seen.starts.size < Exec.calls.size {
+        expect not is_camera_loose()
+        seen.starts.push(time)
+        is_killed = false
+      }
+
+      if not is_killed
+          and seen.starts.last() is some(started)
+          and night.runs.get(seen.starts.size - 1) is some(run) {
+        run.play(time - started)
+      }
     }
 
     set_disk_fault(:ok)
     wait(71s)
     expect read_file("cam/nights/2027-03-01.txt") == run_command("report cam").stdout
+    expect not is_camera_loose() and sent(:kill) == kills
 
     // A gap that began in the evening is open at the front.
-    missed = gaps().map(gap => (if gap[..8] > "12" { "" } else { gap[..8] }, gap[9..17]))
+    missed = gaps().map(gap => (if gap[..8] > "12" { "" } else { gap[..8] }, gap[9..17], gap[18..]))
     for time in 0..until_dawn {
       shown = on_the_clock(time)
-      if not missed.any(((from, to)) => from <= shown < to) { seen.covered.push(time) }
+      match missed.first_where(((from, to, _)) => from <= shown < to) {
+        none => seen.covered.push(time)
+        some((_, _, cause)) => if cause.starts_with("the command exited") { seen.failed.push(time) }
+      }
     }
 
     expect seen == night.expected()
