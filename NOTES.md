@@ -5,9 +5,6 @@
   `closing_seconds` at 80, `sh -c 'sleep 300 & exit 1'` is reported as covering 80 seconds of every 86.
   They could be stopped at once, but a script's camera would then get a second signal a minute into
   a planned stop.
-- **Does it have to survive a SIGKILL of its helper, stet-exec?** Here it doesn't, which breaks rule 7:
-  a script's camera runs on, and a second is started. whiledark could adopt such orphans, but might then
-  stop processes that aren't the command's, and that wouldn't help if both were killed.
 
 ## Rules that must always hold
 1. Capture never starts during a blackout, in daylight, or on a date with no darkness.
@@ -16,7 +13,7 @@
 4. A night keeps one name across midnight, restarts and daylight saving changes.
 5. Covered seconds and explained gaps add up to the whole window.
 6. A second is never reported as covered unless the command was seen to be running.
-7. A station never has two captures running at once.
+7. While whiledark runs, a station never has two captures at once.
 
 ## Other rules
 - A night runs from one mean solar noon to the next. In the polar night, capture closes before that

@@ -2,10 +2,12 @@
 import exec
 import io
 import json { Json }
+import tasks
 import time { Date }
 import unix
 import ./ending { Ending }
 import ./log
+import ./orphans { Orphans }
 import ./plan { Plan }
 import ./schedule { Seconds }
 import ./span { Second }
@@ -20,9 +22,15 @@ pub StopSignal is Json { casing = :upper }
 
 // `lock` is the station's. The command's processes hold it too, so that if whiledark is killed, no
 // other can start a second capture while they're still closing their files.
-pub data Launcher { command: Command, stop_signal: StopSignal, closing: Seconds, lock: io.Lock }
+pub data Launcher {
+  command: Command,
+  stop_signal: StopSignal,
+  closing: Seconds,
+  lock: io.Lock,
+  orphans: Orphans,
+}
 
-pub type Capture { child: exec.Child, stop_signal: StopSignal }
+pub type Capture { child: exec.Child, stop_signal: StopSignal, orphans: Orphans }
 
 pub fn Launcher.launch(self, plan: Plan, now: Second, stop_at: Second) -> Capture {
   proved require schedule.is_allowed_throughout(plan, now, stop_at) and now < stop_at
@@ -57,7 +65,7 @@ pub fn Launcher.launch(self, plan: Plan, now: Second, stop_at: Second) -> Captur
   }
 
   match exec.start(@command, options) {
-    :started(child) => Capture { child, stop_signal: @stop_signal }
+    :started(child) => Capture { child, stop_signal: @stop_signal, orphans: @orphans }
     :not_runnable => fail Ending.not_started("it isn't a program")
     :failed(reason) => fail Ending.not_started("{reason}")
   }
@@ -70,7 +78,7 @@ fn variables(night: Date, now: Second, stop_at: Second) -> List<exec.Variable> {
   ]
 }
 
-// Returns none while any of its processes is still running.
+// Returns none while stet-exec is keeping track of any of its processes.
 pub fn Capture.ending(self) -> Ending? {
   claim (result is none) == (Exec.has_ended returned false)
 
@@ -82,18 +90,43 @@ pub fn Capture.ending(self) -> Ending? {
   }
 }
 
-pub fn Capture.ask_to_close(self) {
-  claim any Exec.signal(_, kind, to_group) returned _ { kind == @stop_signal.kind and to_group }
+// Whether nothing is left of it, either under stet-exec or among the orphans.
+pub fn Capture.is_gone(self) -> Bool {
+  claim result == (Exec.has_ended returned true and Orphans.are_gone returned true)
 
-  if Exec.signal(@child, @stop_signal.kind, true) is :failed(reason) {
+  if not Exec.has_ended(@child) { return false }
+
+  // No orphan can be reaped until it has been waited for.
+  _ = exec.wait_for_end(@child)
+  @orphans.are_gone()
+}
+
+pub fn Capture.ask_to_close(self) {
+  claim Exec.has_ended returned true
+    or any Exec.signal(_, kind, to_group) returned _ { kind == @stop_signal.kind and to_group }
+  claim any orphans.signal(kind) returned _ { kind == @stop_signal.kind }
+
+  if not Exec.has_ended(@child)
+      and Exec.signal(@child, @stop_signal.kind, true) is :failed(reason) {
     log.line("couldn't ask the command to stop: {reason}")
   }
+
+  orphans.signal(@stop_signal.kind)
 }
 
 // Returns false if it's still there, as when it's stuck in the camera's driver.
 pub fn Capture.kill(self) -> Bool {
-  claim exec.stop(_, :kill, _) called
-  claim result == (exec.stop returned :exited(_) | :killed(_) | :gone)
+  claim exec.stop(_, :kill, _) called and orphans.signal(:kill) called
+  claim result == (last Capture.is_gone returned true)
 
-  exec.stop(@child, :kill, 0s) is not :timed_out
+  _ = exec.stop(@child, :kill, 0s)
+  orphans.signal(:kill)
+
+  // An orphan takes a moment to die, so it gets a second, as the others did.
+  for _ in 0..50 {
+    if @is_gone() { return true }
+    _ = tasks.sleep(20ms)
+  }
+
+  false
 }

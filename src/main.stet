@@ -10,6 +10,7 @@ import time { Date }
 import ./capture { Launcher }
 import ./clocks
 import ./journal
+import ./orphans
 import ./plan
 import ./report
 import ./runner
@@ -86,7 +87,18 @@ fn run_nightly(nights: Path, site: Station, command: Command) -> u8 {
     return io.report(1, "whiledark: another whiledark, or its command, is using this station")
   }
 
-  launcher = Launcher { command, stop_signal: site.stop_signal, closing: site.timing.closing, lock }
+  adopted = orphans.adopt() catch reason {
+    return io.report(1, "whiledark: can't keep track of the command's processes: {reason}")
+  }
+
+  launcher = Launcher {
+    command,
+    stop_signal: site.stop_signal,
+    closing: site.timing.closing,
+    lock,
+    orphans: adopted,
+  }
+
   signal = runner.run(site, launcher, nights)
   Signals.exit_with_signal(signal)
   signal.exit_code()

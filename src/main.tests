@@ -308,6 +308,20 @@ test "a camera that gets loose is asked to stop, and is killed before the next o
   })
 }
 
+test "a disk that hangs doesn't hold up the killing of a camera that gets loose" {
+  hangs_at = each("22:00:30", "22:01:00")
+  with_camera("", () => {
+    Exec.register_once("camera", exits_after(10, 3))
+    _ = start_at(tonight("22:00:00"))
+    wait_until("22:00:09")
+    let_camera_loose(ignores_signals: true)
+    wait_until(hangs_at)
+    set_disk_fault(:stalled("cam/nights"), optional: true)
+    wait_until("22:01:11")
+    expect Exec.calls.size == 2 and not is_camera_loose()
+  })
+}
+
 // Returns the seconds from each start to the next. They all have to be due to stop at one time.
 fn seconds_between_starts(first: Int = 0) -> List<Int> {
   List.filled_by(

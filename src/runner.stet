@@ -9,6 +9,7 @@ import ./capture { Capture, Launcher }
 import ./clocks { Reading }
 import ./ending { Ending }
 import ./log { Lines }
+import ./orphans { Unsent }
 import ./plan { Plan }
 import ./recorder { Recorder }
 import ./schedule { Seconds, is_allowed_throughout }
@@ -21,6 +22,7 @@ type Phase =
   | idle
   | capturing(Capture, since: MonotonicTime)
   | closing(Capture, kill_at: MonotonicTime)
+  | clearing(Capture, kill_at: MonotonicTime)  // the command has failed, and left something running
 
 // The command's latest failure, and the pause that follows it.
 data Setback { ending: Ending, pause: Seconds, retry_at: MonotonicTime }
@@ -47,6 +49,7 @@ pub fn run(site: Station, take launcher: Launcher, nights: Path) -> unix.SignalK
 
   now = clocks.read()
   tonight = plan.for_night(site, site.night_at(now.second))
+  adopted = launcher.orphans
   var runner = Runner {
     station: site,
     launcher,
@@ -55,10 +58,15 @@ pub fn run(site: Station, take launcher: Launcher, nights: Path) -> unix.SignalK
     last_step: now,
   }
 
-  with Inbox = queue.Queue<Batch>.new(1), Lines = queue.Queue<Text>.new(log.backlog) {
+  with Inbox = queue.Queue<Batch>.new(1),
+      Lines = queue.Queue<Text>.new(log.backlog),
+      Unsent = queue.Queue<unix.SignalKind>.new(8) {
     sockets.receive_signals([:term, :int, :hup], signals => {
       log.printing(() => {
-        tasks.all(() => runner.run_until_signal(signals), () => writer.run(nights, site)).0
+        tasks.all(
+          () => adopted.signaling(() => runner.run_until_signal(signals)),
+          () => writer.run(nights, site),
+        ).0
       })
     })
   }
@@ -95,7 +103,7 @@ fn Runner.time_to_next_step(self) -> Duration {
 
 // These needn't fall on a whole second, so they get a step of their own.
 fn Runner.next_deadline(self) -> MonotonicTime? {
-  if @phase is :closing(_, kill_at) { return kill_at }
+  if @phase is :closing(_, kill_at) | :clearing(_, kill_at) { return kill_at }
   retry_at = try @setback?.retry_at
   if retry_at > @last_step.steady { retry_at } else { none }
 }
@@ -120,7 +128,7 @@ fn Runner.step(edit self, now: Reading) {
   }
 
   // A capture goes on exactly while more than its closing time is left, unless a signal has come.
-  claim if old @phase is :capturing(_, _) and @phase is not :idle {
+  claim if old @phase is :capturing(_, _) and @phase is :capturing(_, _) | :closing(_, _) {
     if may_go_on and is_allowed_throughout(@plan, now.second, now.second + closing + 1) {
       @phase is :capturing(_, _) and not Capture.ask_to_close called
     } else {
@@ -130,14 +138,27 @@ fn Runner.step(edit self, now: Reading) {
     }
   }
 
+  // What a command that has ended leaves behind is asked to stop at once.
+  claim if old @phase is :capturing(_, _) {
+    (Capture.ending returned some(_)) == (@phase is :idle | :clearing(_, _))
+  }
+
+  claim if old @phase is :capturing(_, _) and @phase is :clearing(_, kill_at) {
+    Capture.ask_to_close called and kill_at == now.steady + Duration.from_seconds(closing)
+  }
+
   // It's only asked once. It's killed when the whole of that time has passed, and no sooner.
   claim Capture.ask_to_close.calls.size <= if old @phase is :capturing(_, _) { 1 } else { 0 }
   claim (Capture.kill called)
-    == (old @phase is :closing(_, kill_at)
+    == (old @phase is :closing(_, kill_at) | :clearing(_, kill_at)
       and now.steady >= kill_at
-      and not (Capture.ending returned some(_)))
+      and Capture.is_gone returned false)
   claim if old @phase is :closing(_, kill_at) and @phase is not :idle {
     @phase is :closing(_, kept) and kept == kill_at
+  }
+
+  claim if old @phase is :clearing(_, kill_at) and @phase is not :idle {
+    @phase is :clearing(_, kept) and kept == kill_at
   }
 
   // Time is only recorded as captured if the command was running before it, is seen to be running
@@ -168,17 +189,16 @@ fn Runner.step(edit self, now: Reading) {
   }
 
   // It never starts a second command, or loses track of one that may still be running.
-  claim (Capture.ending called) == (old @phase is not :idle)
+  claim (Capture.ending called) == (old @phase is :capturing(_, _))
+  claim if old @phase is :closing(_, _) | :clearing(_, _) { Capture.is_gone called }
   claim Launcher.launch.calls.size <= if old @phase is :idle { 1 } else { 0 }
   claim if Launcher.launch returned _ { @phase is :capturing(_, _) }
-  claim if old @phase is not :idle and @phase is :idle {
-    Capture.ending returned some(_) or Capture.kill returned true
-  }
+  claim if old @phase is not :idle and @phase is :idle { last Capture.is_gone returned true }
 
   @record_plan_once()
 
   // Looking first means that a second is only covered if the command was still there at its end.
-  was_idle = @phase is :idle
+  (was_idle, was_clearing) = (@phase is :idle, @phase is :clearing(_, _))
   @notice_ending(now)
   @record_until(now)
 
@@ -194,6 +214,10 @@ fn Runner.step(edit self, now: Reading) {
       @record(Entry { span, activity: :killed_while_closing })
       @phase = :idle
     }
+    :clearing(left, kill_at) => if was_clearing and now.steady >= kill_at and left.kill() {
+      log.line("what the command left didn't close in time, so it was killed")
+      @phase = :idle
+    }
   }
 }
 
@@ -201,7 +225,7 @@ fn Runner.notice_ending(edit self, now: Reading) {
   // Any ending that wasn't asked for, even with code 0, only delays the next start by a pause.
   claim if old @phase is :capturing(_, since) and Capture.ending returned some(_) {
     pause = schedule.next_pause((old @setback)?.pause, (now.steady - since).seconds())
-    @phase is :idle
+    @phase is :idle | :clearing(_, _)
       and @setback is some(setback)
       and setback.pause == pause
       and setback.retry_at == now.steady + Duration.from_seconds(pause)
@@ -211,12 +235,22 @@ fn Runner.notice_ending(edit self, now: Reading) {
     :idle => {}
     :capturing(running, since) => if running.ending() is some(ending) {
       @note_failure(ending, (now.steady - since).seconds(), now)
+      @begin_clearing(now)
     }
-    :closing(running, _) => if running.ending() is not none {
+    :closing(running, _) | :clearing(running, _) => if running.is_gone() {
       log.line("capture has stopped")
       @phase = :idle
     }
   }
+}
+
+fn Runner.begin_clearing(edit self, now: Reading) {
+  :capturing(left, _) = replace(edit @phase, :idle) else panic("only a capture is cleared")
+  if left.is_gone() { return }
+
+  log.line("stopping what the command left running")
+  left.ask_to_close()
+  @phase = :clearing(left, now.steady + Duration.from_seconds(@station.timing.closing))
 }
 
 fn Runner.step_idle(edit self, now: Reading) {
@@ -241,7 +275,6 @@ fn Runner.note_failure(edit self, ending: Ending, ran_for: Int, now: Reading) {
   log.line(ending.describe())
   pause = schedule.next_pause(@setback?.pause, ran_for)
   @setback = Setback { ending, pause, retry_at: now.steady + Duration.from_seconds(pause) }
-  @phase = :idle
 }
 
 // The command gets all of its closing time even if this comes late, as after the machine has slept
@@ -275,7 +308,7 @@ fn Runner.record_until(edit self, now: Reading) {
   @last_step = now
   if now.second <= from { return }
 
-  if lapse is none and @phase is :idle {
+  if lapse is none and @phase is :idle | :clearing(_, _) {
     // A late step may have passed dusk or the end of a blackout, so each second gets its own cause.
     for second in from..now.second {
       @record_past(Span { from: second, to: second + 1 }, @activity_at(second))
@@ -301,13 +334,19 @@ fn Runner.record(edit self, entry: Entry) {
 fn Runner.activity_at(self, second: Second) -> Activity {
   claim (result is :capturing) == (@phase is :capturing(_, _))
   claim if result is :daylight | :blackout(_) {
-    @phase is :idle and not schedule.is_allowed(@plan, second)
+    @phase is :idle | :clearing(_, _) and not schedule.is_allowed(@plan, second)
   }
 
   if @phase is :capturing(_, _) { return :capturing }
   if @exit_signal is some(signal) { return :stopped(signal.number) }
   if @phase is :closing(_, _) { return :closing }
-  if @station.night_at(second) != @plan.night { return :starting }
+  if @station.night_at(second) != @plan.night {
+    if @phase is :clearing(_, _) and @setback is some(setback) {
+      return :awaiting_restart(setback.ending)
+    }
+
+    return :starting
+  }
 
   match (schedule.decide(@plan, @station.timing, second), @setback?.ending) {
     (:wait(:daylight), _) => :daylight

@@ -44,3 +44,46 @@ wait_for events_are loose "started TERM closed started"
 kill -KILL "$(tail -n 1 loose/cameras)"
 stop
 grep -qF '{"awaiting_restart":{"killed":9}}' loose/nights/*.jsonl
+
+echo "So is one that's further down, in another session. It's killed if it takes too long."
+station deep '"closing_seconds": 2, "stop_signal": "SIGINT"'
+start deep sh -c 'echo $PPID > deep/helper
+  setsid sh -c "trap \"\" INT; ./camera deep 120; echo done"; echo done'
+wait_for events_are deep started
+kill_helper deep
+wait_for events_are deep "started INT started"
+is_gone "$(head -n 1 deep/cameras)"
+stop
+
+echo "If stet-exec is killed during a stop, the camera gets no second signal, and is waited for."
+station closing '"closing_seconds": 30'
+start closing sh -c 'echo $PPID > closing/helper; ./camera closing 3; echo done'
+wait_for events_are closing started
+kill -TERM $whiledark
+wait_for events_are closing "started TERM"
+kill_helper closing
+wait $whiledark || true
+events_are closing "started TERM closed"
+
+echo "A child that whiledark began with isn't taken for the command's."
+station inherited '"closing_seconds": 30'
+sh -c 'sleep 60 & echo $! > inherited/sibling; exec "$0" run inherited -- ./camera inherited 0' \
+  "$PROGRAM" > inherited/log 2>&1 &
+whiledark=$!
+wait_for events_are inherited started
+stop
+kill "$(cat inherited/sibling)"
+
+echo "If both are killed, the camera runs on, and another whiledark is refused while it has the lock."
+station both '"closing_seconds": 1'
+start both sh -c 'echo $PPID > both/helper; ./camera both 0; echo done'
+wait_for events_are both started
+kill -STOP $whiledark
+kill_helper both
+kill -KILL $whiledark
+wait $whiledark || true
+status=0
+timeout 20 "$PROGRAM" run both -- ./camera both 0 2> refusal || status=$?
+test $status = 1
+events_are both started
+kill "$(cat both/cameras)"
