@@ -65,6 +65,22 @@ kill_helper closing
 wait $whiledark || true
 events_are closing "started TERM closed"
 
+echo "A crash ends the coverage. What it left is asked to stop, and closes before the restart."
+station crash '"closing_seconds": 80'
+start crash sh -c '[ -e crash/events ] && exec ./camera crash 0
+  ./camera crash 7 & until [ -s crash/events ]; do sleep 0.1; done; date +%s > crash/exited; exit 3'
+wait_for events_are crash "started TERM closed started"
+stop
+python3 - crash/exited crash/nights/*.jsonl <<'PYTHON'
+import json, sys
+
+exited = int(open(sys.argv[1]).read())
+entries = [json.loads(line).get("entry") for line in open(sys.argv[2])]
+for second in range(exited + 1, exited + 7):
+    latest = [e for e in entries if e and e["span"]["from"] <= second < e["span"]["to"]][-1]
+    assert latest["activity"] == {"awaiting_restart": {"exited": 3}}, latest
+PYTHON
+
 echo "A child that whiledark began with isn't taken for the command's."
 station inherited '"closing_seconds": 30'
 sh -c 'sleep 60 & echo $! > inherited/sibling; exec "$0" run inherited -- ./camera inherited 0' \
