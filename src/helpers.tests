@@ -14,6 +14,11 @@ pub fn date(text: Str) -> Date { Date.parse(text) else panic("not a date") }
 
 pub fn between(from: Str, to: Str) -> Span { Span { from: at(from), to: at(to) } }
 
+// What /proc/PID/stat has. `code` is the status that a wait for the process would give.
+pub fn stat_line(name: Str, state: Str, threads: Int, code: Int) -> Text {
+  "7 ({name}) {state} {"0 ".repeat(16)}{threads} {"0 ".repeat(31)}{code}\n"
+}
+
 pub fn zone_named(name: Str) -> Zone { tzdata.load(name) else panic("no such zone") }
 
 pub fn station_at(latitude: Latitude, longitude: Longitude, zone_name: Str) -> Station {

@@ -8,7 +8,7 @@ import server/scenarios {
 }
 import ./account
 import ./activity { Activity }
-import ./helpers { at }
+import ./helpers { at, stat_line }
 
 const greenwich = `"latitude": 51.48, "longitude": 0, "sun_below_horizon": 12`
 
@@ -283,6 +283,18 @@ test "a command that fails is restarted, until too little of the night is left" 
       "05:26:24 05:31:42 the command exited with code 3; too little time left to restart",
     ]
   })
+}
+
+// A script stands for stet-exec, and lasts while anything that the command started does. To have
+// the command itself exit sooner, call this before the start that has that number, and then
+// `exit_leaving_something`.
+fn allow_leftovers(start: Int) { write_file("/proc/{4_000_001 + start}/stat", "") }
+
+// The simulated machine reads nothing from a file's stream, so a pipe stands in for the next look.
+fn exit_leaving_something(code: Int) {
+  :ok(reader, writer) = Exec.pipe() else panic("no pipe")
+  _ = Net.write(writer, stat_line("camera", "Z", 1, code * 256))
+  Exec.from_file.answer_next(:ok(reader))
 }
 
 // When stet-exec is killed, the command ends, and its camera falls to whiledark. So this is called
@@ -917,12 +929,12 @@ data Run { seconds: Length, is_failure: Bool, ignores_signals: Bool, leaves: Lef
 
 // What's still running when the command has ended, and for how many more seconds if it isn't
 // killed.
-type Leftover = nothing | loose(Length)
+type Leftover = nothing | tracked(Length) | loose(Length)
 
 fn Run.lingers(self) -> Int {
   match @leaves {
     :nothing => 0
-    :loose(seconds) => seconds
+    :tracked(seconds) | :loose(seconds) => seconds
   }
 }
 
@@ -1019,9 +1031,22 @@ fn Night.settings(self) -> Text {
     """
 }
 
+fn Run.code(self) -> Int {
+  if @is_failure { 1 } else { 0 }
+}
+
+fn Run.script(self) -> Script {
+  lasts = if @leaves is :tracked(lingers) { @seconds + lingers } else { @seconds }
+  Script { ..exits_after(lasts, @code()), ignores_signals: @is_slow() }
+}
+
 // Makes the latest run leave something behind when it ends, and has that end in its turn. `age` is
-// the number of seconds since it started, plus a half.
-fn Run.play(self, age: Int) {
+// the number of seconds since it started, less a half.
+fn Run.play(self, age: Int, is_closing: Bool) {
+  if @leaves is :tracked(_) and age == @seconds - 1 and not is_closing {
+    exit_leaving_something(@code())
+  }
+
   if @leaves is :loose(lingers) {
     if age == @seconds - 1 { let_camera_loose(ignores_signals: true) }
     if age == @seconds - 1 + lingers {
@@ -1035,9 +1060,9 @@ fn sent(kind: unix.SignalKind) -> Int { Exec.signals.count(one => one == kind) }
 test "starts, stops and the report agree with a plain model" (night: Night) {
   set_time_limit(120s)
   with_camera(night.settings(), () => {
-    for run in night.runs {
-      script = exits_after(run.seconds, if run.is_failure { 1 } else { 0 })
-      Exec.register_once("camera", Script { ..script, ignores_signals: run.is_slow() })
+    for start, run in night.runs {
+      Exec.register_once("camera", run.script())
+      allow_leftovers(start)
     }
 
     _ = start_at(modeled(0))
@@ -1060,7 +1085,7 @@ test "starts, stops and the report agree with a plain model" (night: Night) {
       if not is_killed
           and seen.starts.last() is some(started)
           and night.runs.get(seen.starts.size - 1) is some(run) {
-        run.play(time - started)
+        run.play(time - started, is_closing: seen.stops.any(stop => stop > started))
       }
     }
 
