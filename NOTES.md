@@ -1,10 +1,9 @@
 # Notes
 
 ## Open questions
-- **Should processes that a crashed command leaves behind count as covering?** Here they do. With
-  `closing_seconds` at 80, `sh -c 'sleep 300 & exit 1'` is reported as covering 80 seconds of every 86.
-  They could be stopped at once, but a script's camera would then get a second signal a minute into
-  a planned stop.
+- **Does the pause before a restart run while a crash's leftovers are closing?** Here it does: the
+  restart comes once the pause has passed and they're gone, whichever is later. If the pause should only
+  begin when they're gone, each such gap would be longer by that pause.
 
 ## Rules that must always hold
 1. Capture never starts during a blackout, in daylight, or on a date with no darkness.
@@ -12,7 +11,8 @@
 3. Capture is asked to stop early enough to close its files before dawn or a blackout.
 4. A night keeps one name across midnight, restarts and daylight saving changes.
 5. Covered seconds and explained gaps add up to the whole window.
-6. A second is never reported as covered unless the command was seen to be running.
+6. A second is never reported as covered unless the command was seen to be running. None is after the
+   command itself has exited, whatever it has left behind.
 7. While whiledark runs, a station never has two captures at once.
 
 ## Other rules
@@ -31,9 +31,8 @@
 - Any exit that wasn't asked for leads to a restart, even with code 0. The pause before it starts at 5
   seconds and doubles up to 5 minutes. It starts over after a run of a minute or a planned stop, and
   on each new night.
-- What the command started counts as part of it. If it exits and leaves processes behind, they're
-  stopped before the restart, and count as covering until they're gone. With `closing_seconds` over 60,
-  they first get that long to end by themselves.
+- What a crash leaves gets one stop signal, even if a planned stop or a signal to whiledark follows.
+  Killing it isn't mentioned in the report.
 - The command always gets its whole closing time, even if a sleep, a hold-up or a change of the clock
   makes that run into dawn or a blackout.
 - If whiledark is killed, the command is asked to stop, and `run` is refused until it has.

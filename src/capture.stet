@@ -11,6 +11,7 @@ import ./orphans { Orphans }
 import ./plan { Plan }
 import ./schedule { Seconds }
 import ./span { Second }
+import ./status { StatusFile }
 
 // The signal that asks the command to close its files.
 pub table StopSignal | kind: unix.SignalKind {
@@ -30,7 +31,12 @@ pub data Launcher {
   orphans: Orphans,
 }
 
-pub type Capture { child: exec.Child, stop_signal: StopSignal, orphans: Orphans }
+pub type Capture {
+  child: exec.Child,
+  status: StatusFile?,
+  stop_signal: StopSignal,
+  orphans: Orphans,
+}
 
 pub fn Launcher.launch(self, plan: Plan, now: Second, stop_at: Second) -> Capture {
   proved require schedule.is_allowed_throughout(plan, now, stop_at) and now < stop_at
@@ -48,10 +54,10 @@ pub fn Launcher.launch(self, plan: Plan, now: Second, stop_at: Second) -> Captur
     :failed(reason) => fail Ending.not_started("{reason}")
   }
 
-  // Once a script has exited, what it started gets a minute from the stop signal. To give it
-  // longer, the tree has to wait that long after any exit, which also delays a restart.
+  // The tree would send its own SIGTERM to what the command leaves. That has to come after the
+  // kill.
   closing = Duration.from_seconds(@closing)
-  patience = if closing > 1m { closing } else { 0s }
+  patience = closing + 1m
 
   options = exec.Start {
     output: :inherit,
@@ -65,7 +71,12 @@ pub fn Launcher.launch(self, plan: Plan, now: Second, stop_at: Second) -> Captur
   }
 
   match exec.start(@command, options) {
-    :started(child) => Capture { child, stop_signal: @stop_signal, orphans: @orphans }
+    :started(child) => Capture {
+      status: status.open(Exec.pid(child)),
+      child,
+      stop_signal: @stop_signal,
+      orphans: @orphans,
+    }
     :not_runnable => fail Ending.not_started("it isn't a program")
     :failed(reason) => fail Ending.not_started("{reason}")
   }
@@ -78,12 +89,20 @@ fn variables(night: Date, now: Second, stop_at: Second) -> List<exec.Variable> {
   ]
 }
 
-// Returns none while stet-exec is keeping track of any of its processes.
+// Returns none while the command itself is running, whatever else is.
 pub fn Capture.ending(self) -> Ending? {
-  claim (result is none) == (Exec.has_ended returned false)
+  claim (result is none)
+    == (Exec.has_ended returned false and not (StatusFile.read returned some(:ended(_) | :reaped)))
 
-  if not Exec.has_ended(@child) { return none }
-  match exec.wait_for_end(@child) {
+  if not Exec.has_ended(@child) {
+    match @status?.read() {
+      none | some(:running) => return none
+      some(:ended(ending)) => return ending
+      some(:reaped) => {}  // It left nothing, so stet-exec is about to end.
+    }
+  }
+
+  match tasks.limit_waits(1s, () => exec.wait_for_end(@child)) {
     :exited(code) => :exited(code)
     :killed(signal) => :killed(signal)
     :gone | :timed_out => :lost

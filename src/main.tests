@@ -208,14 +208,14 @@ test "the command gets all of a closing time of any length, before dawn" {
 // The system acts on these, so only the scripts in test/ and slow/ can see what they lead to.
 test "the command is started with the stop signal and closing time that it gets without whiledark" {
   (name, signal) = each(("SIGTERM", unix.SignalKind.term), ("SIGINT", :int))
-  (closing, patience) = each((60s, 0s), (61s, 61s), (2h, 2h))
+  closing = each(60s, 61s, 2h)
   with_camera(", \"stop_signal\": \"{name}\", \"closing_seconds\": {closing.seconds()}", () => {
     _ = start_at(tonight("22:00:00"))
     wait(1s)
     start = Exec.start_settings[0]
     expect start.parent_death_signal == signal and start.extra_fds.size == 1
     expect start.output is :inherit and start.error is :inherit
-    expect start.group is :tree(waits) and waits == patience
+    expect start.group is :tree(waits) and waits == closing + 1m
     expect start.ends_group is :after(grace) and grace == closing
   })
 }
@@ -331,6 +331,75 @@ test "a disk that hangs doesn't hold up the killing of a camera that gets loose"
     set_disk_fault(:stalled("cam/nights"), optional: true)
     wait_until("22:01:11")
     expect Exec.calls.size == 2 and not is_camera_loose()
+  })
+}
+
+// Starts whiledark with a command that exits with code 3 in its `seconds`th second, and leaves
+// something that ignores signals. Returns at that exit.
+fn crash_leaving_a_helper(start: Moment, seconds: Int) -> HostProcess {
+  Exec.register_once("camera", Script { steps: [:sleep(48h)], ignores_signals: true })
+  allow_leftovers(0)
+  whiledark = start_at(start)
+  wait_past(start + Duration.from_seconds(seconds - 1))
+  exit_leaving_something(3)
+  whiledark
+}
+
+test "a crash that leaves something is named, even when the planned stop falls due meanwhile" {
+  with_camera(`, "shortest_run_seconds": 42`, () => {
+    _ = crash_leaving_a_helper(tonight("05:30:00"), 3)
+    wait_until("05:31:02")
+    expect Exec.signals == [:term]
+    wait_until("05:31:03")
+    expect Exec.signals.has(:kill)
+    wait_until("05:33:00")
+    expect Exec.calls.size == 1
+    expect gaps()[1..]
+      == ["05:30:02 05:31:42 the command exited with code 3; too little time left to restart"]
+  })
+}
+
+test "whiledark doesn't exit before what a crash left is gone, or signal that again" {
+  with_camera(`, "closing_seconds": 80`, () => {
+    whiledark = crash_leaving_a_helper(tonight("22:00:00"), 10)
+    wait_until("22:00:12")
+    whiledark.signal(:term)
+    wait_until("22:01:29")
+    expect whiledark.exit_code() is none and Exec.signals == [:term]
+    expect whiledark.wait_for_exit(1s) == 143 and Exec.signals.has(:kill)
+    move_clock(12h)
+    expect gaps()[1..] == [
+      "22:00:09 22:00:12 the command exited with code 3; waiting to restart",
+      "22:00:12 05:31:42 whiledark was stopped by SIGTERM",
+    ]
+  })
+}
+
+test "what a crash left holds up the next night's start too, and that gap names the exit" {
+  with_settings(`"latitude": 90, "longitude": 0, "sun_below_horizon": 6`, () => {
+    Exec.register("camera", Script { steps: [:sleep(48h)] })
+    _ = crash_leaving_a_helper(Moment.from_seconds(at("2027-12-21T11:50:00Z")), 10)
+    move_clock(9m + 30s)
+    wait(1m)
+    expect Exec.calls.size == 1
+    wait(3m)
+    expect variable(1, "WHILEDARK_NIGHT") == "2027-12-21"
+    expect run_command("report cam").stdout
+      .contains("12:00:00 GMT to 12:00:40 GMT          40s  the command exited with code 3;")
+  })
+}
+
+test "a command that has been reaped has ended, though stet-exec is still about to" {
+  with_camera("", () => {
+    Exec.register_once("camera", Script { steps: [:sleep(10_300ms)], code: 3 })
+    allow_leftovers(0)
+    _ = start_at(tonight("22:00:00"))
+    wait_until("22:00:09")
+    :ok(unreadable, _) = Exec.pipe() else panic("no pipe")
+    Net.close(unreadable)
+    Exec.from_file.answer_next(:ok(unreadable))
+    wait_until("22:02:00")
+    expect gaps()[1] == "22:00:09 22:00:15 the command exited with code 3; waiting to restart"
   })
 }
 

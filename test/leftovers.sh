@@ -81,6 +81,15 @@ for second in range(exited + 1, exited + 7):
     assert latest["activity"] == {"awaiting_restart": {"exited": 3}}, latest
 PYTHON
 
+echo "What a crash left gets the station's stop signal, and is killed if it takes too long."
+station stuck '"closing_seconds": 1, "stop_signal": "SIGINT"'
+start stuck sh -c '[ -e stuck/events ] && exec ./camera stuck 0
+  setsid ./camera stuck 120 & until [ -s stuck/events ]; do sleep 0.1; done; kill -SEGV $$'
+wait_for events_are stuck "started INT started"
+is_gone "$(head -n 1 stuck/cameras)"
+stop
+grep -qF '{"awaiting_restart":{"killed":11}}' stuck/nights/*.jsonl
+
 echo "A child that whiledark began with isn't taken for the command's."
 station inherited '"closing_seconds": 30'
 sh -c 'sleep 60 & echo $! > inherited/sibling; exec "$0" run inherited -- ./camera inherited 0' \

@@ -1,0 +1,45 @@
+// What Linux says of one process, in /proc/PID/stat. stet-exec only tells how the command ended
+// once everything that it started has ended too, and until then it leaves the command a zombie.
+import cores
+import exec
+import io
+import net
+import tasks
+import ./ending { Ending }
+
+// The file is kept open, so that looking at it again involves no path and no disk.
+pub type StatusFile { file: io.File }
+
+// `reaped` means that it has ended, and that its parent has taken its exit status.
+pub type Status = running | ended(Ending) | reaped
+
+// Returns none if the process is already gone, or is hidden.
+pub fn open(pid: Int) -> StatusFile? {
+  // /proc is on no disk, but checking a path against the limits may look at one that hangs.
+  file = tasks.limit_waits(
+    250ms,
+    () => cores.without_blocking(() => io.open("/proc/{pid}/stat")),
+  ) catch _ {
+    return none
+  }
+
+  StatusFile { file }
+}
+
+// Returns none if it can't tell.
+pub fn StatusFile.read(self) -> Status? {
+  :ok(conn) = Exec.from_file(@file.handle, 0) else return none
+  var line = List<u8>()
+  if Net.read(conn, edit line, 4096) is :malformed { :reaped } else { parse(line) }
+}
+
+// The fields follow the program's name, which is in parentheses and can have anything in it.
+fn parse(line: [u8]) -> Status? {
+  fields = (try line.cut_last(')').1).words().list()
+  (state, threads, code) = (try fields.get(0), try fields.get(17), try fields.get(49)?.to_int())
+
+  // A process whose first thread has ended shows as a zombie, though its others still run.
+  if not (state == "Z" and threads == "1") { return :running }
+  signal = code & 0x7f
+  :ended(if signal == 0 { :exited(code >> 8) } else { :killed(signal) })
+}
