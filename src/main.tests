@@ -9,6 +9,7 @@ import server/scenarios {
 import ./account
 import ./activity { Activity }
 import ./helpers { at, stat_line }
+import ./log
 
 const greenwich = `"latitude": 51.48, "longitude": 0, "sun_below_horizon": 12`
 
@@ -652,6 +653,45 @@ test "a disk that hangs holds up no stop or start, and the journal catches up" {
         "22:59:00 23:00:00 time kept for closing files",
         "23:00:00 23:02:00 blackout (floodlights)",
       ]
+  })
+}
+
+test "whiledark waits at its exit for a disk that hangs, and loses no record" {
+  with_camera("", () => {
+    whiledark = start_at(tonight("22:00:00"))
+    wait_until("22:01:30")
+    set_disk_fault(:stalled("cam/nights"))
+    wait_until("22:10:00")
+    whiledark.signal(:term)
+    wait_until("22:12:00")
+    expect Exec.signals == [:term] and whiledark.exit_code() is none
+    set_disk_fault(:ok)
+    expect whiledark.wait_for_exit(5s) == 143
+    move_clock(12h)
+    expect run_command("report cam").stdout.contains("Covered: 10m 00s")
+    expect gaps() == [
+      "18:51:59 22:00:00 whiledark wasn't running",
+      "22:10:00 05:31:42 whiledark was stopped by SIGTERM",
+    ]
+  })
+}
+
+test "a log that nobody reads holds up no start or stop, however many lines are waiting" {
+  set_time_limit(120s)
+  with_camera("", () => {
+    :ok(_unread, full) = Exec.pipe() else panic("no pipe")
+    while Net.write_some(full, "x".repeat(4096)) is :sent(count) and count > 0 {}
+    Exec.standard_stream.answer_next(:ok(full.id()))
+
+    // Each crash makes two lines. A run of a minute keeps the pause short.
+    crashes = log.backlog / 2 + 10
+    for _ in 0..crashes { Exec.register_once("camera", exits_after(60, 1)) }
+    whiledark = start_at(tonight("19:00:00"))
+    wait_until("05:30:41")
+    expect seconds_between_starts() == List.filled(crashes, 60 + 5) and Exec.signals.is_empty()
+    wait_until("05:30:42")
+    expect Exec.signals == [:term] and whiledark.stderr() == ""
+    stop(whiledark)
   })
 }
 
