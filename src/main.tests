@@ -117,6 +117,129 @@ test "a night on which whiledark never ran is one gap" {
   })
 }
 
+// Journals as whiledark writes them, and the reports that they give.
+fn expect_report(more_settings: Str, records: [Text], report: Str) {
+  with_settings("{greenwich}, \"time_zone\": \"UTC\"{more_settings}", () => {
+    write_file("cam/nights/2026-11-10.jsonl", records.join("\n") + "\n")
+    expect run_command("report cam --night 2026-11-10") == CommandResult { stdout: report }
+  })
+}
+
+fn plan_record(blackouts: Str = "") -> Text {
+  `{"plan":{"night":"2026-11-10","window":{"from":1794332100,"to":1794376380},"blackouts":[`
+    + blackouts
+    + "]}}"
+}
+
+fn entry_record(from: Int, to: Int, activity: Str) -> Text {
+  "\{\"entry\":\{\"span\":\{\"from\":{from},\"to\":{to}},\"activity\":{activity}}}"
+}
+
+test "the report of a crash whose leftovers took over a minute to go" {
+  records: List<Text> = [
+    plan_record(),
+    entry_record(1794332100, 1794376380, `"interrupted"`),
+    entry_record(1794332100, 1794348000, `"capturing"`),
+    entry_record(1794348000, 1794348085, `{"awaiting_restart":{"exited":1}}`),
+    entry_record(1794348085, 1794376300, `"capturing"`),
+    entry_record(1794376300, 1794376380, `"closing"`),
+  ]
+
+  report = """
+    Night of 2026-11-10: dark from 17:35:00 UTC to 05:53:00 UTC (12h 18m 00s)
+    Covered: 12h 15m 15s (99.6% of the window)
+    Missed: 2m 45s in 2 gaps
+           1m 25s  the command exited with code 1; waiting to restart
+           1m 20s  time kept for closing files
+
+    Gaps:
+      22:00:00 UTC to 22:01:25 UTC       1m 25s  the command exited with code 1; waiting to restart
+      05:51:40 UTC to 05:53:00 UTC       1m 20s  time kept for closing files
+
+    """
+  expect_report(`, "closing_seconds": 80`, records, report)
+}
+
+test "the report of a crash just before closing" {
+  records: List<Text> = [
+    plan_record(),
+    entry_record(1794332100, 1794376380, `"interrupted"`),
+    entry_record(1794332100, 1794376280, `"capturing"`),
+    entry_record(1794376280, 1794376380, `{"too_late_to_restart":{"exited":3}}`),
+  ]
+
+  report = """
+    Night of 2026-11-10: dark from 17:35:00 UTC to 05:53:00 UTC (12h 18m 00s)
+    Covered: 12h 16m 20s (99.7% of the window)
+    Missed: 1m 40s in 1 gap
+           1m 40s  the command exited with code 3; too little time left to restart
+
+    Gaps:
+      05:51:20 UTC to 05:53:00 UTC       1m 40s  the command exited with code 3; too little time left to restart
+
+    """
+  expect_report("", records, report)
+}
+
+test "the report of a night on which stet-exec was killed" {
+  records: List<Text> = [
+    plan_record(`{"span":{"from":1794351600,"to":1794353400},"reason":"porch light"}`),
+    entry_record(1794332100, 1794376380, `"interrupted"`),
+    entry_record(1794332100, 1794348000, `"capturing"`),
+    entry_record(1794348000, 1794348025, `{"awaiting_restart":{"killed":9}}`),
+    entry_record(1794348025, 1794351540, `"capturing"`),
+    entry_record(1794351540, 1794351600, `"closing"`),
+    entry_record(1794351600, 1794353400, `{"blackout":""}`),
+    entry_record(1794353400, 1794376320, `"capturing"`),
+    entry_record(1794376320, 1794376380, `"closing"`),
+  ]
+
+  report = """
+    Night of 2026-11-10: dark from 17:35:00 UTC to 05:53:00 UTC (12h 18m 00s)
+    Covered: 11h 45m 35s (95.6% of the window, 99.6% of the time outside blackouts)
+    Missed: 32m 25s in 4 gaps
+          30m 00s  blackout (porch light)
+           2m 00s  time kept for closing files
+              25s  the command was killed by SIGKILL; waiting to restart
+
+    Gaps:
+      22:00:00 UTC to 22:00:25 UTC          25s  the command was killed by SIGKILL; waiting to restart
+      22:59:00 UTC to 23:00:00 UTC       1m 00s  time kept for closing files
+      23:00:00 UTC to 23:30:00 UTC      30m 00s  blackout (porch light)
+      05:52:00 UTC to 05:53:00 UTC       1m 00s  time kept for closing files
+
+    """
+  expect_report(
+    `, "blackouts": [{"from": "23:00", "to": "23:30", "reason": "porch light"}]`,
+    records,
+    report,
+  )
+}
+
+test "the report of an exit that waited for the disk" {
+  records: List<Text> = [
+    plan_record(),
+    entry_record(1794348000, 1794376380, `"interrupted"`),
+    entry_record(1794348000, 1794348060, `"capturing"`),
+    entry_record(1794348060, 1794348600, `"capturing"`),
+    entry_record(1794348600, 1794376380, `{"stopped":15}`),
+  ]
+
+  report = """
+    Night of 2026-11-10: dark from 17:35:00 UTC to 05:53:00 UTC (12h 18m 00s)
+    Covered: 10m 00s (1.3% of the window)
+    Missed: 12h 08m 00s in 2 gaps
+       7h 43m 00s  whiledark was stopped by SIGTERM
+       4h 25m 00s  whiledark wasn't running
+
+    Gaps:
+      17:35:00 UTC to 22:00:00 UTC   4h 25m 00s  whiledark wasn't running
+      22:10:00 UTC to 05:53:00 UTC   7h 43m 00s  whiledark was stopped by SIGTERM
+
+    """
+  expect_report("", records, report)
+}
+
 // At Greenwich the night of 1 March is dark from 18:51:59 to 05:31:42.
 
 // Runs a scene whose `camera` keeps going until it's stopped.
