@@ -33,6 +33,8 @@
   on each new night.
 - What a crash leaves gets one stop signal, even if a planned stop or a signal to whiledark follows.
   Killing it isn't mentioned in the report.
+- A process of the command's that can't be killed holds up the next start, and whiledark's exit, until
+  it ends.
 - The command always gets its whole closing time, even if a sleep, a hold-up or a change of the clock
   makes that run into dawn or a blackout.
 - If whiledark is killed, the command is asked to stop, and `run` is refused until it has.

@@ -458,6 +458,27 @@ test "a disk that hangs doesn't hold up the killing of a camera that gets loose"
   })
 }
 
+test "nothing is launched while the orphans can't be listed" {
+  with_camera("", () => {
+    Exec.register_once("camera", exits_after(10, 3))
+    _ = start_at(tonight("22:00:00"))
+    wait_until("22:00:09")
+    for _ in 0..20 { Exec.adopted.answer_next(:failed(:busy)) }
+    wait_until("22:00:25")
+    expect Exec.calls.size == 1
+    wait_until("22:00:35")
+    expect Exec.calls.size == 2
+  })
+}
+
+test "run is refused if it can't adopt orphans" {
+  with_camera("", () => {
+    Exec.adopt_orphans.answer_next(:failed(:unsupported))
+    result = run_command("run cam -- camera")
+    expect result.exit_code == 1 and result.stderr.contains("can't keep track of")
+  })
+}
+
 // Starts whiledark with a command that exits with code 3 in its `seconds`th second, and leaves
 // something that ignores signals. Returns at that exit.
 fn crash_leaving_a_helper(start: Moment, seconds: Int) -> HostProcess {

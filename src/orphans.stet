@@ -21,6 +21,12 @@ pub fn adopt() -> Orphans {
 }
 
 fn adopted() -> List<Process> {
+  claim if succeeds {
+    last Exec.adopted returned :ok(pids)
+      and result.size == pids.size
+      and every i in 0..pids.size { result[i].pid == pids[i] }
+  }
+
   match Exec.adopted() {
     :ok(pids) => pids.map(pid => Process { pid, start_time: describe(pid)?.start_time })
     :failed(reason) => fail reason

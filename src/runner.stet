@@ -144,8 +144,12 @@ fn Runner.step(edit self, now: Reading) {
   }
 
   claim if old @phase is :capturing(_, _) and @phase is :clearing(_, kill_at) {
-    Capture.ask_to_close called and kill_at == now.steady + Duration.from_seconds(closing)
+    last Capture.is_gone returned false
+      and Capture.ask_to_close called
+      and kill_at == now.steady + Duration.from_seconds(closing)
   }
+
+  claim if @phase is :idle { Capture.ask_to_close never called }
 
   // It's only asked once. It's killed when the whole of that time has passed, and no sooner.
   claim Capture.ask_to_close.calls.size <= if old @phase is :capturing(_, _) { 1 } else { 0 }
