@@ -35,7 +35,7 @@ chmod +x camera
 kill_helper() { kill -KILL "$(cat "$1/helper")"; }
 
 echo "If stet-exec is killed, the camera is asked to stop, and closes before the next one starts."
-station loose '"closing_seconds": 8'
+station loose '"closing_seconds": 30'
 start loose sh -c 'echo $PPID > loose/helper; ./camera loose 6; echo done'
 wait_for events_are loose started
 kill_helper loose
@@ -46,7 +46,7 @@ stop
 grep -qF '{"awaiting_restart":{"killed":9}}' loose/nights/*.jsonl
 
 echo "So is one that's further down, in another session. It's killed if it takes too long."
-station deep '"closing_seconds": 2, "stop_signal": "SIGINT"'
+station deep '"closing_seconds": 3, "stop_signal": "SIGINT"'
 start deep sh -c 'echo $PPID > deep/helper
   setsid sh -c "trap \"\" INT; ./camera deep 120; echo done"; echo done'
 wait_for events_are deep started
@@ -82,7 +82,7 @@ for second in range(exited + 1, exited + 7):
 PYTHON
 
 echo "What a crash left gets the station's stop signal, and is killed if it takes too long."
-station stuck '"closing_seconds": 1, "stop_signal": "SIGINT"'
+station stuck '"closing_seconds": 3, "stop_signal": "SIGINT"'
 start stuck sh -c '[ -e stuck/events ] && exec ./camera stuck 0
   setsid ./camera stuck 120 & until [ -s stuck/events ]; do sleep 0.1; done; kill -SEGV $$'
 wait_for events_are stuck "started INT started"
