@@ -1,9 +1,15 @@
 # Notes
 
 ## Open questions
-- **Does the pause before a restart run while a crash's leftovers are closing?** Here it does: the
-  restart comes once the pause has passed and they're gone, whichever is later. If the pause should only
-  begin when they're gone, each such gap would be longer by that pause.
+- **Is a new subfolder a sign of life even while it's empty, and is a rename inside the watched folder?**
+  Here both are. If they shouldn't be, a camera that only makes folders, or a job that only sorts old
+  files, would no longer put off a silence.
+- **Should `run` exit with 2 if the watched folder's disk hangs at the start?** Here it waits two seconds
+  for an answer, says so in the log, and goes on, since rule 2 wants the capture started.
+- **Whose is a sign that comes in the same fifth of a second as an exit?** Linux doesn't say who wrote, or
+  just when. Here it counts if nothing is left of the command by then, since a camera may well write its
+  file and exit at once. So a helper that writes just after the exit, and is gone within that time, is
+  taken for the command. That's as near to rule 8 as whiledark can see.
 
 ## Rules that must always hold
 1. Capture never starts during a blackout, in daylight, or on a date with no darkness.
@@ -14,6 +20,10 @@
 6. A second is never reported as covered unless the command was seen to be running. None is after the
    command itself has exited, whatever it has left behind.
 7. While whiledark runs, a station never has two captures at once.
+8. With `watch`, time after a run's last sign of life is never reported as covered, even after a power
+   cut, unless a planned stop or a signal to whiledark ended that run before it was found silent.
+9. A command that keeps writing in the watched folder is never stopped as silent, even if the clock is
+   set, the machine sleeps or whiledark is held up.
 
 ## Other rules
 - A night runs from one mean solar noon to the next. In the polar night, capture closes before that
@@ -25,14 +35,26 @@
   and not at all in a skipped one.
 - "Enough night" applies to a night's first start too. What remains is counted up to the next blackout.
 - The clock is believed at once, even before it's synchronized.
-- A command that's paused, as by SIGSTOP, counts as running.
+- A command that's paused, as by SIGSTOP, counts as running. With `watch`, it's found silent.
 - If the sun comes too high between a night's first darkness and its last, as it can near the poles,
   that's shown as a blackout.
 - Any exit that wasn't asked for leads to a restart, even with code 0. The pause before it starts at 5
   seconds and doubles up to 5 minutes. It starts over after a run of a minute or a planned stop, and
   on each new night.
-- What a crash leaves gets one stop signal, even if a planned stop or a signal to whiledark follows.
-  Killing it isn't mentioned in the report.
+- The pause runs while a silent command, or what a crash left, is closing. The restart comes once it has
+  passed and they're gone, whichever is later.
+- After a silence, the pause goes by how long the command ran up to its last sign. After an exit it goes
+  by how long it ran, even with `watch`.
+- A silent command, or what a crash leaves, gets one stop signal, even if a planned stop or a signal to
+  whiledark follows. Killing it isn't mentioned in the report.
+- Time in which the machine sleeps, or whiledark is held up for over a second, doesn't count toward
+  `silence_seconds`. A sign that came during a hold-up only covers the time before that.
+- Coverage ends at the last whole second that surely came before the last sign.
+- If Linux drops changes because too many came at once, or has no watches left, the count of
+  `silence_seconds` starts over, but that's no sign and covers nothing.
+- While the watched folder is missing, unreadable or on a disk that hangs, there are no signs, so the
+  command is found silent. whiledark doesn't wait for that disk when it exits.
+- If the watched folder is in nights/, nothing is ever a sign.
 - A process of the command's that can't be killed holds up the next start, and whiledark's exit, until
   it ends.
 - The command always gets its whole closing time, even if a sleep, a hold-up or a change of the clock
@@ -41,7 +63,8 @@
 - A second `run` is refused even if the files in nights/ have been deleted, but not if that folder itself
   has been moved or deleted.
 - The journal is written once a minute, so a power cut or a kill can turn up to a minute of capture
-  into a gap. If it can't be written, capture goes on, and the records wait in memory.
+  into a gap, and with `watch` the time since the last sign too. If it can't be written, capture goes on,
+  and the records wait in memory.
 - If whiledark is held up for over 30 seconds, that time is a gap, even if the command kept running.
 - A disk that's slow or hangs doesn't hold up capture. If whiledark is told to exit, it stops the
   command and then waits for that disk.
@@ -57,4 +80,4 @@
   are made up for the last 30 nights, back to the station's first journal. The report for the last night
   with a journal is saved again each time that `run` starts.
 - `report` on a night that's under way shows the rest of it, and the last 70 seconds or so, as a gap
-  that's still to come.
+  that's still to come. With `watch`, so is up to `silence_seconds` more that has no record yet.
