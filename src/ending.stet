@@ -1,8 +1,14 @@
-// How a run of the capture command ended, when nobody had asked it to.
+// How a run of the capture command failed: it ended when nobody had asked it to, or went silent.
 import json { Json }
 import unix
 
-pub type Ending = exited(code: Int) | killed(signal: Int) | not_started(reason: Text) | lost
+pub type Ending =
+  | exited(code: Int)
+  | killed(signal: Int)
+  | not_started(reason: Text)
+  | lost
+  | silent
+
 pub Ending is Json
 
 pub fn Ending.describe(self) -> Text {
@@ -11,6 +17,7 @@ pub fn Ending.describe(self) -> Text {
     :killed(signal) => "the command was killed by {signal_name(signal)}"
     :not_started(reason) => "the command couldn't be started ({reason})"
     :lost => "the command ended in an unknown way"
+    :silent => "the command wrote nothing"
   }
 }
 

@@ -108,6 +108,31 @@ test "a misspelled setting, time zone or blackout is refused" {
   expect_refused("{greenwich}, {field}", message)
 }
 
+test "a watch needs a folder, and a silence of 5 seconds to a day" {
+  (fields, message) = each(
+    (`"watch": "frames", "silence_seconds": 4`, "silence_seconds"),
+    (`"watch": "frames", "silence_seconds": 86401`, "must be 5 to 86400"),
+    (`"silence_seconds": 120`, "watch"),
+    (`"watch": ""`, "watch"),
+    (`"watch": "a\u0000b"`, "watch"),
+  )
+  expect_refused("{greenwich}, {fields}", message)
+}
+
+test "plan and report never look at the watched folder" {
+  silence = each(5, 86400)
+  fields = "\"time_zone\": \"UTC\", \"watch\": \"frames\", \"silence_seconds\": {silence}"
+  with_settings("{greenwich}, {fields}", () => {
+    write_file("cam/frames/old.fits", "x")
+    set_disk_fault(:stalled("cam/frames"), optional: true)
+    expect run_command("plan cam --night 2026-11-10") == CommandResult {
+      stdout: "Night of 2026-11-10: dark from 17:34:29 UTC to 05:54:10 UTC (12h 19m 41s)\n",
+    }
+
+    expect run_command("report cam").exit_code == 0
+  })
+}
+
 test "a night on which whiledark never ran is one gap" {
   with_settings(greenwich, () => {
     expect run_command("report cam") == run_command("report cam --night 2027-02-28")
@@ -238,6 +263,91 @@ test "the report of an exit that waited for the disk" {
 
     """
   expect_report("", records, report)
+}
+
+test "the report of a camera that went silent once" {
+  records: List<Text> = [
+    plan_record(),
+    entry_record(1794332100, 1794376380, `"interrupted"`),
+    entry_record(1794332100, 1794359400, `"capturing"`),
+    entry_record(1794359400, 1794359525, `{"awaiting_restart":"silent"}`),
+    entry_record(1794359525, 1794376320, `"capturing"`),
+    entry_record(1794376320, 1794376380, `"closing"`),
+  ]
+
+  report = """
+    Night of 2026-11-10: dark from 17:35:00 UTC to 05:53:00 UTC (12h 18m 00s)
+    Covered: 12h 14m 55s (99.5% of the window)
+    Missed: 3m 05s in 2 gaps
+           2m 05s  the command wrote nothing; waiting to restart
+           1m 00s  time kept for closing files
+
+    Gaps:
+      01:10:00 UTC to 01:12:05 UTC       2m 05s  the command wrote nothing; waiting to restart
+      05:52:00 UTC to 05:53:00 UTC       1m 00s  time kept for closing files
+
+    """
+  expect_report(`, "watch": "frames"`, records, report)
+}
+
+test "the report of a camera that went silent for good" {
+  records: List<Text> = [
+    plan_record(`{"span":{"from":1794351600,"to":1794353400},"reason":"porch light"}`),
+    entry_record(1794332100, 1794376380, `"interrupted"`),
+    entry_record(1794332100, 1794351540, `"capturing"`),
+    entry_record(1794351540, 1794351600, `"closing"`),
+    entry_record(1794353400, 1794353435, `{"awaiting_restart":{"exited":1}}`),
+    entry_record(1794353435, 1794375600, `"capturing"`),
+    entry_record(1794375600, 1794375725, `{"awaiting_restart":"silent"}`),
+    entry_record(1794375725, 1794375855, `{"awaiting_restart":"silent"}`),
+    entry_record(1794375855, 1794376021, `{"awaiting_restart":"silent"}`),
+    entry_record(1794376021, 1794376380, `{"too_late_to_restart":"silent"}`),
+  ]
+
+  report = """
+    Night of 2026-11-10: dark from 17:35:00 UTC to 05:53:00 UTC (12h 18m 00s)
+    Covered: 11h 33m 25s (93.9% of the window, 97.9% of the time outside blackouts)
+    Missed: 44m 35s in 5 gaps
+          30m 00s  blackout (porch light)
+           7m 01s  the command wrote nothing; waiting to restart
+           5m 59s  the command wrote nothing; too little time left to restart
+           1m 00s  time kept for closing files
+              35s  the command exited with code 1; waiting to restart
+
+    Gaps:
+      22:59:00 UTC to 23:00:00 UTC       1m 00s  time kept for closing files
+      23:00:00 UTC to 23:30:00 UTC      30m 00s  blackout (porch light)
+      23:30:00 UTC to 23:30:35 UTC          35s  the command exited with code 1; waiting to restart
+      05:40:00 UTC to 05:47:01 UTC       7m 01s  the command wrote nothing; waiting to restart
+      05:47:01 UTC to 05:53:00 UTC       5m 59s  the command wrote nothing; too little time left to restart
+
+    """
+  expect_report(`, "watch": "frames", "silence_seconds": 120`, records, report)
+}
+
+test "the report of a silence and then a power cut" {
+  records: List<Text> = [
+    plan_record(),
+    entry_record(1794332100, 1794376380, `"interrupted"`),
+    entry_record(1794332100, 1794344400, `"capturing"`),
+    entry_record(1794344400, 1794345005, `{"awaiting_restart":"silent"}`),
+    entry_record(1794345005, 1794362400, `"capturing"`),
+    entry_record(1794344700, 1794376380, `"interrupted"`),
+  ]
+
+  report = """
+    Night of 2026-11-10: dark from 17:35:00 UTC to 05:53:00 UTC (12h 18m 00s)
+    Covered: 8h 14m 55s (67.0% of the window)
+    Missed: 4h 03m 05s in 2 gaps
+       3h 53m 00s  whiledark left no record (a power cut, a kill or a full disk)
+          10m 05s  the command wrote nothing; waiting to restart
+
+    Gaps:
+      21:00:00 UTC to 21:10:05 UTC      10m 05s  the command wrote nothing; waiting to restart
+      02:00:00 UTC to 05:53:00 UTC   3h 53m 00s  whiledark left no record (a power cut, a kill or a full disk)
+
+    """
+  expect_report(`, "watch": "/media/usb/frames", "silence_seconds": 600`, records, report)
 }
 
 // At Greenwich the night of 1 March is dark from 18:51:59 to 05:31:42.

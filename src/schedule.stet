@@ -4,12 +4,16 @@ import ./span { Second, seconds_per_day }
 
 pub type Seconds = Int where 1 <= it <= seconds_per_day, "must be 1 to 86400"
 
+// How long a command may go without a sign of life.
+pub type Silence = Int where 5 <= it <= seconds_per_day, "must be 5 to 86400"
+
 // `shortest_run` is the least capture that's worth a start. `closing` is how long the command gets
 // to close its files.
 pub data Timing { shortest_run: Seconds = usual_shortest_run, closing: Seconds = usual_closing }
 
 pub const usual_shortest_run = 300
 pub const usual_closing = 60
+pub const usual_silence = 120
 
 pub type Decision = start(stop_at: Second) | wait(Obstacle)
 pub type Obstacle = daylight | blackout | closing_time | too_little_left

@@ -8,7 +8,7 @@ import zone { Zone }
 import ./blackout { Period }
 import ./capture { StopSignal }
 import ./night { Longitude, SolarOffset }
-import ./schedule { Seconds, Timing }
+import ./schedule { Seconds, Silence, Timing }
 import ./span { Second, Span }
 import ./sun { Depression, Latitude, Sky }
 
@@ -21,7 +21,11 @@ data Settings is Json {
   shortest_run_seconds: Seconds = schedule.usual_shortest_run,
   closing_seconds: Seconds = schedule.usual_closing,
   stop_signal: StopSignal = :sigterm,
-}
+  watch: FolderName? = none,
+  silence_seconds: Silence? = none,
+} where silence_seconds is none or watch is not none, "silence_seconds needs a folder to watch"
+
+type FolderName = Text where not it.is_empty() and not it.has('\0'), "must name a folder"
 
 data BlackoutSettings { from: Text, to: Text, reason: Text = "" }
 
@@ -34,6 +38,7 @@ pub data Station {
   blackouts: List<BlackoutRule> = [],
   timing: Timing = Timing {},
   stop_signal: StopSignal = :sigterm,
+  silence: Silence? = none,  // none if no folder is watched
 }
 
 pub fn Station.new(sky: Sky, local: Zone) -> Station {
@@ -51,6 +56,8 @@ pub fn load(folder: Path) -> Station {
       and result.timing.shortest_run == given.shortest_run_seconds
       and result.timing.closing == given.closing_seconds
       and result.stop_signal == given.stop_signal
+      and (result.silence is none) == (given.watch is none)
+      and (result.silence is none or result.silence == (given.silence_seconds else 120))
       and result.blackouts.size == given.blackouts.size
       and every i, written in given.blackouts { result.blackouts[i] == parse_rule(written) }
   }
@@ -62,6 +69,11 @@ pub fn load(folder: Path) -> Station {
     blackouts: given.blackouts.map(parse_rule),
     timing: Timing { shortest_run: given.shortest_run_seconds, closing: given.closing_seconds },
     stop_signal: given.stop_signal,
+    silence: if given.watch is none {
+      none
+    } else {
+      given.silence_seconds else schedule.usual_silence
+    },
   }
 }
 
