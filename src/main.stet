@@ -6,6 +6,7 @@
 import cli
 import exec
 import io
+import settings
 import time { Date }
 import ./capture { Launcher }
 import ./clocks
@@ -14,6 +15,7 @@ import ./orphans
 import ./plan
 import ./report
 import ./runner
+import ./signs
 import ./station { Station }
 import ./wording
 
@@ -71,10 +73,27 @@ fn show_report(nights: Path, site: Station, options: ReportOptions) -> u8 {
   0
 }
 
+// Only `run` asks for this, so that `plan` and `report` have no access there and never look.
+fn find_watched_folder() -> Path {
+  folder = settings.load(() => {
+    :run(station_folder, _, _) = cli.given<Action>() else panic("only run watches")
+    station.watched_folder(station_folder.path())
+  })
+
+  if not signs.check_folder(folder) { Log.line("the disk of {folder} isn't answering") }
+  folder
+}
+
 fn run_nightly(nights: Path, site: Station, command: Command) -> u8 {
   // A mistyped command should be found now, and not at dusk when nobody is watching.
   exec.check_exists(command) catch e {
     return io.report(2, "whiledark: can't run the command: {e}")
+  }
+
+  if site.silence is not none {
+    _ = find_watched_folder() catch e {
+      return io.report(2, "whiledark: can't watch the folder: {e}")
+    }
   }
 
   // The system releases a lock however its holders end, so it's never left stale. The folder's

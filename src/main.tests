@@ -817,6 +817,29 @@ test "a command that doesn't exist is refused at once" {
   })
 }
 
+test "run is refused if it can't read what it's to watch as a folder" {
+  name = each("frames", "latest.jpg", "private", "/media/usb")
+  with_camera(", \"watch\": \"{name}\"", () => {
+    for path in ["frames/old.fits", "cam/latest.jpg", "cam/private/old.fits"] {
+      write_file(path, "x")
+    }
+
+    main_host().edit_disk(disk => disk.denied.push("cam/private"))
+    result = run_command("run cam -- camera")
+    expect result.exit_code == 2 and result.stderr.contains(name) and Exec.calls.is_empty()
+  })
+}
+
+test "the watched folder is absolute, or relative to the station's" {
+  (name, folder) = each(("frames", "cam/frames"), ("../usb", "usb"), ("/media/usb", "/media/usb"))
+  with_camera(", \"watch\": \"{name}\"", () => {
+    write_file("{folder}/old.fits", "x")
+    _ = start_at(tonight("22:00:00"))
+    wait(1s)
+    expect Exec.calls.size == 1
+  })
+}
+
 fn stop(whiledark: HostProcess) {
   whiledark.signal(:term)
   expect whiledark.wait_for_exit(2m) == 143

@@ -77,6 +77,14 @@ pub fn load(folder: Path) -> Station {
   }
 }
 
+// Call this inside `settings.load`, which lets the program read there from then on.
+pub fn watched_folder(folder: Path) -> Path {
+  given = settings.read_json<Settings>("{folder}/station.json")
+  name = given.watch else fail error.other("watch is no longer in the settings")
+  Path.read(if name.starts_with("/") { name } else { "{folder.display()}/{name}" })
+    else fail error.other("can't watch {name}")
+}
+
 fn parse_rule(given: BlackoutSettings) -> BlackoutRule {
   period = blackout.parse_period(given.from, given.to) catch problem {
     fail error.other("the blackout from {given.from} to {given.to} {problem.message}")
