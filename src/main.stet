@@ -15,7 +15,7 @@ import ./orphans
 import ./plan
 import ./report
 import ./runner
-import ./signs
+import ./signs { Place }
 import ./station { Station }
 import ./wording
 
@@ -90,8 +90,9 @@ fn run_nightly(nights: Path, site: Station, command: Command) -> u8 {
     return io.report(2, "whiledark: can't run the command: {e}")
   }
 
+  var watched: Path? = none
   if site.silence is not none {
-    _ = find_watched_folder() catch e {
+    watched = find_watched_folder() catch e {
       return io.report(2, "whiledark: can't watch the folder: {e}")
     }
   }
@@ -118,9 +119,8 @@ fn run_nightly(nights: Path, site: Station, command: Command) -> u8 {
     orphans: adopted,
   }
 
-  signal = runner.run(site, launcher, nights)
-  Signals.exit_with_signal(signal)
-  signal.exit_code()
+  place = watched.map(folder => Place { folder, nights: io.real_path(nights) })
+  runner.run(site, launcher, nights, place)
 }
 
 fn with_station(folder: Path, work: fn(Station) -> u8 fails io.Error) -> u8 {

@@ -1305,6 +1305,67 @@ fn covered_seconds() -> Int {
   account.of(recorded.plan?.window else panic("no plan"), recorded.entries).covered
 }
 
+// Runs a scene in which cam/frames is watched, and a command is silent after 20 seconds.
+fn with_watch(more_settings: Str, scene: fn()) {
+  with_camera(`, "watch": "frames", "silence_seconds": 20` + more_settings, () => {
+    write_file("cam/frames/old.fits", "x")
+    wait(1s)
+    scene()
+  })
+}
+
+fn write_frame() { write_file("cam/frames/new.fits", "x") }
+
+// Writes a frame half a second after `time`.
+fn write_frame_at(time: Str) {
+  wait_until(time)
+  write_frame()
+}
+
+test "a silent command gets one stop signal and its whole closing time, and is then restarted" {
+  with_watch("", () => {
+    Exec.register_once("camera", Script { steps: [:sleep(48h)], ignores_signals: true })
+    whiledark = start_at(tonight("22:00:00"))
+    write_frame_at("22:00:10")
+    wait_until("22:00:29")
+    wait(900ms)
+    expect Exec.signals.is_empty()
+    wait_until("22:00:31")
+    expect Exec.signals == [:term] and whiledark.stderr().contains("the command wrote nothing")
+
+    // What it writes as it closes is too late.
+    write_frame_at("22:01:29")
+    expect Exec.signals == [:term] and Exec.calls.size == 1
+    wait_until("22:01:32")
+    expect Exec.signals.has(:kill) and Exec.calls.size == 2
+  })
+}
+
+test "a camera that never writes is tried less and less often" {
+  with_camera(`, "watch": "."`, () => {
+    _ = start_at(tonight("22:00:00"))
+    wait_until("22:06:40")
+
+    // The watch takes 0.4 seconds to be sure of each silence, which adds up to one by the third.
+    expect seconds_between_starts() == [120 + 5, 120 + 10, 120 + 20 + 1]
+  })
+}
+
+test "the pause after a silence starts over if the last sign came after a minute, and no sooner" {
+  (last_sign, pause) = each((59, 10), (60, 5))
+  with_watch("", () => {
+    _ = start_at(tonight("22:00:00"))
+    wait_until("22:00:25")
+    for seconds in [15, 30, 45, last_sign] {
+      wait_past(tonight("22:00:26") + Duration.from_seconds(seconds) - 600ms)
+      write_frame()
+    }
+
+    wait_until("22:02:00")
+    expect seconds_between_starts() == [20 + 5, last_sign + 1 + 20 + pause]
+  })
+}
+
 // A plain model of the night's last minutes, written from the rules in NOTES.md. Its times are in
 // seconds from when whiledark is started.
 const until_dawn = 300

@@ -13,8 +13,10 @@ import ./orphans { Unsent }
 import ./plan { Plan }
 import ./recorder { Recorder }
 import ./schedule { Seconds, is_allowed_throughout }
+import ./signs { Latest, Place, Signs }
 import ./span { Second, Span }
 import ./station { Station }
+import ./vigil { Vigil }
 import ./wording
 import ./writer { Batch, Inbox, inbox }
 
@@ -22,19 +24,21 @@ type Phase =
   | idle
   | capturing(Capture, since: MonotonicTime)
   | closing(Capture, kill_at: MonotonicTime)
-  | clearing(Capture, kill_at: MonotonicTime)  // the command has failed, and left something running
+  | clearing(Capture, kill_at: MonotonicTime)  // the command has failed, and isn't all gone
 
 // The command's latest failure, and the pause that follows it.
 data Setback { ending: Ending, pause: Seconds, retry_at: MonotonicTime }
 
 type Runner {
   station: Station,
-  launcher: Launcher,
+  launcher: read Launcher,
   recorder: Recorder,
   plan: Plan,
   last_step: Reading,
   phase: Phase = :idle,
   setback: Setback? = none,
+  vigil: Vigil? = none,  // while capturing, if a folder is watched
+  seen: Signs = Signs {},
   exit_signal: unix.SignalKind? = none,
   has_recorded_plan: Bool = false,
 }
@@ -42,8 +46,21 @@ type Runner {
   claim @launcher.closing == @station.timing.closing
     and @launcher.stop_signal == @station.stop_signal
 
-// Runs until a signal arrives and the command has closed its files. Returns that signal.
-pub fn run(site: Station, take launcher: Launcher, nights: Path) -> unix.SignalKind {
+// Runs until a signal arrives and the command has closed its files. The program then ends by that
+// signal.
+pub fn run(site: Station, launcher: Launcher, nights: Path, watched: Place?) -> u8 {
+  proved require launcher.closing == site.timing.closing
+    and launcher.stop_signal == site.stop_signal
+
+  with Latest = Signs {} {
+    sockets.receive_signals([:term, :int, :hup], signals => {
+      place = watched else return run_tasks(site, launcher, nights, signals)
+      signs.watch_until_exit(place, () => run_tasks(site, launcher, nights, signals))
+    })
+  }
+}
+
+fn run_tasks(site: Station, launcher: Launcher, nights: Path, signals: sockets.SignalQueue) -> u8 {
   proved require launcher.closing == site.timing.closing
     and launcher.stop_signal == site.stop_signal
 
@@ -61,14 +78,15 @@ pub fn run(site: Station, take launcher: Launcher, nights: Path) -> unix.SignalK
   with Inbox = queue.Queue<Batch>.new(1),
       Lines = queue.Queue<Text>.new(log.backlog),
       Unsent = queue.Queue<unix.SignalKind>.new(8) {
-    sockets.receive_signals([:term, :int, :hup], signals => {
-      log.printing(() => {
-        tasks.all(
-          () => adopted.signaling(() => runner.run_until_signal(signals)),
-          () => writer.run(nights, site),
-        ).0
-      })
+    signal = log.printing(() => {
+      tasks.all(
+        () => adopted.signaling(() => runner.run_until_signal(signals)),
+        () => writer.run(nights, site),
+      ).0
     })
+
+    Signals.exit_with_signal(signal)
+    signal.exit_code()
   }
 }
 
@@ -97,6 +115,9 @@ fn Runner.run_until_signal(edit self, signals: sockets.SignalQueue) -> unix.Sign
 fn Runner.time_to_next_step(self) -> Duration {
   now = Clock.now()
   to_next_second = now.round_down(1s) + 1s - now
+
+  // The closer the looks, the better a last sign is told from what's written after an exit.
+  if @vigil is not none { return min(to_next_second, signs.interval) }
   deadline = @next_deadline() else return to_next_second
   (deadline - Clock.monotonic()).clamp(0s, to_next_second)
 }
@@ -203,6 +224,7 @@ fn Runner.step(edit self, now: Reading) {
 
   // Looking first means that a second is only covered if the command was still there at its end.
   (was_idle, was_clearing) = (@phase is :idle, @phase is :clearing(_, _))
+  @read_signs()
   @notice_ending(now)
   @record_until(now)
 
@@ -219,10 +241,23 @@ fn Runner.step(edit self, now: Reading) {
       @phase = :idle
     }
     :clearing(left, kill_at) => if was_clearing and now.steady >= kill_at and left.kill() {
-      log.line("what the command left didn't close in time, so it was killed")
+      what = if @is_silent() { "the silent command" } else { "what the command left" }
+      log.line("{what} didn't close in time, so it was killed")
       @phase = :idle
     }
   }
+}
+
+fn Runner.read_signs(edit self) {
+  seen = Latest.get()
+  if seen.trouble != @seen.trouble {
+    log.line(match seen.trouble {
+      some(trouble) => "can't watch for signs of life: {trouble}"
+      none => "watching for signs of life again"
+    })
+  }
+
+  @seen = seen
 }
 
 fn Runner.notice_ending(edit self, now: Reading) {
@@ -240,6 +275,8 @@ fn Runner.notice_ending(edit self, now: Reading) {
     :capturing(running, since) => if running.ending() is some(ending) {
       @note_failure(ending, (now.steady - since).seconds(), now)
       @begin_clearing(now)
+    } else {
+      @notice_silence(now)
     }
     :closing(running, _) | :clearing(running, _) => if running.is_gone() {
       log.line("capture has stopped")
@@ -248,11 +285,29 @@ fn Runner.notice_ending(edit self, now: Reading) {
   }
 }
 
+fn Runner.notice_silence(edit self, now: Reading) {
+  edit kept = @vigil else return
+  kept.update(@seen, @last_step.steady, now.steady)
+  if not kept.is_silent(@seen, now.steady) { return }
+
+  @note_failure(:silent, kept.seconds_alive(), now)
+  @begin_clearing(now)
+}
+
+fn Runner.is_silent(self) -> Bool { @setback?.ending is some(:silent) }
+
 fn Runner.begin_clearing(edit self, now: Reading) {
   :capturing(left, _) = replace(edit @phase, :idle) else panic("only a capture is cleared")
+  @vigil = none
   if left.is_gone() { return }
 
-  log.line("stopping what the command left running")
+  log.line(
+    if @is_silent() {
+      "stopping the silent command"
+    } else {
+      "stopping what the command left running"
+    }
+  )
   left.ask_to_close()
   @phase = :clearing(left, now.steady + Duration.from_seconds(@station.timing.closing))
 }
@@ -272,6 +327,7 @@ fn Runner.step_idle(edit self, now: Reading) {
   }
 
   @phase = :capturing(started, now.steady)
+  @vigil = @station.silence.map(silence => Vigil.new(silence, now.steady))
   log.line("capturing until {wording.clock_time(stop_at, @station.zone)}")
 }
 
@@ -288,6 +344,7 @@ fn Runner.begin_closing(edit self, now: Reading) {
   running.ask_to_close()
   @phase = :closing(running, now.steady + Duration.from_seconds(@station.timing.closing))
   @setback = none
+  @vigil = none
 }
 
 // Settings that are changed after dawn mustn't alter the night that's over, so that gets no plan.

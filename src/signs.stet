@@ -1,7 +1,31 @@
-// Signs of life: what's written in the folder that the camera writes into.
+// Signs of life: what's written in the folder that the camera writes into. A thread of its own
+// watches for them, since adding a watch on a disk that hangs blocks every task of its thread.
 import cores
+import file_watch
 import io
 import tasks
+import unix
+
+// The longest that the watch goes without saying what it has seen.
+pub const interval = 200ms
+
+// Linux doesn't say when a change was made, and a hold-up can make it old by the time it's read. So
+// coverage goes by the earliest that a sign can have come, and silence by the latest.
+pub data Signs {
+  alive_at: MonotonicTime = MonotonicTime.distant_past(),     // a sign came at this time or later
+  quiet_from: MonotonicTime = MonotonicTime.distant_past(),   // none came from this time
+  quiet_until: MonotonicTime = MonotonicTime.distant_past(),  // up to this one
+  trouble: Text? = none,                                      // why the folder isn't being watched
+}
+
+pub locked port Latest = Signs { get, set }
+
+pub fn Signs.get(self) -> Signs { self }
+
+pub fn Signs.set(edit self, take signs: Signs) { self = signs }
+
+// `nights` is the real path of the station's nights/, in which nothing is a sign.
+pub data Place { folder: Path, nights: Text }
 
 // Fails unless it can be read as a folder. A disk that hangs mustn't hold up the capture, so this
 // returns false if there's no answer in time.
@@ -14,4 +38,106 @@ pub fn check_folder(folder: Path) -> Bool {
   }
 
   true
+}
+
+locked port Watchers = cores.Crew<()>
+
+// Keeps `Latest` up to date while `work` runs, and then ends the program with its exit code.
+// Returning would wait for the watch, whose disk may hang.
+pub fn watch_until_exit(place: Place, work: concurrent fn() -> u8) -> u8 {
+  with Watchers = cores.Crew<()>.new(1) {
+    cores.with_threads(
+      Watchers,
+      () => {
+        if not Watchers.start(()) {
+          return io.report(1, "whiledark: can't start a thread to watch")
+        }
+
+        tasks.quit(work())
+      },
+      _ => watch(place),
+    )
+  }
+}
+
+fn watch(place: Place) {
+  var signs = Signs { quiet_until: Clock.monotonic() }
+  while not tasks.is_canceled() {
+    began = Clock.monotonic()
+    signs.follow(place) catch e {
+      signs.trouble = "{e}"
+      signs.quiet_until = max(signs.quiet_until, began)
+
+      // Running out of watches says nothing about the camera. Each try walks the whole tree.
+      is_blind = e.reason is :too_many
+      if is_blind { signs.note_doubt() }
+      Latest.set(signs)
+      _ = tasks.sleep(if is_blind { 2s } else { interval })
+    }
+  }
+}
+
+// Watches the folder that's there now, until another takes its place.
+fn Signs.follow(edit self, place: Place) {
+  opened_at = Clock.monotonic()
+  watched = look_at(place.folder)
+  top = io.real_path(place.folder)
+  var tree = file_watch.watch_tree(place.folder, [])
+  @trouble = none
+
+  // A camera may make the folder and write in it before the watch is there.
+  if Clock.monotonic() - opened_at > interval { @note_doubt() }
+  if not is_within(top, place.nights) and has_filled_since(place.folder, @quiet_until) {
+    @note_sign()
+  }
+
+  while not tasks.is_canceled() {
+    Latest.set(self)
+    began = Clock.monotonic()
+
+    // Linux doesn't report a mount, or the removal of a folder that a process is in.
+    if not look_at(place.folder).is_same_file(watched) { return }
+
+    changes = tasks.limit_waits(interval, () => tree.next()) else []
+    if changes.any(change => is_sign(change, top, place.nights)) { @note_sign() }
+    if changes.any(change => change.kind is :events_lost) { @note_doubt() }
+    if changes.any(change => change.kind is :watch_ended) { return }
+
+    // One read has room for hundreds of changes, so a short one has left none waiting.
+    if changes.size < 100 {
+      @quiet_until = began
+      Latest.set(self)
+
+      // Otherwise a camera that writes without a break would keep this thread busy.
+      if not changes.is_empty() { _ = tasks.sleep(10ms) }
+    }
+  }
+}
+
+fn Signs.note_sign(edit self) {
+  @alive_at = @quiet_until
+  @quiet_from = Clock.monotonic()
+}
+
+// There may have been a sign that wasn't seen.
+fn Signs.note_doubt(edit self) { @quiet_from = Clock.monotonic() }
+
+fn look_at(folder: Path) -> io.Stat {
+  io.Folder.open_to_read(folder).stat() else fail io.error(folder, :missing)
+}
+
+fn has_filled_since(folder: Path, since: MonotonicTime) -> Bool {
+  modified = look_at(folder).modified.moment()
+  0s <= Clock.now() - modified <= Clock.monotonic() - since and not io.list_names(folder).is_empty()
+}
+
+// What's only listed was already there. If its folder has just arrived, that's a change of its own.
+fn is_sign(change: unix.Change, top: Str, nights: Str) -> Bool {
+  change.kind is :created | :written | :moved_here
+    and not change.was_listed
+    and not is_within("{top.trim_suffix("/")}/{change.name.utf8_lossy()}", nights)
+}
+
+fn is_within(path: Str, folder: Str) -> Bool {
+  path.strip_prefix(folder) is some(rest) and (rest.is_empty() or rest.starts_with("/"))
 }

@@ -1,0 +1,42 @@
+// The wait for one run's next sign of life. It goes by the steady clock, so setting the time or a
+// sleep of the machine changes nothing.
+import ./schedule { Silence }
+import ./signs { Signs }
+
+// A step that comes later than this was held up.
+const longest_step = 1s
+
+// How long the watch gets to notice a sign. After that, its disk is taken to have hung.
+const time_to_notice = 2s
+
+pub type Vigil {
+  limit: Duration,
+  launched_at: MonotonicTime,
+  alive_at: MonotonicTime,  // its last sign, or its launch if it has shown none
+  silent_at: MonotonicTime,
+}
+
+pub fn Vigil.new(silence: Silence, now: MonotonicTime) -> Vigil {
+  limit = Duration.from_seconds(silence)
+  Vigil { limit, launched_at: now, alive_at: now, silent_at: now + limit }
+}
+
+// Takes in what the watch has seen by `now`. `before` is the time of the step before this one.
+pub fn Vigil.update(edit self, seen: Signs, before: MonotonicTime, now: MonotonicTime) {
+  @alive_at = max(@alive_at, seen.alive_at)
+  @silent_at = max(@silent_at, seen.quiet_from + @limit)
+
+  // Whatever held whiledark up may have held up the camera too.
+  if was_held_up(before, now) { @silent_at = min(@silent_at + (now - before), now + @limit) }
+}
+
+pub fn was_held_up(before: MonotonicTime, now: MonotonicTime) -> Bool {
+  now - before > longest_step
+}
+
+pub fn Vigil.is_silent(self, seen: Signs, now: MonotonicTime) -> Bool {
+  seen.quiet_until >= @silent_at or now >= @silent_at + time_to_notice
+}
+
+// How long it ran up to its last sign.
+pub fn Vigil.seconds_alive(self) -> Int { (@alive_at - @launched_at).seconds() }
