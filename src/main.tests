@@ -1316,6 +1316,12 @@ fn with_watch(more_settings: Str, scene: fn()) {
 
 fn write_frame() { write_file("cam/frames/new.fits", "x") }
 
+// Stops whiledark, and goes on to when the night is over.
+fn stop_and_move_on(whiledark: HostProcess) {
+  stop(whiledark)
+  move_clock(12h)
+}
+
 // Writes a frame half a second after `time`.
 fn write_frame_at(time: Str) {
   wait_until(time)
@@ -1338,6 +1344,8 @@ test "a silent command gets one stop signal and its whole closing time, and is t
     expect Exec.signals == [:term] and Exec.calls.size == 1
     wait_until("22:01:32")
     expect Exec.signals.has(:kill) and Exec.calls.size == 2
+    stop_and_move_on(whiledark)
+    expect gaps()[1] == "22:00:10 22:01:31 the command wrote nothing; waiting to restart"
   })
 }
 
@@ -1363,6 +1371,82 @@ test "the pause after a silence starts over if the last sign came after a minute
 
     wait_until("22:02:00")
     expect seconds_between_starts() == [20 + 5, last_sign + 1 + 20 + pause]
+  })
+}
+
+test "a run that exits is covered up to its last sign, and not at all if it showed none" {
+  has_sign = each(true, false)
+  with_watch("", () => {
+    Exec.register_once("camera", exits_after(16, 3))
+    whiledark = start_at(tonight("22:00:00"))
+    if has_sign { write_frame_at("22:00:04") }
+    wait_until("22:00:25")
+    stop_and_move_on(whiledark)
+    from = if has_sign { "22:00:04" } else { "22:00:00" }
+    expect gaps()[1] == "{from} 22:00:20 the command exited with code 3; waiting to restart"
+  })
+}
+
+test "a sign just before an exit counts" {
+  with_watch("", () => {
+    Exec.register_once("camera", Script { steps: [:sleep(15_550ms)] })
+    whiledark = start_at(tonight("22:00:00"))
+    write_frame_at("22:00:15")
+    wait_until("22:00:25")
+    stop_and_move_on(whiledark)
+    expect gaps()[1] == "22:00:15 22:00:20 the command exited with code 0; waiting to restart"
+  })
+}
+
+test "what a crash left can't cover the time before it by writing" {
+  with_watch(`, "closing_seconds": 3`, () => {
+    whiledark = crash_leaving_a_helper(tonight("22:00:00"), 10)
+    for _ in 0..10 {
+      write_frame()
+      wait(250ms)
+    }
+
+    wait_until("22:00:20")
+    stop_and_move_on(whiledark)
+    expect gaps()[1] == "22:00:00 22:00:14 the command exited with code 3; waiting to restart"
+  })
+}
+
+test "a silence keeps its cause though the planned stop falls due, and the command is killed" {
+  with_watch(`, "shortest_run_seconds": 30`, () => {
+    Exec.register("camera", Script { steps: [:sleep(48h)], ignores_signals: true })
+    _ = start_at(tonight("05:30:00"))
+    write_frame_at("05:30:05")
+    wait_until("05:31:24")
+    expect Exec.signals == [:term]
+    wait_until("05:33:00")
+    expect Exec.calls.size == 1 and Exec.signals.has(:kill)
+    expect gaps()[1..] == [
+      "05:30:05 05:30:13 the command wrote nothing; waiting to restart",
+      "05:30:13 05:31:42 the command wrote nothing; too little time left to restart",
+    ]
+  })
+}
+
+test "a run that reaches a planned stop or a signal before it's found silent is covered up to then" {
+  is_signaled = each(false, true)
+  with_watch(`, "shortest_run_seconds": 1`, () => {
+    whiledark = start_at(tonight("05:30:23"))
+    wait_until("05:30:41")
+    if is_signaled { stop(whiledark) }
+    wait_until("05:33:00")
+    expect covered_seconds() == if is_signaled { 18 } else { 19 }
+  })
+}
+
+test "a power cut leaves nothing covered after the last sign" {
+  with_camera(`, "watch": ".", "silence_seconds": 600`, () => {
+    _ = start_at(tonight("22:00:00"))
+    write_frame_at("22:00:30")
+    wait_until("22:04:30")
+    power_loss()
+    move_clock(12h)
+    expect gaps()[1..] == ["22:00:30 05:31:42 {Activity.interrupted.describe()}"]
   })
 }
 

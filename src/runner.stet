@@ -16,7 +16,7 @@ import ./schedule { Seconds, is_allowed_throughout }
 import ./signs { Latest, Place, Signs }
 import ./span { Second, Span }
 import ./station { Station }
-import ./vigil { Vigil }
+import ./vigil { Stretch, Vigil }
 import ./wording
 import ./writer { Batch, Inbox, inbox }
 
@@ -275,7 +275,16 @@ fn Runner.notice_ending(edit self, now: Reading) {
     :capturing(running, since) => if running.ending() is some(ending) {
       @note_failure(ending, (now.steady - since).seconds(), now)
       @begin_clearing(now)
+
+      // A sign since the last look is the command's own, unless something that it left can have
+      // made it.
+      if @phase is :idle and not vigil.was_held_up(@last_step.steady, now.steady) {
+        @heed_signs(now)
+      }
+
+      @end_vigil_by_failure()
     } else {
+      @heed_signs(now)
       @notice_silence(now)
     }
     :closing(running, _) | :clearing(running, _) => if running.is_gone() {
@@ -285,20 +294,35 @@ fn Runner.notice_ending(edit self, now: Reading) {
   }
 }
 
-fn Runner.notice_silence(edit self, now: Reading) {
+fn Runner.heed_signs(edit self, now: Reading) {
   edit kept = @vigil else return
   kept.update(@seen, @last_step.steady, now.steady)
+  for stretch in kept.take_confirmed() { @record_past(stretch.span, :capturing) }
+}
+
+fn Runner.notice_silence(edit self, now: Reading) {
+  kept = @vigil else return
   if not kept.is_silent(@seen, now.steady) { return }
 
   @note_failure(:silent, kept.seconds_alive(), now)
   @begin_clearing(now)
+  @end_vigil_by_failure()
+}
+
+// The time since its last sign is recorded as if it had ended then.
+fn Runner.end_vigil_by_failure(edit self) {
+  kept = @vigil.take() else return
+  for stretch in kept.waiting {
+    for second in stretch.span.from..stretch.span.to {
+      @record_past(Span { from: second, to: second + 1 }, @obstacle_at(second))
+    }
+  }
 }
 
 fn Runner.is_silent(self) -> Bool { @setback?.ending is some(:silent) }
 
 fn Runner.begin_clearing(edit self, now: Reading) {
   :capturing(left, _) = replace(edit @phase, :idle) else panic("only a capture is cleared")
-  @vigil = none
   if left.is_gone() { return }
 
   log.line(
@@ -344,7 +368,10 @@ fn Runner.begin_closing(edit self, now: Reading) {
   running.ask_to_close()
   @phase = :closing(running, now.steady + Duration.from_seconds(@station.timing.closing))
   @setback = none
-  @vigil = none
+
+  // A run that wasn't found silent is covered up to its stop.
+  kept = @vigil.take() else return
+  for stretch in kept.waiting { @record_past(stretch.span, :capturing) }
 }
 
 // Settings that are changed after dawn mustn't alter the night that's over, so that gets no plan.
@@ -374,6 +401,9 @@ fn Runner.record_until(edit self, now: Reading) {
     for second in from..now.second {
       @record_past(Span { from: second, to: second + 1 }, @activity_at(second))
     }
+  } else if lapse is none and edit @vigil is some(kept) {
+    // The journal can't take back a capture, so these seconds wait for a sign.
+    kept.hold(Stretch { span: Span { from, to: now.second }, ended_at: now.steady })
   } else {
     @record_past(Span { from, to: now.second }, lapse else @activity_at(from))
   }
@@ -401,6 +431,11 @@ fn Runner.activity_at(self, second: Second) -> Activity {
   if @phase is :capturing(_, _) { return :capturing }
   if @exit_signal is some(signal) { return :stopped(signal.number) }
   if @phase is :closing(_, _) { return :closing }
+  @obstacle_at(second)
+}
+
+// Returns why the command isn't started at that second.
+fn Runner.obstacle_at(self, second: Second) -> Activity {
   if @station.night_at(second) != @plan.night {
     if @phase is :clearing(_, _) and @setback is some(setback) {
       return :awaiting_restart(setback.ending)

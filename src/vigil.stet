@@ -2,6 +2,7 @@
 // sleep of the machine changes nothing.
 import ./schedule { Silence }
 import ./signs { Signs }
+import ./span { Span }
 
 // A step that comes later than this was held up.
 const longest_step = 1s
@@ -9,11 +10,15 @@ const longest_step = 1s
 // How long the watch gets to notice a sign. After that, its disk is taken to have hung.
 const time_to_notice = 2s
 
+// Seconds in which the command was running, and which were over at `ended_at`.
+pub data Stretch { span: Span, ended_at: MonotonicTime }
+
 pub type Vigil {
   limit: Duration,
   launched_at: MonotonicTime,
   alive_at: MonotonicTime,  // its last sign, or its launch if it has shown none
   silent_at: MonotonicTime,
+  pub readonly waiting: List<Stretch> = [],  // what no sign has followed yet, oldest first
 }
 
 pub fn Vigil.new(silence: Silence, now: MonotonicTime) -> Vigil {
@@ -36,6 +41,16 @@ pub fn was_held_up(before: MonotonicTime, now: MonotonicTime) -> Bool {
 
 pub fn Vigil.is_silent(self, seen: Signs, now: MonotonicTime) -> Bool {
   seen.quiet_until >= @silent_at or now >= @silent_at + time_to_notice
+}
+
+pub fn Vigil.hold(edit self, stretch: Stretch) { @waiting.push(stretch) }
+
+// Removes and returns the stretches that a sign has followed.
+pub fn Vigil.take_confirmed(edit self) -> List<Stretch> {
+  count = @waiting.find_where(stretch => stretch.ended_at > @alive_at) else @waiting.size
+  confirmed = copy @waiting[..count]
+  @waiting.remove_range(0, count)
+  confirmed
 }
 
 // How long it ran up to its last sign.
