@@ -1439,11 +1439,12 @@ test "a run that reaches a planned stop or a signal before it's found silent is 
   })
 }
 
-test "a power cut leaves nothing covered after the last sign" {
+test "time that awaits a sign is still to come, and a power cut makes it a gap" {
   with_camera(`, "watch": ".", "silence_seconds": 600`, () => {
     _ = start_at(tonight("22:00:00"))
     write_frame_at("22:00:30")
     wait_until("22:04:30")
+    expect gaps()[1..] == ["22:00:30 05:31:42 {Activity.not_yet_known.describe()}"]
     power_loss()
     move_clock(12h)
     expect gaps()[1..] == ["22:00:30 05:31:42 {Activity.interrupted.describe()}"]

@@ -5,6 +5,7 @@ import ./account { Account }
 import ./activity { Entry }
 import ./journal { Journal }
 import ./plan { Plan, Window }
+import ./schedule { Silence }
 import ./span { Second, Span }
 import ./station { Station }
 import ./wording { from_to, length }
@@ -24,7 +25,8 @@ pub fn write(site: Station, night: Date, recorded: Journal, now: Second?) -> Tex
   planned = recorded.plan else plan.for_night(site, night)
   var lines: List<Text> = [wording.headline(planned, site.zone)]
   if planned.window is some(window) {
-    lines += describe(account_for(planned, window, recorded.entries, now), window, site.zone)
+    result = account_for(planned, window, recorded.entries, now, site.silence)
+    lines += describe(result, window, site.zone)
   }
 
   if recorded.damaged_lines > 0 {
@@ -37,7 +39,13 @@ pub fn write(site: Station, night: Date, recorded: Journal, now: Second?) -> Tex
   lines.join("\n") + "\n"
 }
 
-fn account_for(planned: Plan, window: Window, recorded: [Entry], now: Second?) -> Account {
+fn account_for(
+  planned: Plan,
+  window: Window,
+  recorded: [Entry],
+  now: Second?,
+  silence: Silence?,
+) -> Account {
   // What's added here only gives causes. Which seconds are covered is up to the journal alone.
   claim every second in window.from..window.to {
     account.is_in_gap(result.gaps, second) == not account.was_captured(recorded, second)
@@ -48,6 +56,11 @@ fn account_for(planned: Plan, window: Window, recorded: [Entry], now: Second?) -
   var entries = copy recorded
   if now is some(second) and window.clipped(second - unwritten, window.to) is some(span) {
     entries.push(Entry { span, activity: :not_yet_known })
+    if silence is some(limit) {
+      for earlier in awaiting_a_sign(window, recorded, span.from, limit) {
+        entries.push(Entry { span: earlier, activity: :not_yet_known })
+      }
+    }
   }
 
   // Blackouts come last, since that time would have been missed whatever else went wrong.
@@ -56,6 +69,23 @@ fn account_for(planned: Plan, window: Window, recorded: [Entry], now: Second?) -
   }
 
   account.of(window, entries)
+}
+
+// Time that awaits a sign has no record yet. So this returns the last seconds before `until` that
+// have none, up to the limit, since whiledark was last started. A sleep may lie between them.
+fn awaiting_a_sign(window: Window, recorded: [Entry], until: Second, limit: Silence) -> List<Span> {
+  start = recorded.last_where(entry => entry.activity is :interrupted) else return []
+  var spans = List<Span>(), left: Int = limit
+  for gap in reverse account.of(window, recorded).gaps {
+    if gap.activity is :interrupted
+        and gap.span.clipped(start.span.from, until) is some(part)
+        and part.clipped(part.to - left, part.to) is some(span) {
+      spans.push(span)
+      left -= span.seconds()
+    }
+  }
+
+  spans
 }
 
 fn describe(result: Account, window: Window, local: Zone) -> List<Text> {

@@ -53,8 +53,52 @@ test "a night that's under way doesn't blame whiledark for what it hasn't writte
   )
 }
 
-test "any journal can be reported" (recorded: Journal, now: Second?) {
-  expect write(greenwich(), date("2027-10-30"), recorded, now).starts_with("Night of ")
+// Returns the start and cause of each gap, for a station whose commands are silent after ten
+// minutes.
+fn gaps_with_watch(entries: [Entry], now: Str) -> List<Text> {
+  site = Station { ..greenwich(), silence: 600 }
+  night = date("2027-10-30")
+  planned = Plan { night, window: span("02:00:00", "04:00:00") }
+  recorded = Journal {
+    plan: planned,
+    entries: [entry("02:00:00", "04:00:00", :interrupted)] + entries,
+  }
+
+  (_, listed) = write(site, night, recorded, at("2027-10-31T{now}Z")).cut_text("Gaps:\n")
+  (listed else "").lines().map(line => "{line[2..10]} {line[45..]}")
+}
+
+const to_come = Activity.not_yet_known.describe()
+const lost = Activity.interrupted.describe()
+
+test "time that awaits a sign is still to come, for as long as it can wait" {
+  entries = [entry("02:00:00", "02:30:00", :capturing)]
+  expect gaps_with_watch(entries, "02:41:10") == ["02:30:00 {to_come}"]
+  expect gaps_with_watch(entries, "02:41:11") == ["02:30:00 {lost}", "02:30:01 {to_come}"]
+  expect gaps_with_watch(entries, "04:01:10") == ["02:30:00 {lost}"]
+}
+
+test "the wait for a sign hides no cause that's known, and outlasts a sleep" {
+  entries = [
+    entry("02:00:00", "02:01:00", :awaiting_restart(:silent)),
+    entry("02:03:00", "03:00:00", :clock_jumped),
+  ]
+  expect gaps_with_watch(entries, "03:03:00") == [
+    "02:00:00 the command wrote nothing; waiting to restart",
+    "02:01:00 {to_come}",
+    "02:03:00 {Activity.clock_jumped.describe()}",
+    "03:00:00 {to_come}",
+  ]
+}
+
+test "what was lost before whiledark last started awaits no sign" {
+  entries = [entry("02:00:00", "02:30:00", :capturing), entry("02:33:00", "04:00:00", :interrupted)]
+  expect gaps_with_watch(entries, "02:36:00") == ["02:30:00 {lost}", "02:33:00 {to_come}"]
+}
+
+test "any journal can be reported" (recorded: Journal, now: Second?, silence: Silence?) {
+  expect write(Station { ..greenwich(), silence }, date("2027-10-30"), recorded, now)
+    .starts_with("Night of ")
 }
 
 test "the latest night changes at dusk" {
