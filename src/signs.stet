@@ -87,8 +87,9 @@ fn Signs.follow(edit self, place: Place) {
 
   // A camera may make the folder and write in it before the watch is there.
   if Clock.monotonic() - opened_at > interval { @note_doubt() }
-  if not is_within(top, place.nights) and has_filled_since(place.folder, @quiet_until) {
-    @note_sign()
+  since = @quiet_until - interval  // A file's time can be a little behind the clock.
+  if not is_within(top, place.nights) and has_filled_since(place.folder, since) {
+    @note_sign(since)
   }
 
   while not tasks.is_canceled() {
@@ -99,7 +100,7 @@ fn Signs.follow(edit self, place: Place) {
     if not look_at(place.folder).is_same_file(watched) { return }
 
     changes = tasks.limit_waits(interval, () => tree.next()) else []
-    if changes.any(change => is_sign(change, top, place.nights)) { @note_sign() }
+    if changes.any(change => is_sign(change, top, place.nights)) { @note_sign(@quiet_until) }
     if changes.any(change => change.kind is :events_lost) { @note_doubt() }
     if changes.any(change => change.kind is :watch_ended) { return }
 
@@ -114,8 +115,8 @@ fn Signs.follow(edit self, place: Place) {
   }
 }
 
-fn Signs.note_sign(edit self) {
-  @alive_at = @quiet_until
+fn Signs.note_sign(edit self, earliest: MonotonicTime) {
+  @alive_at = max(@alive_at, earliest)
   @quiet_from = Clock.monotonic()
 }
 

@@ -1,0 +1,137 @@
+#!/usr/bin/env python3
+# Tests the watch of the built program, $PROGRAM, with real files, processes and time. It runs in an
+# empty folder. Each case has a station of its own, and they all run at once.
+import json, os, signal, subprocess, time
+from concurrent.futures import ThreadPoolExecutor
+from contextlib import contextmanager
+from pathlib import Path
+
+SILENCE = 6
+SILENT = "the command wrote nothing"
+
+
+def wait_for(is_true):
+    deadline = time.monotonic() + 60
+    while not is_true():
+        assert time.monotonic() < deadline, "still not true after a minute"
+        time.sleep(0.05)
+
+
+# Runs `script` in the watched folder, at a station where it's now about midnight.
+@contextmanager
+def running(station, script):
+    (station / "frames").mkdir(parents=True, exist_ok=True)
+    longitude = (540 - int(time.time()) % 86400 // 240) % 360 - 180
+    (station / "station.json").write_text(json.dumps({
+        "latitude": 0, "longitude": longitude, "sun_below_horizon": 12, "time_zone": "UTC",
+        "closing_seconds": 2, "watch": "frames", "silence_seconds": SILENCE,
+    }))
+
+    command = ["sh", "-c", f"cd {station}/frames; touch ../started; {script}"]
+    with open(station / "log", "w") as log:
+        arguments = [os.environ["PROGRAM"], "run", station, "--", *command]
+        whiledark = subprocess.Popen(arguments, stderr=log)
+    try:
+        wait_for((station / "started").exists)
+        yield whiledark
+    finally:
+        whiledark.send_signal(signal.SIGCONT)
+        whiledark.terminate()
+        assert whiledark.wait(60) == -signal.SIGTERM
+
+
+def has_logged(station, text):
+    return text in (station / "log").read_text()
+
+
+def covered(station):
+    lines = next(station.glob("nights/*.jsonl")).read_text().splitlines()
+    entries = [json.loads(line).get("entry") for line in lines]
+    return [e["span"] for e in entries if e and e["activity"] == "capturing"]
+
+
+# The camera does `write` every second for longer than the limit, and then only does `idle`.
+def check_writer(station, write, setup=":", idle="sleep 120"):
+    script = f"""{setup}; for i in $(seq {SILENCE + 3}); do sleep 1; {write}; done
+        touch {station}/last; {idle}"""
+    with running(station, script):
+        wait_for(lambda: has_logged(station, SILENT))
+        found = time.time()
+
+    last = (station / "last").stat().st_mtime
+    assert last + SILENCE - 1 <= found <= last + SILENCE + 2, (station, found - last)
+    assert last - 2 <= covered(station)[-1]["to"] <= last + 0.1, (station, covered(station), last)
+
+
+def file_that_stays_open(station):
+    check_writer(station, "echo x >&4", setup="exec 4> video")
+
+
+def new_subfolders_and_then_a_pause(station):
+    check_writer(station, "mkdir -p $i/a/b; echo x > $i/a/b/frame", idle="kill -STOP $$")
+    assert has_logged(station, "the silent command didn't close in time")
+
+
+def files_that_are_taken_away_at_once(station):
+    check_writer(station, "echo x > frame; rm frame")
+
+
+def folder_made_again_for_each_frame(station):
+    # The camera stays in the first folder, so Linux doesn't report that one's removal.
+    frames = station / "frames"
+    check_writer(station, f"rm -r {frames}; mkdir {frames}; echo x > {frames}/frame")
+
+
+def among_old_files_that_are_read_and_deleted(station):
+    in_a_year = time.time() + 365 * 86400
+    for folder in range(100):
+        (station / f"frames/{folder}").mkdir(parents=True)
+        for name in range(1000):
+            path = station / f"frames/{folder}/{name}"
+            path.touch()
+            os.utime(path, (in_a_year, in_a_year))
+
+    tidy = "for i in $(seq 20); do cat $i/*; rm -r $i; sleep 1; done"
+    check_writer(station, "echo x >> 57/500", idle=tidy)
+
+
+def writes_that_are_lost_while_whiledark_is_paused(station):
+    # Setting their modes overflows Linux's queue of changes, with nothing that's a sign.
+    room = int(Path("/proc/sys/fs/inotify/max_queued_events").read_text())
+    names = [station / "frames/a", station / "frames/b"]
+    (station / "frames").mkdir(parents=True)
+    for name in names:
+        name.touch()
+
+    script = "until [ -e ../paused ]; do sleep 0.1; done; while sleep 1; do echo x >> a; done"
+    with running(station, script) as whiledark:
+        time.sleep(1)
+        whiledark.send_signal(signal.SIGSTOP)
+        for count in range(room + 100):
+            names[count % 2].chmod(0o644)
+        (station / "paused").touch()
+        time.sleep(SILENCE + 2)
+        whiledark.send_signal(signal.SIGCONT)
+        time.sleep(SILENCE + 2)
+    assert not has_logged(station, SILENT)
+
+
+def helper_that_writes_after_the_exit(station):
+    helper = "trap '' TERM; sleep 3.1; while sleep 0.1; do echo x > frame; done"
+    script = f"echo x > frame; ({helper}) & sleep 3"
+    with running(station, script):
+        wait_for(lambda: has_logged(station, "didn't close in time"))
+    assert sum(span["to"] - span["from"] for span in covered(station)) <= 1, covered(station)
+
+
+cases = [
+    file_that_stays_open,
+    new_subfolders_and_then_a_pause,
+    files_that_are_taken_away_at_once,
+    folder_made_again_for_each_frame,
+    among_old_files_that_are_read_and_deleted,
+    writes_that_are_lost_while_whiledark_is_paused,
+    helper_that_writes_after_the_exit,
+]
+with ThreadPoolExecutor(len(cases)) as pool:
+    list(pool.map(lambda case: case(Path.cwd() / case.__name__), cases))
