@@ -43,6 +43,7 @@
   on each new night.
 - The pause runs while a silent command, or what a crash left, is closing. The restart comes once it has
   passed and they're gone, whichever is later.
+- With `watch`, a restart waits for the next whole second.
 - After a silence, the pause goes by how long the command ran up to its last sign. After an exit it goes
   by how long it ran, even with `watch`.
 - A silent command, or what a crash leaves, gets one stop signal, even if a planned stop or a signal to

@@ -9,6 +9,7 @@ import server/scenarios {
 }
 import ./account
 import ./activity { Activity }
+import ./ending { Ending }
 import ./helpers { at, stat_line }
 import ./log
 
@@ -1355,8 +1356,8 @@ test "a camera that never writes is tried less and less often" {
     _ = start_at(tonight("22:00:00"))
     wait_until("22:06:40")
 
-    // The watch takes 0.4 seconds to be sure of each silence, which adds up to one by the third.
-    expect seconds_between_starts() == [120 + 5, 120 + 10, 120 + 20 + 1]
+    // The watch takes a moment to be sure of a silence, and a restart comes on a whole second.
+    expect seconds_between_starts() == [121 + 5, 121 + 10, 121 + 20]
   })
 }
 
@@ -1366,12 +1367,12 @@ test "the pause after a silence starts over if the last sign came after a minute
     _ = start_at(tonight("22:00:00"))
     wait_until("22:00:25")
     for seconds in [15, 30, 45, last_sign] {
-      wait_past(tonight("22:00:26") + Duration.from_seconds(seconds) - 600ms)
+      wait_past(tonight("22:00:26") + Duration.from_seconds(seconds))
       write_frame()
     }
 
     wait_until("22:02:00")
-    expect seconds_between_starts() == [20 + 5, last_sign + 1 + 20 + pause]
+    expect seconds_between_starts() == [21 + 5, last_sign + 1 + 20 + pause]
   })
 }
 
@@ -1384,7 +1385,7 @@ test "a run that exits is covered up to its last sign, and not at all if it show
     wait_until("22:00:25")
     stop_and_move_on(whiledark)
     from = if has_sign { "22:00:04" } else { "22:00:00" }
-    expect gaps()[1] == "{from} 22:00:20 the command exited with code 3; waiting to restart"
+    expect gaps()[1] == "{from} 22:00:21 the command exited with code 3; waiting to restart"
   })
 }
 
@@ -1395,7 +1396,7 @@ test "a sign just before an exit counts" {
     write_frame_at("22:00:15")
     wait_until("22:00:25")
     stop_and_move_on(whiledark)
-    expect gaps()[1] == "22:00:15 22:00:20 the command exited with code 0; waiting to restart"
+    expect gaps()[1] == "22:00:15 22:00:21 the command exited with code 0; waiting to restart"
   })
 }
 
@@ -1409,7 +1410,7 @@ test "what a crash left can't cover the time before it by writing" {
 
     wait_until("22:00:20")
     stop_and_move_on(whiledark)
-    expect gaps()[1] == "22:00:00 22:00:14 the command exited with code 3; waiting to restart"
+    expect gaps()[1] == "22:00:00 22:00:15 the command exited with code 3; waiting to restart"
   })
 }
 
@@ -1471,7 +1472,7 @@ fn is_sign(folder: Str, change: fn()) -> Bool {
     stop(whiledark)
 
     // The second run is covered up to the signal.
-    expect covered_seconds() == if is_put_off { 10 } else { 7 }
+    expect covered_seconds() == if is_put_off { 10 } else { 6 }
   })
 
   is_put_off
@@ -1553,11 +1554,11 @@ test "a watched disk that hangs gives no signs, and holds up no start, stop or e
     wait(400ms)
     set_disk_fault(:stalled("cam/frames"))
     wait_until("05:30:41")
-    expect Exec.signals == [:term] and seconds_between_starts() == [5 + 20 + 2 + 5]
+    expect Exec.signals == [:term] and seconds_between_starts() == [6 + 20 + 2 + 5]
     wait_until("05:30:42")
     expect Exec.signals == [:term, :term]
     whiledark.signal(:term)
-    expect whiledark.wait_for_exit(2s) == 143 and covered_seconds() == 5 + 10
+    expect whiledark.wait_for_exit(2s) == 143 and covered_seconds() == 5 + 9
   })
 }
 
@@ -1655,13 +1656,14 @@ data Night {
   disk_hangs_at: Time?,
 } where blackouts.size <= 3 and runs.size <= 6
 
-// `failed` has the seconds whose gap names an exit.
+// `failed` has the seconds whose gap names an exit, and `silent` those whose gap names a silence.
 data Outcome {
   starts: List<Int> = [],
   stops: List<Int> = [],
   kills: List<Int> = [],
   covered: List<Int> = [],
   failed: List<Int> = [],
+  silent: List<Int> = [],
 }
 
 fn Night.room_at(self, time: Int) -> Int {
@@ -1761,6 +1763,21 @@ fn Run.play(self, age: Int, is_closing: Bool) {
 
 fn sent(kind: unix.SignalKind) -> Int { Exec.signals.count(one => one == kind) }
 
+fn Outcome.read_report(edit self) {
+  // A gap that began in the evening is open at the front.
+  missed = gaps().map(gap => (if gap[..8] > "12" { "" } else { gap[..8] }, gap[9..17], gap[18..]))
+  for time in 0..until_dawn {
+    shown = on_the_clock(time)
+    match missed.first_where(((from, to, _)) => from <= shown < to) {
+      none => @covered.push(time)
+      some((_, _, cause)) => {
+        if cause.starts_with("the command exited") { @failed.push(time) }
+        if cause.starts_with("the command wrote nothing") { @silent.push(time) }
+      }
+    }
+  }
+}
+
 test "starts, stops and the report agree with a plain model" (night: Night) {
   set_time_limit(120s)
   with_camera(night.settings(), () => {
@@ -1798,16 +1815,134 @@ test "starts, stops and the report agree with a plain model" (night: Night) {
     expect read_file("cam/nights/2027-03-01.txt") == run_command("report cam").stdout
     expect not is_camera_loose() and sent(:kill) == kills
 
-    // A gap that began in the evening is open at the front.
-    missed = gaps().map(gap => (if gap[..8] > "12" { "" } else { gap[..8] }, gap[9..17], gap[18..]))
-    for time in 0..until_dawn {
-      shown = on_the_clock(time)
-      match missed.first_where(((from, to, _)) => from <= shown < to) {
-        none => seen.covered.push(time)
-        some((_, _, cause)) => if cause.starts_with("the command exited") { seen.failed.push(time) }
+    seen.read_report()
+    expect seen == night.expected()
+    expect not gaps().any(gap => gap.ends_with(Activity.interrupted.describe()))
+  })
+}
+
+// The same minutes with a watch. Things then happen between seconds, so this model counts tenths.
+// During a burst, a frame is written halfway through every third second, whatever is running.
+data WatchedNight {
+  shortest_run: Length,
+  closing: Length,
+  blackouts: List<(Time, Length)>,
+  silence: ShortSilence,
+  bursts: List<(Time, Length)>,
+  cameras: List<Camera>,
+} where blackouts.size <= 3 and bursts.size <= 6 and cameras.size <= 6
+
+type ShortSilence = Int where 5 <= it <= 40
+type Camera = exits(Length) | obeys | ignores_signals
+
+fn WatchedNight.unwatched(self) -> Night {
+  Night {
+    shortest_run: @shortest_run,
+    closing: @closing,
+    blackouts: @blackouts,
+    runs: [],
+    disk_hangs_at: none,
+  }
+}
+
+fn WatchedNight.has_frame(self, second: Int) -> Bool {
+  second % 3 == 0 and @bursts.any(((from, length)) => from <= second < from + length)
+}
+
+// Returns when a run ends, why if it fails, and the second of its last sign or else of its launch.
+// An exit is seen a tenth late, and a silence three tenths, or four if there was no sign.
+fn WatchedNight.follow(self, camera: Camera, launch: Int, stop_at: Int) -> (Int, Ending?, Int) {
+  var silent_at = launch + @silence * 10 + 4, last_sign = launch / 10
+  for tenth in launch..=stop_at {
+    if camera is :exits(seconds) and tenth == launch + seconds * 10 - 4 {
+      return (tenth, :exited(1), last_sign)
+    }
+
+    if tenth == silent_at { return (tenth, :silent, last_sign) }
+    if tenth % 10 == 5 and @has_frame(tenth / 10) {
+      (silent_at, last_sign) = (tenth + @silence * 10 + 3, tenth / 10)
+    }
+  }
+
+  (stop_at, none, last_sign)
+}
+
+// The test looks halfway through each second.
+fn when_seen(tenth: Int) -> Int { (tenth + 4) / 10 }
+
+fn WatchedNight.expected(self) -> Outcome {
+  night = @unwatched()
+  var outcome = Outcome {}, tenth = 0, pause = 0
+
+  // What each second is put down to, unless a later run says otherwise.
+  var causes = List<Ending?>.filled(until_dawn, none)
+  while tenth < until_dawn * 10 {
+    second = tenth.ceil_div(10)
+    launch = second * 10
+    if night.room_at(second) < @shortest_run + @closing {
+      tenth = (second + 1) * 10
+      continue
+    }
+
+    camera = @cameras.get(outcome.starts.size) else Camera.obeys
+    outcome.starts.push(when_seen(launch))
+    stop_at = second + night.room_at(second) - @closing
+    (end, failure, last_sign) = @follow(camera, launch, stop_at * 10)
+    covered_until = if failure is none { stop_at } else { last_sign }
+    for time in second..covered_until { outcome.covered.push(time) }
+    for time in second..until_dawn {
+      causes[time] = if time < covered_until { none } else { failure }
+    }
+
+    if failure is none {
+      (tenth, pause) = (end + @closing * 10, 0)
+    } else {
+      ran_for = if failure is some(:silent) { last_sign * 10 - launch } else { end - launch }
+      pause = if pause == 0 or ran_for >= 600 { 5 } else { min(2 * pause, 300) }
+      tenth = end + pause * 10
+    }
+
+    if failure is some(:exited(_)) { continue }
+    outcome.stops.push(when_seen(end))
+    if camera is :ignores_signals {
+      outcome.kills.push(when_seen(end + @closing * 10))
+      if failure is not none { tenth = max(tenth, (end / 10 + @closing + 1) * 10) }
+    }
+  }
+
+  allowed = night.allowed_between(0, until_dawn)
+  outcome.failed = allowed.filter(time => causes[time] is some(:exited(_)))
+  outcome.silent = allowed.filter(time => causes[time] is some(:silent))
+  outcome
+}
+
+fn Camera.script(self) -> Script {
+  if self is :exits(seconds) { return exits_after(seconds, 1) }
+  Script { steps: [:sleep(48h)], ignores_signals: self is :ignores_signals }
+}
+
+test "with a watch, starts, stops and the report agree with a plain model" (night: WatchedNight) {
+  set_time_limit(120s)
+  sim.set_max_delay(0ms)  // Slow calls would shift the watch's rounds, and with them those tenths.
+  watch = ", \"watch\": \"frames\", \"silence_seconds\": {night.silence}"
+  with_camera(night.unwatched().settings() + watch, () => {
+    for camera in night.cameras { Exec.register_once("camera", camera.script()) }
+    write_file("cam/frames/old.fits", "x")
+    _ = start_at(modeled(0))
+    var seen = Outcome {}, kills = 0
+    for time in 0..=until_dawn {
+      wait_past(modeled(time))
+      if night.has_frame(time) { write_frame() }
+      while seen.starts.size < Exec.calls.size { seen.starts.push(time) }
+      while seen.stops.size < sent(:term) { seen.stops.push(time) }
+      if kills < sent(:kill) {
+        seen.kills.push(time)
+        kills = sent(:kill)
       }
     }
 
+    wait(71s)
+    seen.read_report()
     expect seen == night.expected()
     expect not gaps().any(gap => gap.ends_with(Activity.interrupted.describe()))
   })

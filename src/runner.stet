@@ -113,8 +113,9 @@ fn Runner.run_until_signal(edit self, signals: sockets.SignalQueue) -> unix.Sign
 }
 
 fn Runner.time_to_next_step(self) -> Duration {
-  now = Clock.now()
-  to_next_second = now.round_down(1s) + 1s - now
+  // That second may have begun during the step. A wait drops any part of a millisecond.
+  next_second = Moment.from_seconds(@last_step.second + 1)
+  to_next_second = (next_second - Clock.now() + 999us).clamp(0s, 1s)
 
   // The closer the looks, the better a last sign is told from what's written after an exit.
   if @vigil is not none { return min(to_next_second, signs.interval) }
@@ -125,6 +126,9 @@ fn Runner.time_to_next_step(self) -> Duration {
 // These needn't fall on a whole second, so they get a step of their own.
 fn Runner.next_deadline(self) -> MonotonicTime? {
   if @phase is :closing(_, kill_at) | :clearing(_, kill_at) { return kill_at }
+
+  // With a watch, a failure is found at any time, but a restart waits for a whole second to cover.
+  if @station.silence is not none { return none }
   retry_at = try @setback?.retry_at
   if retry_at > @last_step.steady { retry_at } else { none }
 }
