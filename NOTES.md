@@ -4,8 +4,6 @@
 - **Is a new subfolder a sign of life even while it's empty, and is a rename inside the watched folder?**
   Here both are. If they shouldn't be, a camera that only makes folders, or a job that only sorts old
   files, would no longer put off a silence.
-- **Should `run` exit with 2 if the watched folder's disk hangs at the start?** Here it waits two seconds
-  for an answer, says so in the log, and goes on, since rule 2 wants the capture started.
 - **Whose is a sign that comes in the same fifth of a second as an exit?** Linux doesn't say who wrote, or
   just when. Here it counts if nothing is left of the command by then, since a camera may well write its
   file and exit at once. So a helper that writes just after the exit, and is gone within that time, is
@@ -55,6 +53,8 @@
   `silence_seconds` starts over, but that's no sign and covers nothing.
 - While the watched folder is missing, unreadable or on a disk that hangs, there are no signs, so the
   command is found silent. whiledark doesn't wait for that disk when it exits.
+- If that disk doesn't answer within 10 seconds when `run` starts, it counts as unreadable, and `run`
+  exits with 2.
 - If the watched folder is in nights/, nothing is ever a sign.
 - A process of the command's that can't be killed holds up the next start, and whiledark's exit, until
   it ends.

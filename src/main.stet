@@ -4,6 +4,7 @@
 //
 // Runs a meteor camera's capture command from dusk to dawn. FOLDER holds station.json.
 import cli
+import error
 import exec
 import io
 import settings
@@ -15,7 +16,6 @@ import ./orphans
 import ./plan
 import ./report
 import ./runner
-import ./signs { Place }
 import ./station { Station }
 import ./wording
 
@@ -75,26 +75,18 @@ fn show_report(nights: Path, site: Station, options: ReportOptions) -> u8 {
 
 // Only `run` asks for this, so that `plan` and `report` have no access there and never look.
 fn find_watched_folder() -> Path {
-  folder = settings.load(() => {
-    :run(station_folder, _, _) = cli.given<Action>() else panic("only run watches")
-    station.watched_folder(station_folder.path())
-  })
-
-  if not signs.check_folder(folder) { Log.line("the disk of {folder} isn't answering") }
-  folder
+  settings.load(() => {
+    :run(folder, _, _) = cli.given<Action>() else panic("only run watches")
+    station.watched_folder(folder.path())
+  }) catch e {
+    fail error.other("{e}")
+  }
 }
 
 fn run_nightly(nights: Path, site: Station, command: Command) -> u8 {
   // A mistyped command should be found now, and not at dusk when nobody is watching.
   exec.check_exists(command) catch e {
     return io.report(2, "whiledark: can't run the command: {e}")
-  }
-
-  var watched: Path? = none
-  if site.silence is not none {
-    watched = find_watched_folder() catch e {
-      return io.report(2, "whiledark: can't watch the folder: {e}")
-    }
   }
 
   // The system releases a lock however its holders end, so it's never left stale. The folder's
@@ -119,8 +111,7 @@ fn run_nightly(nights: Path, site: Station, command: Command) -> u8 {
     orphans: adopted,
   }
 
-  place = watched.map(folder => Place { folder, nights: io.real_path(nights) })
-  runner.run(site, launcher, nights, place)
+  runner.run(site, launcher, nights, find_watched_folder)
 }
 
 fn with_station(folder: Path, work: fn(Station) -> u8 fails io.Error) -> u8 {

@@ -1562,12 +1562,12 @@ test "a watched disk that hangs gives no signs, and holds up no start, stop or e
   })
 }
 
-test "a watched disk that hangs from the start delays the capture by two seconds" {
+test "run is refused after ten seconds if the watched disk hangs from the start" {
   with_watch("", () => {
     set_disk_fault(:stalled("cam/frames"))
     whiledark = start_at(tonight("22:00:00"))
-    wait_until("22:00:02")
-    expect Exec.calls.size == 1 and whiledark.stderr().contains("isn't answering")
+    expect whiledark.wait_for_exit(9s) is none and whiledark.wait_for_exit(2s) == 2
+    expect Exec.calls.is_empty() and whiledark.stderr().contains("frames isn't answering")
   })
 }
 

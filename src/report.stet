@@ -25,7 +25,7 @@ pub fn write(site: Station, night: Date, recorded: Journal, now: Second?) -> Tex
   planned = recorded.plan else plan.for_night(site, night)
   var lines: List<Text> = [wording.headline(planned, site.zone)]
   if planned.window is some(window) {
-    result = account_for(planned, window, recorded.entries, now, site.silence)
+    result = account_for(planned, window, recorded.entries, now, site.watch?.silence)
     lines += describe(result, window, site.zone)
   }
 

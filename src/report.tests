@@ -1,6 +1,7 @@
 import ./activity { Activity }
 import ./helpers { at, between, date, station_at }
 import ./plan { Blackout }
+import ./station { Watch }
 
 fn greenwich() -> Station { station_at(51.48, 0.0, "Europe/London") }
 
@@ -56,7 +57,7 @@ test "a night that's under way doesn't blame whiledark for what it hasn't writte
 // Returns the start and cause of each gap, for a station whose commands are silent after ten
 // minutes.
 fn gaps_with_watch(entries: [Entry], now: Str) -> List<Text> {
-  site = Station { ..greenwich(), silence: 600 }
+  site = Station { ..greenwich(), watch: Watch { folder: "frames", silence: 600 } }
   night = date("2027-10-30")
   planned = Plan { night, window: span("02:00:00", "04:00:00") }
   recorded = Journal {
@@ -96,8 +97,8 @@ test "what was lost before whiledark last started awaits no sign" {
   expect gaps_with_watch(entries, "02:36:00") == ["02:30:00 {lost}", "02:33:00 {to_come}"]
 }
 
-test "any journal can be reported" (recorded: Journal, now: Second?, silence: Silence?) {
-  expect write(Station { ..greenwich(), silence }, date("2027-10-30"), recorded, now)
+test "any journal can be reported" (recorded: Journal, now: Second?, watch: Watch?) {
+  expect write(Station { ..greenwich(), watch }, date("2027-10-30"), recorded, now)
     .starts_with("Night of ")
 }
 

@@ -1,5 +1,6 @@
 // The loop that starts and stops the command. It looks at the clock once a second and decides
 // afresh, so a clock that's set or a machine that sleeps can't leave it acting on an old decision.
+import error
 import queue
 import sockets
 import tasks
@@ -13,7 +14,7 @@ import ./orphans { Unsent }
 import ./plan { Plan }
 import ./recorder { Recorder }
 import ./schedule { Seconds, is_allowed_throughout }
-import ./signs { Latest, Place, Signs }
+import ./signs { Latest, Signs }
 import ./span { Second, Span }
 import ./station { Station }
 import ./vigil { Stretch, Vigil }
@@ -48,14 +49,24 @@ type Runner {
 
 // Runs until a signal arrives and the command has closed its files. The program then ends by that
 // signal.
-pub fn run(site: Station, launcher: Launcher, nights: Path, watched: Place?) -> u8 {
+pub fn run(
+  site: Station,
+  launcher: Launcher,
+  nights: Path,
+  find_watched_folder: concurrent fn() -> Path fails error.Error,
+) -> u8 {
   proved require launcher.closing == site.timing.closing
     and launcher.stop_signal == site.stop_signal
 
   with Latest = Signs {} {
     sockets.receive_signals([:term, :int, :hup], signals => {
-      place = watched else return run_tasks(site, launcher, nights, signals)
-      signs.watch_until_exit(place, () => run_tasks(site, launcher, nights, signals))
+      watch = site.watch else return run_tasks(site, launcher, nights, signals)
+      signs.watch_until_exit(
+        watch.folder,
+        find_watched_folder,
+        nights,
+        () => run_tasks(site, launcher, nights, signals),
+      )
     })
   }
 }
@@ -128,7 +139,7 @@ fn Runner.next_deadline(self) -> MonotonicTime? {
   if @phase is :closing(_, kill_at) | :clearing(_, kill_at) { return kill_at }
 
   // With a watch, a failure is found at any time, but a restart waits for a whole second to cover.
-  if @station.silence is not none { return none }
+  if @station.watch is not none { return none }
   retry_at = try @setback?.retry_at
   if retry_at > @last_step.steady { retry_at } else { none }
 }
@@ -355,7 +366,7 @@ fn Runner.step_idle(edit self, now: Reading) {
   }
 
   @phase = :capturing(started, now.steady)
-  @vigil = @station.silence.map(silence => Vigil.new(silence, now.steady))
+  @vigil = @station.watch.map(watch => Vigil.new(watch.silence, now.steady))
   log.line("capturing until {wording.clock_time(stop_at, @station.zone)}")
 }
 

@@ -1,13 +1,19 @@
 // Signs of life: what's written in the folder that the camera writes into. A thread of its own
 // watches for them, since adding a watch on a disk that hangs blocks every task of its thread.
 import cores
+import error
 import file_watch
 import io
+import queue
+import system
 import tasks
 import unix
 
 // The longest that the watch goes without saying what it has seen.
 pub const interval = 200ms
+
+// This leaves time for a disk to spin up.
+const longest_first_look = 10s
 
 // Linux doesn't say when a change was made, and a hold-up can make it old by the time it's read. So
 // coverage goes by the earliest that a sign can have come, and silence by the latest.
@@ -25,39 +31,60 @@ pub fn Signs.get(self) -> Signs { self }
 pub fn Signs.set(edit self, take signs: Signs) { self = signs }
 
 // `nights` is the real path of the station's nights/, in which nothing is a sign.
-pub data Place { folder: Path, nights: Text }
-
-// Fails unless it can be read as a folder. A disk that hangs mustn't hold up the capture, so this
-// returns false if there's no answer in time.
-pub fn check_folder(folder: Path) -> Bool {
-  _ = tasks.limit_waits(
-    2s,
-    () => cores.without_blocking(() => io.list_names(folder)),
-  ) catch cores.Interrupted(_) {
-    return false
-  }
-
-  true
-}
+data Place { folder: Path, nights: Text }
 
 locked port Watchers = cores.Crew<()>
 
+// Gets one item: why the folder can't be read at the start, or none if it can.
+locked port FirstLook = queue.Queue<Text?> { handle }
+
+fn first_look(take request: queue.Request<Text?>) -> queue.Response<Text?> {
+  FirstLook.handle(request)
+}
+
 // Keeps `Latest` up to date while `work` runs, and then ends the program with its exit code.
-// Returning would wait for the watch, whose disk may hang.
-pub fn watch_until_exit(place: Place, work: concurrent fn() -> u8) -> u8 {
-  with Watchers = cores.Crew<()>.new(1) {
+// Returning would wait for the watch, whose disk may hang. Even finding the folder looks at that
+// disk, so it's left to the watch's thread. `name` is what the settings call it.
+pub fn watch_until_exit(
+  name: Str,
+  find_folder: concurrent fn() -> Path fails error.Error,
+  nights: Path,
+  work: concurrent fn() -> u8,
+) -> u8 {
+  real_nights = io.real_path(nights)
+  with Watchers = cores.Crew<()>.new(1), FirstLook = queue.Queue<Text?>.new(1) {
     cores.with_threads(
       Watchers,
-      () => {
-        if not Watchers.start(()) {
-          return io.report(1, "whiledark: can't start a thread to watch")
-        }
-
-        tasks.quit(work())
+      () => tasks.quit(start_watching(name) else work()),
+      _ => {
+        folder = find_folder() catch e { return report_first_look("{e}") }
+        report_first_look(why_unreadable(folder))
+        watch(Place { folder, nights: real_nights })
       },
-      _ => watch(place),
     )
   }
+}
+
+// Returns an exit code if it can't.
+fn start_watching(name: Str) -> u8? {
+  if not Watchers.start(()) {
+    return io.report(1, "whiledark: can't start a thread to watch")
+  }
+
+  // A launch would wait for that disk too, until the folder has been found once.
+  problem = match tasks.limit_waits(longest_first_look, () => queue.pop(first_look)) {
+    :ok(answer) => try answer
+    else => "the disk of {name} isn't answering"
+  }
+
+  io.report(2, "whiledark: can't watch the folder: {system.unquoted_line(problem)}")
+}
+
+fn report_first_look(problem: Text?) { _ = queue.try_put(first_look, problem) }
+
+fn why_unreadable(folder: Path) -> Text? {
+  _ = io.list_names(folder) catch e { return "{e}" }
+  none
 }
 
 fn watch(place: Place) {

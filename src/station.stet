@@ -31,6 +31,9 @@ data BlackoutSettings { from: Text, to: Text, reason: Text = "" }
 
 pub data BlackoutRule { period: Period, reason: Text }
 
+// `folder` is as it was given. `watched_folder` makes a path of it.
+pub data Watch { folder: Text, silence: Silence }
+
 pub data Station {
   sky: Sky,
   zone: Zone,
@@ -38,7 +41,7 @@ pub data Station {
   blackouts: List<BlackoutRule> = [],
   timing: Timing = Timing {},
   stop_signal: StopSignal = :sigterm,
-  silence: Silence? = none,  // none if no folder is watched
+  watch: Watch? = none,
 }
 
 pub fn Station.new(sky: Sky, local: Zone) -> Station {
@@ -56,8 +59,8 @@ pub fn load(folder: Path) -> Station {
       and result.timing.shortest_run == given.shortest_run_seconds
       and result.timing.closing == given.closing_seconds
       and result.stop_signal == given.stop_signal
-      and (result.silence is none) == (given.watch is none)
-      and (result.silence is none or result.silence == (given.silence_seconds else 120))
+      and result.watch?.folder == given.watch
+      and (result.watch is none or result.watch?.silence == (given.silence_seconds else 120))
       and result.blackouts.size == given.blackouts.size
       and every i, written in given.blackouts { result.blackouts[i] == parse_rule(written) }
   }
@@ -69,11 +72,10 @@ pub fn load(folder: Path) -> Station {
     blackouts: given.blackouts.map(parse_rule),
     timing: Timing { shortest_run: given.shortest_run_seconds, closing: given.closing_seconds },
     stop_signal: given.stop_signal,
-    silence: if given.watch is none {
-      none
-    } else {
-      given.silence_seconds else schedule.usual_silence
-    },
+    watch: given.watch.map(name => Watch {
+      folder: name,
+      silence: given.silence_seconds else schedule.usual_silence,
+    }),
   }
 }
 
