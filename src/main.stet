@@ -44,13 +44,15 @@ ReportOptions is cli.Cli { night as "--night DATE" }
 // This goes by the settings that were loaded and the latest reading of the clock, not by the plan.
 claim before Launcher.launch(launcher, tonight, now, _) {
   last station.load(_) returned site
-    and last clocks.read() returned reading
-    and now == reading.second
     and site.sky.was_lately(true, now)
     and not site.is_blacked_out(now)
     and site.noon_to_noon(tonight.night).has(now)
     and launcher.closing == site.timing.closing
     and launcher.stop_signal == site.stop_signal
+}
+
+claim before Launcher.launch(_, _, now, _) inside runner.run_tasks {
+  last clocks.read() returned reading and now == reading.second
 }
 
 claim never uses exec.Exec.spawn except [Launcher.launch]

@@ -102,12 +102,16 @@ fn run_tasks(site: Station, launcher: Launcher, nights: Path, signals: sockets.S
 }
 
 fn Runner.run_until_signal(edit self, signals: sockets.SignalQueue) -> unix.SignalKind {
+  require @phase is :idle and @vigil is none
+
   // A file or the log can hang, and the command would then run on through dawn or a blackout.
   claim never uses files except [Launcher.launch]
   claim never uses Log
 
   @begin_night()
   loop {
+    invariant @has_vigil_if_needed()
+
     @step(clocks.read())
     if @phase is :idle and @exit_signal is some(signal) {
       @record_rest_of_night(:stopped(signal.number))
@@ -150,7 +154,18 @@ fn Runner.begin_night(edit self) {
   log.line(wording.headline(@plan, @station.zone))
 }
 
+spec fn Runner.has_vigil_if_needed(self) -> Bool {
+  (@vigil is not none) == (@phase is :capturing(_, _) and @station.watch is not none)
+}
+
+spec fn Runner.was_held(self, stretch: Stretch) -> Bool {
+  @vigil is some(kept) and kept.waiting.has(stretch)
+}
+
 fn Runner.step(edit self, now: Reading) {
+  proved require @has_vigil_if_needed()
+  claim @has_vigil_if_needed()
+
   spec closing = (old @station).timing.closing
   spec needed = (old @station).timing.shortest_run + closing
   spec may_go_on = old @exit_signal is none
@@ -174,10 +189,13 @@ fn Runner.step(edit self, now: Reading) {
     }
   }
 
-  // What a command that has ended leaves behind is asked to stop at once.
+  // A silent command, or what one that has ended leaves behind, is asked to stop at once.
   claim if old @phase is :capturing(_, _) {
-    (Capture.ending returned some(_)) == (@phase is :idle | :clearing(_, _))
+    (Capture.ending returned some(_) or Vigil.is_silent returned true)
+      == (@phase is :idle | :clearing(_, _))
   }
+
+  claim (Vigil.is_silent called) == (@station.watch is not none and Capture.ending returned none)
 
   claim if old @phase is :capturing(_, _) and @phase is :clearing(_, kill_at) {
     last Capture.is_gone returned false
@@ -202,13 +220,47 @@ fn Runner.step(edit self, now: Reading) {
   }
 
   // Time is only recorded as captured if the command was running before it, is seen to be running
-  // after it, and the clocks kept step in between.
+  // after it, and the clocks kept step in between. With a watch, it's held first.
+  spec elapsed = Span { from: min((old @last_step).second, now.second), to: now.second }
+  spec was_steady = old @phase is :capturing(_, _) and clocks.lapse(old @last_step, now) is none
   claim before Recorder.add(_, _, entry) {
-    if entry.activity is :capturing {
-      old @phase is :capturing(_, _)
-        and last Capture.ending returned none
-        and entry.span == Span { from: (old @last_step).second, to: now.second }
-        and clocks.lapse(old @last_step, now) is none
+    if entry.activity is :capturing and (old @station).watch is none {
+      was_steady and last Capture.ending returned none and entry.span == elapsed
+    }
+  }
+
+  claim if @vigil is some(kept) {
+    every stretch in kept.waiting {
+      (old self).was_held(stretch)
+        or (was_steady
+          and last Capture.ending returned none
+          and stretch == Stretch { span: elapsed, ended_at: now.steady })
+    }
+  }
+
+  // It's then only recorded once a sign has followed it, or the run has reached a planned stop or a
+  // signal without having ended or been found silent.
+  spec is_stopping =
+    not (may_go_on and is_allowed_throughout(old @plan, now.second, now.second + closing + 1))
+  claim before Recorder.add(_, _, entry) {
+    if entry.activity is :capturing and old @vigil is some(kept) {
+      (last Latest.get() returned seen and any stretch in kept.waiting {
+        stretch.span == entry.span and stretch.ended_at <= max(kept.alive_at, seen.alive_at)
+      })
+        or (is_stopping
+          and last Capture.ending returned none
+          and last Vigil.is_silent returned false
+          and (kept.waiting.any(stretch => stretch.span == entry.span)
+            or (was_steady and entry.span == elapsed)))
+    }
+  }
+
+  // Only a sign that the watch has reported moves the time of the last one.
+  claim if @vigil is some(kept) {
+    match old @vigil {
+      some(before) =>
+        last Latest.get() returned seen and kept.alive_at == max(before.alive_at, seen.alive_at)
+      none => kept.alive_at == now.steady
     }
   }
 
@@ -316,6 +368,13 @@ fn Runner.heed_signs(edit self, now: Reading) {
 }
 
 fn Runner.notice_silence(edit self, now: Reading) {
+  // The pause begins now, and goes by how long it ran up to its last sign.
+  claim if Vigil.is_silent returned true and old @vigil is some(kept) {
+    pause = schedule.next_pause((old @setback)?.pause, (kept.alive_at - kept.launched_at).seconds())
+    @setback
+      == Setback { ending: :silent, pause, retry_at: now.steady + Duration.from_seconds(pause) }
+  }
+
   kept = @vigil else return
   if not kept.is_silent(@seen, now.steady) { return }
 
