@@ -1615,6 +1615,19 @@ test "a sign during a hold-up covers none of it, and the silence is still found"
   })
 }
 
+test "a sign in the same hold-up as an exit covers nothing, since it may have come after it" {
+  with_watch("", () => {
+    Exec.register_once("camera", exits_after(12, 3))
+    whiledark = start_at(tonight("22:00:00"))
+    wait_until("22:00:10")
+    main_host().pause(5s)
+    write_frame_at("22:00:13")
+    wait_until("22:00:17")
+    stop(whiledark)
+    expect covered_seconds() == 0
+  })
+}
+
 test "a camera isn't silent for lack of watches, which the log says" {
   with_watch("", () => {
     main_host().edit_disk(disk => { disk.max_watches = 0 })
