@@ -117,8 +117,9 @@ def writes_that_are_lost_while_whiledark_is_paused(station):
 
 
 def helper_that_writes_after_the_exit(station):
-    helper = "trap '' TERM; sleep 3.1; while sleep 0.1; do echo x > frame; done"
-    script = f"echo x > frame; ({helper}) & sleep 3"
+    # The helper begins when the pipe closes, which is when the command exits.
+    helper = "trap '' TERM; cat ../pipe; while sleep 0.1; do echo x > frame; done"
+    script = f"mkfifo ../pipe; echo x > frame; ({helper}) & exec 4> ../pipe; sleep 3"
     with running(station, script):
         wait_for(lambda: has_logged(station, "didn't close in time"))
     assert sum(span["to"] - span["from"] for span in covered(station)) <= 1, covered(station)
