@@ -1,13 +1,10 @@
 # Notes
 
 ## Open questions
-- **Is a new subfolder a sign of life even while it's empty, and is a rename inside the watched folder?**
-  Here both are. If they shouldn't be, a camera that only makes folders, or a job that only sorts old
-  files, would no longer put off a silence.
-- **Whose is a sign that comes in the same fifth of a second as an exit?** Linux doesn't say who wrote, or
-  just when. Here it counts if nothing is left of the command by then, since a camera may well write its
-  file and exit at once. So a helper that writes just after the exit, and is gone within that time, is
-  taken for the command. That's as near to rule 8 as whiledark can see.
+- **What if a spoiled period overlaps time that was missed anyway?** Here only time that would have been
+  covered is spoiled. A blackout, a crash, the closing time or time that's still to come keeps its cause,
+  so such a period is shown shorter, in pieces or not at all. If "spoiled" should replace those causes,
+  Covered and Missed would stay the same, but marking a cloudy night would hide its crashes.
 
 ## Rules that must always hold
 1. Capture never starts during a blackout, in daylight, or on a date with no darkness.
@@ -22,6 +19,8 @@
    cut, unless a planned stop or a signal to whiledark ended that run before it was found silent.
 9. A command that keeps writing in the watched folder is never stopped as silent, even if the clock is
    set, the machine sleeps or whiledark is held up.
+10. Marking time as spoiled never changes a journal, or when the command starts or stops.
+11. A night with no spoiled time reads exactly as it does without the setting.
 
 ## Other rules
 - A night runs from one mean solar noon to the next. In the polar night, capture closes before that
@@ -48,6 +47,8 @@
   whiledark follows. Killing it isn't mentioned in the report.
 - Time in which the machine sleeps, or whiledark is held up for over a second, doesn't count toward
   `silence_seconds`. A sign that came during a hold-up only covers the time before that.
+- An empty new subfolder, and a rename inside the watched folder, are signs of life.
+- So is a write in the same fifth of a second as an exit, if nothing is left of the command.
 - Coverage ends at the last whole second that surely came before the last sign.
 - If Linux drops changes because too many came at once, or has no watches left, the count of
   `silence_seconds` starts over, but that's no sign and covers nothing.
@@ -73,9 +74,17 @@
 - A second that's captured twice, after the clock was set back, counts once.
 - A cause that whiledark saw is never replaced by a stop, a power cut or a jump of the clock, as it
   could be after a reboot with a clock that's behind.
-- Missed time during a blackout is put down to the blackout, whatever else went wrong.
+- Time that wasn't captured during a blackout is put down to the blackout, whatever else went wrong.
+- Captured time in a spoiled period is a gap, and lowers both percentages. That includes time captured
+  under a blackout that was only added later in the night.
+- A spoiled period needs dates, and goes by the local clock as a blackout does. Each night gets the part
+  that's in its window.
+- Where spoiled periods overlap, the time counts once. As with blackouts, it gets the reason of the one
+  that begins later in the window, or in a tie the one that's listed later. Periods that touch and have
+  the same reason make one gap.
 - A report uses the last settings that `run` started with before the dawn that those settings give.
-  If `run` never saw the night, it uses today's.
+  If `run` never saw the night, it uses today's. But `report` always takes the spoiled periods, and their
+  time zone, from today's settings. A saved report has those that `run` read at its start.
 - A night that the machine slept through from noon to noon is put down to whiledark not running.
 - A report is saved within a minute of dawn, or of solar midnight if there's no darkness. Missing ones
   are made up for the last 30 nights, back to the station's first journal. The report for the last night
