@@ -1,5 +1,6 @@
 // Blackout periods. One holds whenever the local clock shows a time inside it, so it holds twice in
-// an hour that's repeated, and not at all in one that's skipped.
+// an hour that's repeated, and not at all in one that's skipped. Spoiled periods hold in the same
+// way.
 import zone { OffsetSeconds, Zone }
 import ./span { Second, Span, covers, seconds_per_day }
 
@@ -11,6 +12,7 @@ pub type Period = daily(from: SecondOfDay, to: SecondOfDay) | once(Span)
 
 pub table BadPeriod | message: LogLine {
   not_times         | "needs two times such as 23:30, or two such as 2027-03-01 23:30"
+  not_dated         | "needs two times with dates, such as 2027-03-01 23:30"
   empty             | "has to end after it begins"
 }
 
@@ -20,7 +22,11 @@ pub fn parse_period(from: Str, to: Str) -> Period {
     return :daily(start, end)
   }
 
-  (some(start), some(end)) = (date_and_time(from), date_and_time(to)) else fail BadPeriod.not_times
+  parse_dated(from, to) catch :not_dated { fail BadPeriod.not_times }
+}
+
+pub fn parse_dated(from: Str, to: Str) -> Period {
+  (some(start), some(end)) = (date_and_time(from), date_and_time(to)) else fail BadPeriod.not_dated
   if start >= end { fail BadPeriod.empty }
   :once(Span { from: start, to: end })
 }

@@ -121,6 +121,34 @@ test "a watch needs a folder, and a silence of 5 seconds to a day" {
   expect_refused("{greenwich}, {fields}", message)
 }
 
+test "a spoiled period needs dates, and has to end after it begins" {
+  (period, message) = each(
+    (`{"from": "23:30", "to": "01:00"}`, "needs two times with dates"),
+    (`{"from": "2026-11-10 23:30", "to": "01:00"}`, "needs two times with dates"),
+    (`{"from": "2026-11-10", "to": "2026-11-11"}`, "needs two times with dates"),
+    (`{"from": "2026-11-11 01:00", "to": "2026-11-11 01:00"}`, "has to end after it begins"),
+    (`{"from": "2026-11-10 23:30", "to": "2026-11-10 01:00"}`, "has to end after it begins"),
+    (`{"reason": "dew"}`, "needs both from and to"),
+    (`{"from": "2026-11-10 23:30"}`, "needs both from and to"),
+  )
+  with_settings("{greenwich}, \"spoiled\": [{period}]", () => {
+    result = run_command("report cam --night 2026-11-10")
+    expect result.exit_code == 2 and result.stdout == ""
+    expect result.stderr.contains("spoiled") and result.stderr.contains(message)
+    expect run_command("plan cam") == result and run_command("run cam -- camera") == result
+  })
+}
+
+const dew = `, "spoiled": [{"from": "2026-11-10 23:30", "to": "2026-11-11 01:00", "reason": "dew"}]`
+
+test "plan doesn't show spoiled time" {
+  with_settings("{greenwich}, \"time_zone\": \"UTC\"{dew}", () => {
+    expect run_command("plan cam --night 2026-11-10") == CommandResult {
+      stdout: "Night of 2026-11-10: dark from 17:34:29 UTC to 05:54:10 UTC (12h 19m 41s)\n",
+    }
+  })
+}
+
 test "plan and report never look at the watched folder" {
   silence = each(5, 86400)
   fields = "\"time_zone\": \"UTC\", \"watch\": \"frames\", \"silence_seconds\": {silence}"

@@ -18,6 +18,7 @@ data Settings is Json {
   sun_below_horizon: Depression,
   time_zone: Text? = none,
   blackouts: List<BlackoutSettings> = [],
+  spoiled: List<SpoiledSettings> = [],
   shortest_run_seconds: Seconds = schedule.usual_shortest_run,
   closing_seconds: Seconds = schedule.usual_closing,
   stop_signal: StopSignal = :sigterm,
@@ -29,7 +30,13 @@ type FolderName = Text where not it.is_empty() and not it.has('\0'), "must name 
 
 data BlackoutSettings { from: Text, to: Text, reason: Text = "" }
 
+// Both times are needed, but the usual message for a missing field wouldn't name the list.
+data SpoiledSettings { from: Text? = none, to: Text? = none, reason: Text = "" }
+
 pub data BlackoutRule { period: Period, reason: Text }
+
+// Time whose pictures are useless. Only reports go by it.
+pub data SpoiledPeriod { period: Period, reason: Text }
 
 // `folder` is as it was given. `watched_folder` makes a path of it.
 pub data Watch { folder: Text, silence: Silence }
@@ -39,6 +46,7 @@ pub data Station {
   zone: Zone,
   solar_offset: SolarOffset,
   blackouts: List<BlackoutRule> = [],
+  spoiled: List<SpoiledPeriod> = [],
   timing: Timing = Timing {},
   stop_signal: StopSignal = :sigterm,
   watch: Watch? = none,
@@ -63,6 +71,8 @@ pub fn load(folder: Path) -> Station {
       and (result.watch is none or result.watch?.silence == (given.silence_seconds else 120))
       and result.blackouts.size == given.blackouts.size
       and every i, written in given.blackouts { result.blackouts[i] == parse_rule(written) }
+      and result.spoiled.size == given.spoiled.size
+      and every i, written in given.spoiled { result.spoiled[i] == parse_spoiled(written) }
   }
 
   given = settings.json_file<Settings>("{folder}/station.json")
@@ -70,6 +80,7 @@ pub fn load(folder: Path) -> Station {
   Station {
     ..Station.new(Sky { latitude, longitude, depression }, find_zone(given.time_zone)),
     blackouts: given.blackouts.map(parse_rule),
+    spoiled: given.spoiled.map(parse_spoiled),
     timing: Timing { shortest_run: given.shortest_run_seconds, closing: given.closing_seconds },
     stop_signal: given.stop_signal,
     watch: given.watch.map(name => Watch {
@@ -93,6 +104,16 @@ fn parse_rule(given: BlackoutSettings) -> BlackoutRule {
   }
 
   BlackoutRule { period, reason: given.reason }
+}
+
+fn parse_spoiled(given: SpoiledSettings) -> SpoiledPeriod {
+  (some(from), some(to)) =
+    (given.from, given.to) else fail error.other("a spoiled period needs both from and to")
+  period = blackout.parse_dated(from, to) catch problem {
+    fail error.other("the spoiled period from {from} to {to} {problem.message}")
+  }
+
+  SpoiledPeriod { period, reason: given.reason }
 }
 
 fn find_zone(name: Str?) -> Zone {
