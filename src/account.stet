@@ -4,50 +4,77 @@ import ./plan { Window }
 import ./span { Span }
 
 // `covered` is in seconds, and `gaps` are in order.
-pub data Account { covered: Int, gaps: List<Entry> }
+pub data Account { covered: Int, gaps: List<Gap> }
+
+pub data Gap { span: Span, cause: Cause }
+
+// Being spoiled isn't an Activity, so that no journal can hold it.
+pub type Cause = missed(Activity) | spoiled(reason: Text)
+
+pub fn Cause.describe(self) -> Text {
+  match self {
+    :missed(activity) => activity.describe()
+    :spoiled(reason) => if reason.is_blank() { "spoiled" } else { "spoiled ({reason})" }
+  }
+}
+
+// Time that's marked as spoiled, whether or not it was captured.
+pub data Mark { span: Span, reason: Text }
 
 pub spec fn was_captured(entries: [Entry], second: Int) -> Bool {
   any entry in entries { entry.activity is :capturing and entry.span.has(second) }
 }
 
-pub spec fn is_in_gap(gaps: [Entry], second: Int) -> Bool {
+pub spec fn is_marked(marks: [Mark], second: Int) -> Bool {
+  any mark in marks { mark.span.from <= second < mark.span.to }
+}
+
+pub spec fn is_covered(entries: [Entry], marks: [Mark], second: Int) -> Bool {
+  was_captured(entries, second) and not is_marked(marks, second)
+}
+
+pub spec fn is_in_gap(gaps: [Gap], second: Int) -> Bool {
   any gap in gaps { gap.span.from <= second < gap.span.to }
 }
 
-// Entries may overlap and come in any order. A second is covered if any of them says so, since
+// Entries may overlap and come in any order. A second was captured if any of them says so, since
 // nothing that happens later can undo a capture. Otherwise the last entry for it gives the cause,
-// though one that's only presumed never replaces one that was seen.
-pub fn of(window: Window, entries: [Entry]) -> Account {
+// though one that's only presumed never replaces one that was seen. Only a second that
+// was captured can be spoiled, and the last mark on it gives the reason.
+pub fn of(window: Window, entries: [Entry], marks: [Mark] = []) -> Account {
   claim result.covered + result.gaps.sum(gap => gap.span.seconds()) == window.seconds()
   claim result.covered
-    == range_list(window.from, window.to).count(second => was_captured(entries, second))
+    == range_list(window.from, window.to).count(second => is_covered(entries, marks, second))
 
-  // The gaps hold the very seconds that weren't captured.
+  // The gaps hold the very seconds that weren't captured, or were spoiled.
   claim every second in window.from..window.to {
-    is_in_gap(result.gaps, second) == not was_captured(entries, second)
+    is_in_gap(result.gaps, second) == not is_covered(entries, marks, second)
   }
 
   // The gaps lie in the window, and no second is in two of them.
   claim every gap in result.gaps {
-    window.from <= gap.span.from < gap.span.to <= window.to and gap.activity is not :capturing
+    window.from <= gap.span.from < gap.span.to <= window.to and gap.cause is not :missed(:capturing)
   }
 
   claim every i in 1..result.gaps.size { result.gaps[i - 1].span.to <= result.gaps[i].span.from }
 
-  var covered = 0, gaps = List<Entry>()
+  var covered = 0, gaps = List<Gap>()
   for elapsed, source in deciding_entries(window, entries) {
     invariant covered == range_list(window.from, window.from + elapsed)
-      .count(second => was_captured(entries, second))
+      .count(second => is_covered(entries, marks, second))
     invariant every gap in gaps { gap.span.to <= window.from + elapsed }
     invariant every second in window.from..window.from + elapsed {
-      is_in_gap(gaps, second) == not was_captured(entries, second)
+      is_in_gap(gaps, second) == not is_covered(entries, marks, second)
     }
 
     activity = if source is some(index) { entries[index].activity } else { Activity.not_running }
-    if activity is :capturing {
-      covered += 1
+    at = window.from + elapsed
+    if activity is not :capturing {
+      add_second(edit gaps, at, :missed(activity))
+    } else if marks.last_where(mark => mark.span.has(at)) is some(mark) {
+      add_second(edit gaps, at, :spoiled(mark.reason))
     } else {
-      add_second(edit gaps, window.from + elapsed, activity)
+      covered += 1
     }
   }
 
@@ -102,10 +129,10 @@ fn is_capture(entries: [Entry], source: Size?) -> Bool {
   source is some(index) and entries.get(index)?.activity is some(:capturing)
 }
 
-fn add_second(edit gaps: List<Entry>, second: Int, cause: Activity) {
-  if edit gaps.last() is some(last) and last.span.to == second and last.activity == cause {
+fn add_second(edit gaps: List<Gap>, second: Int, cause: Cause) {
+  if edit gaps.last() is some(last) and last.span.to == second and last.cause == cause {
     last.span.to = second + 1
   } else {
-    gaps.push(Entry { span: Span { from: second, to: second + 1 }, activity: cause })
+    gaps.push(Gap { span: Span { from: second, to: second + 1 }, cause })
   }
 }

@@ -1,7 +1,7 @@
 // The morning report: how much of a night was covered, and the cause of each gap.
 import time { Date }
 import zone { Zone }
-import ./account { Account }
+import ./account { Account, Gap }
 import ./activity { Entry }
 import ./journal { Journal }
 import ./plan { Plan, Window }
@@ -77,7 +77,7 @@ fn awaiting_a_sign(window: Window, recorded: [Entry], until: Second, limit: Sile
   start = recorded.last_where(entry => entry.activity is :interrupted) else return []
   var spans = List<Span>(), left: Int = limit
   for gap in reverse account.of(window, recorded).gaps {
-    if gap.activity is :interrupted
+    if gap.cause is :missed(:interrupted)
         and gap.span.clipped(start.span.from, until) is some(part)
         and part.clipped(part.to - left, part.to) is some(span) {
       spans.push(span)
@@ -91,7 +91,7 @@ fn awaiting_a_sign(window: Window, recorded: [Entry], until: Second, limit: Sile
 fn describe(result: Account, window: Window, local: Zone) -> List<Text> {
   Account { covered, gaps } = result
   var shares = "{percent(covered, window.seconds())} of the window"
-  blacked_out = seconds_in(gaps.filter(gap => gap.activity is :blackout(_)))
+  blacked_out = seconds_in(gaps.filter(gap => gap.cause is :missed(:blackout(_))))
   if 0 < blacked_out < window.seconds() {
     shares += ", {percent(covered, window.seconds() - blacked_out)} of the time outside blackouts"
   }
@@ -104,25 +104,23 @@ fn describe(result: Account, window: Window, local: Zone) -> List<Text> {
 
   lines += ["", "Gaps:"]
   for gap in gaps {
-    lines.push(
-      "  {from_to(gap.span, local)}  {column(gap.span.seconds())}  {gap.activity.describe()}"
-    )
+    lines.push("  {from_to(gap.span, local)}  {column(gap.span.seconds())}  {gap.cause.describe()}")
   }
 
   lines
 }
 
 // Returns each cause with its seconds, from the most to the fewest.
-fn totals_by_cause(gaps: [Entry]) -> List<(Text, Int)> {
+fn totals_by_cause(gaps: [Gap]) -> List<(Text, Int)> {
   var totals = Map<Text, Int>()
   for gap in gaps {
-    totals.get_or_insert(gap.activity.describe(), 0) += gap.span.seconds()
+    totals.get_or_insert(gap.cause.describe(), 0) += gap.span.seconds()
   }
 
   totals.map((cause, seconds) => (cause, seconds)).sorted_by(((_, seconds)) => -seconds)
 }
 
-fn seconds_in(gaps: [Entry]) -> Int { gaps.sum(gap => gap.span.seconds()) }
+fn seconds_in(gaps: [Gap]) -> Int { gaps.sum(gap => gap.span.seconds()) }
 
 fn column(seconds: Int) -> Text { length(seconds).pad_start("24h 00m 00s".size) }
 
