@@ -2,6 +2,7 @@
 import exec { Orphan, Script }
 import io
 import sim
+import tzdata
 import unix
 import server/scenarios {
   CommandResult, HostProcess, checkpoint, main_host, move_clock, power_loss, read_file,
@@ -173,8 +174,9 @@ test "a night on which whiledark never ran is one gap" {
 }
 
 // Journals as whiledark writes them, and the reports that they give.
-fn expect_report(more_settings: Str, records: [Text], report: Str) {
-  with_settings("{greenwich}, \"time_zone\": \"UTC\"{more_settings}", () => {
+fn expect_report(more_settings: Str, records: [Text], report: Str, zone_name: Str = "UTC") {
+  with_settings("{greenwich}, \"time_zone\": \"{zone_name}\"{more_settings}", () => {
+    write_file("/usr/share/zoneinfo/{zone_name}", tzdata.tzif(zone_name) else panic("no such zone"))
     write_file("cam/nights/2026-11-10.jsonl", records.join("\n") + "\n")
     expect run_command("report cam --night 2026-11-10") == CommandResult { stdout: report }
   })
@@ -378,6 +380,105 @@ test "the report of a silence and then a power cut" {
 
     """
   expect_report(`, "watch": "/media/usb/frames", "silence_seconds": 600`, records, report)
+}
+
+fn flawless_night() -> List<Text> {
+  [
+    plan_record(),
+    entry_record(1794332100, 1794376320, `"capturing"`),
+    entry_record(1794376320, 1794376380, `"closing"`),
+  ]
+}
+
+test "the report of a night that was spoiled by dew" {
+  report = """
+    Night of 2026-11-10: dark from 17:35:00 UTC to 05:53:00 UTC (12h 18m 00s)
+    Covered: 10h 47m 00s (87.6% of the window)
+    Missed: 1h 31m 00s in 2 gaps
+       1h 30m 00s  spoiled (dew)
+           1m 00s  time kept for closing files
+
+    Gaps:
+      23:30:00 UTC to 01:00:00 UTC   1h 30m 00s  spoiled (dew)
+      05:52:00 UTC to 05:53:00 UTC       1m 00s  time kept for closing files
+
+    """
+  expect_report(dew, flawless_night(), report)
+}
+
+test "the report of spoiled periods among other gaps" {
+  spoiled = """
+    , "spoiled": [
+      \{"from": "2026-11-11 03:00", "to": "2026-11-11 04:00", "reason": "cloud"},
+      \{"from": "2026-11-10 19:00", "to": "2026-11-10 19:45", "reason": "cloud"},
+      \{"from": "2026-11-11 00:10:15", "to": "2026-11-11 00:10:45"}]
+    """
+  records: List<Text> = [
+    plan_record(`{"span":{"from":1794351600,"to":1794353400},"reason":"porch light"}`),
+    entry_record(1794332100, 1794351540, `"capturing"`),
+    entry_record(1794351540, 1794351600, `"closing"`),
+    entry_record(1794353400, 1794362400, `"capturing"`),
+    entry_record(1794362400, 1794362526, `{"awaiting_restart":"silent"}`),
+    entry_record(1794362526, 1794376320, `"capturing"`),
+    entry_record(1794376320, 1794376380, `"closing"`),
+  ]
+
+  report = """
+    Night of 2026-11-10: dark from 17:35:00 UTC to 05:53:00 UTC (12h 18m 00s)
+    Covered: 9h 58m 24s (81.0% of the window, 84.5% of the time outside blackouts)
+    Missed: 2h 19m 36s in 7 gaps
+       1h 45m 00s  spoiled (cloud)
+          30m 00s  blackout (porch light)
+           2m 06s  the command wrote nothing; waiting to restart
+           2m 00s  time kept for closing files
+              30s  spoiled
+
+    Gaps:
+      19:00:00 UTC to 19:45:00 UTC      45m 00s  spoiled (cloud)
+      22:59:00 UTC to 23:00:00 UTC       1m 00s  time kept for closing files
+      23:00:00 UTC to 23:30:00 UTC      30m 00s  blackout (porch light)
+      00:10:15 UTC to 00:10:45 UTC          30s  spoiled
+      02:00:00 UTC to 02:02:06 UTC       2m 06s  the command wrote nothing; waiting to restart
+      03:00:00 UTC to 04:00:00 UTC   1h 00m 00s  spoiled (cloud)
+      05:52:00 UTC to 05:53:00 UTC       1m 00s  time kept for closing files
+
+    """
+  expect_report(spoiled, records, report)
+}
+
+test "the report of the night after a spoiled one" {
+  spoiled = `, "spoiled": [{"from": "2026-11-09 20:00", "to": "2026-11-10 03:00", "reason": "dew"}]`
+  report = """
+    Night of 2026-11-10: dark from 17:35:00 UTC to 05:53:00 UTC (12h 18m 00s)
+    Covered: 12h 17m 00s (99.8% of the window)
+    Missed: 1m 00s in 1 gap
+           1m 00s  time kept for closing files
+
+    Gaps:
+      05:52:00 UTC to 05:53:00 UTC       1m 00s  time kept for closing files
+
+    """
+  expect_report(spoiled, flawless_night(), report)
+}
+
+test "the report of a spoiled period in local time" {
+  spoiled = """
+    , "spoiled": [
+      \{"from": "2026-11-11 00:15", "to": "2026-11-11 00:45", "reason": "spider on the lens"}]
+    """
+  report = """
+    Night of 2026-11-10: dark from 18:35:00 CET to 06:53:00 CET (12h 18m 00s)
+    Covered: 11h 47m 00s (95.7% of the window)
+    Missed: 31m 00s in 2 gaps
+          30m 00s  spoiled (spider on the lens)
+           1m 00s  time kept for closing files
+
+    Gaps:
+      00:15:00 CET to 00:45:00 CET      30m 00s  spoiled (spider on the lens)
+      06:52:00 CET to 06:53:00 CET       1m 00s  time kept for closing files
+
+    """
+  expect_report(spoiled, flawless_night(), report, zone_name: "Europe/Paris")
 }
 
 // At Greenwich the night of 1 March is dark from 18:51:59 to 05:31:42.

@@ -1,7 +1,7 @@
 // The morning report: how much of a night was covered, and the cause of each gap.
 import time { Date }
 import zone { Zone }
-import ./account { Account, Gap }
+import ./account { Account, Gap, Mark }
 import ./activity { Entry }
 import ./journal { Journal }
 import ./plan { Plan, Window }
@@ -25,7 +25,7 @@ pub fn write(site: Station, night: Date, recorded: Journal, now: Second?) -> Tex
   planned = recorded.plan else plan.for_night(site, night)
   var lines: List<Text> = [wording.headline(planned, site.zone)]
   if planned.window is some(window) {
-    result = account_for(planned, window, recorded.entries, now, site.watch?.silence)
+    result = account_for(site, planned, window, recorded.entries, now)
     lines += describe(result, window, site.zone)
   }
 
@@ -40,15 +40,17 @@ pub fn write(site: Station, night: Date, recorded: Journal, now: Second?) -> Tex
 }
 
 fn account_for(
+  site: Station,
   planned: Plan,
   window: Window,
   recorded: [Entry],
   now: Second?,
-  silence: Silence?,
 ) -> Account {
-  // What's added here only gives causes. Which seconds are covered is up to the journal alone.
+  // The entries that are added here only give causes. Which seconds are covered is up to the
+  // journal and the spoiled periods alone.
   claim every second in window.from..window.to {
-    account.is_in_gap(result.gaps, second) == not account.was_captured(recorded, second)
+    account.is_in_gap(result.gaps, second)
+      == (not account.was_captured(recorded, second) or site.is_spoiled(second))
   }
 
   claim result.covered + result.gaps.sum(gap => gap.span.seconds()) == window.seconds()
@@ -56,7 +58,7 @@ fn account_for(
   var entries = copy recorded
   if now is some(second) and window.clipped(second - unwritten, window.to) is some(span) {
     entries.push(Entry { span, activity: :not_yet_known })
-    if silence is some(limit) {
+    if site.watch?.silence is some(limit) {
       for earlier in awaiting_a_sign(window, recorded, span.from, limit) {
         entries.push(Entry { span: earlier, activity: :not_yet_known })
       }
@@ -68,7 +70,19 @@ fn account_for(
     entries.push(Entry { span: blackout.span, activity: :blackout(blackout.reason) })
   }
 
-  account.of(window, entries)
+  account.of(window, entries, marks_during(site, window))
+}
+
+fn marks_during(site: Station, window: Window) -> List<Mark> {
+  var marks = List<Mark>()
+  for spoiled in site.spoiled {
+    spans = spoiled.period.spans(window, site.zone)
+    marks += spans.map(span => Mark { span, reason: spoiled.reason })
+  }
+
+  // The last mark gives the reason, so a period that begins inside a longer one still shows.
+  marks.sort_by(mark => mark.span.from)
+  marks
 }
 
 // Time that awaits a sign has no record yet. So this returns the last seconds before `until` that

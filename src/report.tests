@@ -1,7 +1,8 @@
 import ./activity { Activity }
+import ./blackout { parse_dated }
 import ./helpers { at, between, date, station_at }
 import ./plan { Blackout }
-import ./station { Watch }
+import ./station { SpoiledPeriod, Watch }
 
 fn greenwich() -> Station { station_at(51.48, 0.0, "Europe/London") }
 
@@ -12,11 +13,17 @@ fn entry(from: Str, to: Str, activity: Activity) -> Entry {
   Entry { span: span(from, to), activity }
 }
 
-fn report_on(entries: [Entry], damaged_lines: Int = 0, now: Second? = none) -> Text {
+fn report_on(
+  entries: [Entry],
+  damaged_lines: Int = 0,
+  now: Second? = none,
+  spoiled: [SpoiledPeriod] = [],
+) -> Text {
   night = date("2027-10-30")
   blackout = Blackout { span: span("00:30:00", "01:30:00"), reason: "floodlights" }
   planned = Plan { night, window: span("00:00:00", "04:00:00"), blackouts: [blackout] }
-  write(greenwich(), night, Journal { plan: planned, entries: copy entries, damaged_lines }, now)
+  site = Station { ..greenwich(), spoiled: copy spoiled }
+  write(site, night, Journal { plan: planned, entries: copy entries, damaged_lines }, now)
 }
 
 test "a report has the coverage, the totals by cause, and each gap" {
@@ -54,8 +61,13 @@ test "a night that's under way doesn't blame whiledark for what it hasn't writte
   )
 }
 
-// Returns the start and cause of each gap, for a station whose commands are silent after ten
-// minutes.
+// Returns the start and cause of each gap.
+fn gaps_in(report: Str) -> List<Text> {
+  (_, listed) = report.cut_text("Gaps:\n")
+  (listed else "").lines().map(line => "{line[2..10]} {line[45..]}")
+}
+
+// This station's commands are silent after ten minutes.
 fn gaps_with_watch(entries: [Entry], now: Str) -> List<Text> {
   site = Station { ..greenwich(), watch: Watch { folder: "frames", silence: 600 } }
   night = date("2027-10-30")
@@ -65,8 +77,7 @@ fn gaps_with_watch(entries: [Entry], now: Str) -> List<Text> {
     entries: [entry("02:00:00", "04:00:00", :interrupted)] + entries,
   }
 
-  (_, listed) = write(site, night, recorded, at("2027-10-31T{now}Z")).cut_text("Gaps:\n")
-  (listed else "").lines().map(line => "{line[2..10]} {line[45..]}")
+  gaps_in(write(site, night, recorded, at("2027-10-31T{now}Z")))
 }
 
 const to_come = Activity.not_yet_known.describe()
@@ -97,8 +108,82 @@ test "what was lost before whiledark last started awaits no sign" {
   expect gaps_with_watch(entries, "02:36:00") == ["02:30:00 {lost}", "02:33:00 {to_come}"]
 }
 
-test "any journal can be reported" (recorded: Journal, now: Second?, watch: Watch?) {
-  expect write(Station { ..greenwich(), watch }, date("2027-10-30"), recorded, now)
+// Takes what the local clock shows on that morning.
+fn period(from: Str, to: Str, reason: Str) -> SpoiledPeriod {
+  SpoiledPeriod { period: parse_dated("2027-10-31 {from}", "2027-10-31 {to}"), reason }
+}
+
+test "a night that's all spoiled keeps its blackout, its crash and what's still to come" {
+  entries = [
+    entry("00:00:00", "00:29:00", :capturing),
+    entry("00:29:00", "00:30:00", :closing),
+    entry("01:30:00", "02:00:00", :awaiting_restart(:exited(3))),
+    entry("02:00:00", "03:00:00", :capturing),
+  ]
+  spoiled = [period("00:00", "12:00", "cloud")]
+  expect gaps_in(report_on(entries, now: at("2027-10-31T03:00:30Z"), spoiled: spoiled)) == [
+    "01:00:00 spoiled (cloud)",
+    "01:29:00 time kept for closing files",
+    "01:30:00 blackout (floodlights)",
+    "01:30:00 the command exited with code 3; waiting to restart",
+    "02:00:00 spoiled (cloud)",
+    "03:00:00 {to_come}",
+  ]
+}
+
+// Even the blackout was captured, as if it had only been added later.
+fn report_all_captured(spoiled: [SpoiledPeriod]) -> Text {
+  report_on([entry("00:00:00", "04:00:00", :capturing)], spoiled: spoiled)
+}
+
+test "a spoiled period holds twice in the repeated hour, even under a blackout that was captured" {
+  expect report_all_captured([period("01:10", "01:20", " ")]) == """
+    Night of 2027-10-30: dark from 01:00:00 BST to 04:00:00 GMT (4h 00m 00s)
+    Covered: 3h 40m 00s (91.6% of the window)
+    Missed: 20m 00s in 2 gaps
+          20m 00s  spoiled
+
+    Gaps:
+      01:10:00 BST to 01:20:00 BST      10m 00s  spoiled
+      01:10:00 GMT to 01:20:00 GMT      10m 00s  spoiled
+
+    """
+}
+
+test "spoiled periods that overlap count once, under the reason of the later one" {
+  report = report_all_captured([
+    period("02:20", "02:30", "spider"),
+    period("02:00", "02:10", "dew"),
+    period("02:00", "02:45", "cloud"),
+    period("02:45", "03:00", "cloud"),
+  ])
+  expect report.contains("Covered: 3h 00m 00s")
+  expect gaps_in(report)
+    == ["02:00:00 spoiled (cloud)", "02:20:00 spoiled (spider)", "02:30:00 spoiled (cloud)"]
+}
+
+type Minute = Int where 0 <= it <= 240
+
+test "spoiled periods that only touch the window change nothing" (
+  drawn: List<(Minute, Minute, Activity?)>,
+) {
+  dusk = at("2027-10-31T00:00:00Z")
+  entries = drawn.map(((a, b, activity)) => Entry {
+    span: Span { from: dusk + 60 * min(a, b), to: dusk + 60 * max(a, b) },
+    activity: activity else :capturing,
+  })
+
+  spoiled = [period("00:00", "01:00", "dew"), period("04:00", "05:00", "dew")]
+  expect report_on(entries, spoiled: spoiled) == report_on(entries)
+}
+
+test "any journal can be reported" (
+  recorded: Journal,
+  now: Second?,
+  watch: Watch?,
+  spoiled: List<SpoiledPeriod>,
+) {
+  expect write(Station { ..greenwich(), watch, spoiled }, date("2027-10-30"), recorded, now)
     .starts_with("Night of ")
 }
 

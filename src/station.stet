@@ -126,6 +126,10 @@ pub spec fn Station.is_blacked_out(self, second: Int) -> Bool {
   any rule in @blackouts { blackout.holds_at(rule.period, @zone, second) }
 }
 
+pub spec fn Station.is_spoiled(self, second: Int) -> Bool {
+  any spoiled in @spoiled { blackout.holds_at(spoiled.period, @zone, second) }
+}
+
 pub fn Station.night_at(self, second: Second) -> Date {
   claim @noon_to_noon(result).has(second)
 
