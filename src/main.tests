@@ -1251,6 +1251,57 @@ test "the report is saved within a minute of dawn" {
   })
 }
 
+// The setting that spoils the time from 05:25 on the night of 1 March.
+fn spoiled_by(reason: Str) -> Text {
+  """
+    , "spoiled": [\{"from": "2027-03-02 05:25", "to": "2027-03-02 06:00", "reason": "{reason}"}]
+    """
+}
+
+test "report goes by the spoiled periods as they are now, and run by those at its start" {
+  (saved, recorded) = ("cam/nights/2027-03-01.txt", "cam/nights/2027-03-01.jsonl")
+  with_camera(spoiled_by("dew"), () => {
+    whiledark = start_at(tonight("05:24:00"))
+    wait_until("05:27:00")
+    write_file("cam/station.json", "\{{greenwich}{spoiled_by("cloud")}}")
+    wait_until("05:33:00")
+    (at_dawn, journal_at_dawn) = (read_file(saved), read_file(recorded))
+    expect gaps()[1] == "05:25:00 05:30:42 spoiled (cloud)"
+    expect at_dawn == run_command("report cam").stdout.replace("cloud", "dew")
+
+    write_file("cam/station.json", "\{{greenwich}}")
+    wait(2m)
+    expect gaps() == [
+      "18:51:59 05:24:00 whiledark wasn't running",
+      "05:30:42 05:31:42 time kept for closing files",
+    ]
+    stop(whiledark)
+    expect read_file(saved) == at_dawn
+
+    _ = start_at(tonight("09:00:00"))
+    wait(5s)
+    expect read_file(saved) == run_command("report cam").stdout
+    expect read_file(recorded) == journal_at_dawn
+  })
+}
+
+// Runs the night's last ten minutes, with a crash at 05:25:10.
+fn journal_with(more_settings: Str) -> Text {
+  var written = ""
+  with_camera(more_settings, () => {
+    Exec.register_once("camera", exits_after(208, 1))
+    _ = start_at(tonight("05:21:42"))
+    wait_until("05:33:00")
+    written = read_file("cam/nights/2027-03-01.jsonl") else panic("no journal")
+  })
+
+  written
+}
+
+test "time that's marked as spoiled beforehand leaves the very same journal" {
+  expect journal_with(spoiled_by("dew")) == journal_with("")
+}
+
 test "after days without power, each missed night gets its report" {
   with_camera("", () => {
     _ = start_at(tonight("22:00:00"))
@@ -1794,9 +1845,10 @@ data Night {
   shortest_run: Length,
   closing: Length,
   blackouts: List<(Time, Length)>,
+  spoiled: List<(Time, Length)>,
   runs: List<Run>,
   disk_hangs_at: Time?,
-} where blackouts.size <= 3 and runs.size <= 6
+} where blackouts.size <= 3 and spoiled.size <= 3 and runs.size <= 6
 
 // `failed` has the seconds whose gap names an exit, and `silent` those whose gap names a silence.
 data Outcome {
@@ -1804,6 +1856,7 @@ data Outcome {
   stops: List<Int> = [],
   kills: List<Int> = [],
   covered: List<Int> = [],
+  spoiled: List<Int> = [],
   failed: List<Int> = [],
   silent: List<Int> = [],
 }
@@ -1855,7 +1908,14 @@ fn Night.expected(self) -> Outcome {
   }
 
   if failed_at is some(from) { outcome.failed.append(@allowed_between(from, until_dawn)) }
-  outcome
+  @spoil(outcome)
+}
+
+// Spoiled time comes off what was covered, and changes nothing else.
+fn Night.spoil(self, outcome: Outcome) -> Outcome {
+  spoiled =
+    outcome.covered.filter(time => @spoiled.any(((from, length)) => from <= time < from + length))
+  Outcome { ..outcome, covered: outcome.covered.filter(time => not spoiled.has(time)), spoiled }
 }
 
 fn Night.allowed_between(self, from: Int, to: Int) -> List<Int> {
@@ -1873,9 +1933,14 @@ fn Night.settings(self) -> Text {
     "\{\"from\": \"{on_the_clock(from)}\", \"to\": \"{on_the_clock(from + length)}\"}"
   })
 
+  spoiled = @spoiled.map(((from, length)) => {
+    (start, end) = (on_the_clock(from), on_the_clock(from + length))
+    "\{\"from\": \"2027-03-02 {start}\", \"to\": \"2027-03-02 {end}\"}"
+  })
+
   """
     , "shortest_run_seconds": {@shortest_run}, "closing_seconds": {@closing},
-    "blackouts": [{blackouts.join(", ")}]
+    "blackouts": [{blackouts.join(", ")}], "spoiled": [{spoiled.join(", ")}]
     """
 }
 
@@ -1913,6 +1978,7 @@ fn Outcome.read_report(edit self) {
     match missed.first_where(((from, to, _)) => from <= shown < to) {
       none => @covered.push(time)
       some((_, _, cause)) => {
+        if cause == "spoiled" { @spoiled.push(time) }
         if cause.starts_with("the command exited") { @failed.push(time) }
         if cause.starts_with("the command wrote nothing") { @silent.push(time) }
       }
@@ -1969,10 +2035,11 @@ data WatchedNight {
   shortest_run: Length,
   closing: Length,
   blackouts: List<(Time, Length)>,
+  spoiled: List<(Time, Length)>,
   silence: ShortSilence,
   bursts: List<(Time, Length)>,
   cameras: List<Camera>,
-} where blackouts.size <= 3 and bursts.size <= 6 and cameras.size <= 6
+} where blackouts.size <= 3 and spoiled.size <= 3 and bursts.size <= 6 and cameras.size <= 6
 
 type ShortSilence = Int where 5 <= it <= 40
 type Camera = exits(Length) | obeys | ignores_signals
@@ -1982,6 +2049,7 @@ fn WatchedNight.unwatched(self) -> Night {
     shortest_run: @shortest_run,
     closing: @closing,
     blackouts: @blackouts,
+    spoiled: @spoiled,
     runs: [],
     disk_hangs_at: none,
   }
@@ -2055,7 +2123,7 @@ fn WatchedNight.expected(self) -> Outcome {
   allowed = night.allowed_between(0, until_dawn)
   outcome.failed = allowed.filter(time => causes[time] is some(:exited(_)))
   outcome.silent = allowed.filter(time => causes[time] is some(:silent))
-  outcome
+  night.spoil(outcome)
 }
 
 fn Camera.script(self) -> Script {
