@@ -37,6 +37,12 @@ pub spec fn is_in_gap(gaps: [Gap], second: Int) -> Bool {
   any gap in gaps { gap.span.from <= second < gap.span.to }
 }
 
+pub spec fn is_shown_spoiled(gaps: [Gap], second: Int) -> Bool {
+  any gap in gaps {
+    gap.cause is :spoiled(_) and gap.span.from <= second < gap.span.to
+  }
+}
+
 // Entries may overlap and come in any order. A second was captured if any of them says so, since
 // nothing that happens later can undo a capture. Otherwise the last entry for it gives the cause,
 // though one that's only presumed never replaces one that was seen. Only a second that
@@ -49,6 +55,12 @@ pub fn of(window: Window, entries: [Entry], marks: [Mark] = []) -> Account {
   // The gaps hold the very seconds that weren't captured, or were spoiled.
   claim every second in window.from..window.to {
     is_in_gap(result.gaps, second) == not is_covered(entries, marks, second)
+  }
+
+  // A mark never takes the blame for time that was missed anyway.
+  claim every second in window.from..window.to {
+    is_shown_spoiled(result.gaps, second)
+      == (was_captured(entries, second) and is_marked(marks, second))
   }
 
   // The gaps lie in the window, and no second is in two of them.

@@ -50,6 +50,13 @@ pub fn for_night(station: Station, night: Date) -> Plan {
   Plan { night, window, blackouts }
 }
 
+// Marking time as spoiled never costs a second of capture, even if it's done beforehand.
+pub proof fn ignores_spoiled_time(station: Station, night: Date, second: Int) {
+  spec unmarked = Station { ..station, spoiled: [] }
+  claim schedule.is_allowed(for_night(station, night), second)
+    == schedule.is_allowed(for_night(unmarked, night), second)
+}
+
 spec fn is_in(blackouts: [Blackout], second: Int) -> Bool {
   any blackout in blackouts { blackout.span.from <= second < blackout.span.to }
 }

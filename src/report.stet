@@ -53,6 +53,11 @@ fn account_for(
       == (not account.was_captured(recorded, second) or site.is_spoiled(second))
   }
 
+  claim every second in window.from..window.to {
+    account.is_shown_spoiled(result.gaps, second)
+      == (account.was_captured(recorded, second) and site.is_spoiled(second))
+  }
+
   claim result.covered + result.gaps.sum(gap => gap.span.seconds()) == window.seconds()
 
   var entries = copy recorded
@@ -74,6 +79,10 @@ fn account_for(
 }
 
 fn marks_during(site: Station, window: Window) -> List<Mark> {
+  claim every second in window.from..window.to {
+    account.is_marked(result, second) == site.is_spoiled(second)
+  }
+
   var marks = List<Mark>()
   for spoiled in site.spoiled {
     spans = spoiled.period.spans(window, site.zone)
