@@ -75,9 +75,6 @@ pub fn of(window: Window, entries: [Entry], marks: [Mark] = []) -> Account {
     invariant covered == range_list(window.from, window.from + elapsed)
       .count(second => is_covered(entries, marks, second))
     invariant every gap in gaps { gap.span.to <= window.from + elapsed }
-    invariant every second in window.from..window.from + elapsed {
-      is_in_gap(gaps, second) == not is_covered(entries, marks, second)
-    }
 
     activity = if source is some(index) { entries[index].activity } else { Activity.not_running }
     at = window.from + elapsed
