@@ -91,3 +91,78 @@ all of these slips still passed `stet prove`:
 - The pause before a restart is forgotten after one step.
 - The watch's limit is 5 seconds whatever `silence_seconds` is, and every step counts as held up.
 - No captured time is ever recorded.
+
+## 2027-01-08, a second review, at e62753b
+The code is the same, so the bugs above are still open. To set the clock, I shifted what whiledark alone
+reads of it, with ptrace. Those cases are at 51.48 north, 0 east, in Europe/London, with the sun 12 down.
+
+### Bugs, worst first
+
+**1. On a busy machine, a command that has exited can count as covered for two more minutes.**
+This command leaves a helper behind, and whiledark launches it at low priority on a busy core. The load
+ends 5 seconds before the command does. Use a position where it's dark.
+
+```sh
+mkdir cam
+echo '{"latitude": 89, "longitude": 0, "sun_below_horizon": 12}' > cam/station.json
+for i in 1 2; do taskset -c 0 timeout 10 sh -c 'while :; do :; done' & done
+taskset -c 0 nice -n 19 tmp/main run cam -- sh -c 'sleep 600 & date +%T; sleep 15; date +%T; exit 3' &
+sleep 145; kill $!; wait; tmp/main report cam
+```
+
+- Right: the first run covers 15s, and its helper gets the stop signal at once. Rule 6 in NOTES.md says
+  that no second is covered "after the command itself has exited, whatever it has left behind".
+- Seen: it exited at 02:00:08, was covered until 02:02:08, and was restarted at 02:02:14. So 18 seconds of
+  running gave `Covered: 2m 18s`, and two minutes of sky were lost. The log has no warning.
+- It's a race. With a shorter command and a steady load, the exit was missed in 6 of 8 launches, and in 2
+  of 8 with eight such loops on four cores. It wasn't in 8 each with no loop, one loop, `nice -n 10`, or
+  32 loops at normal priority.
+
+**2. Minor: after more than 30 nights off, the last night that was captured never gets its report.**
+Run for a few seconds from 2026-11-10 23:00, stop it with SIGTERM, and start it on 2026-12-20 at 10:00.
+
+- Right: nights/2026-11-10.txt is saved. NOTES.md limits missing reports to 30 nights, but says that the
+  one "for the last night with a journal is saved again each time that `run` starts".
+- Seen: 31 reports are saved for the nights that it was off, and none for that one. `report --night` has it.
+
+**3. Minor: a crash is blamed for later time that it didn't cost.**
+Have `"closing_seconds": 4, "shortest_run_seconds": 2`, and blackouts from 22:00:10 to :15 and from :20 to
+:25. At 22:00:00, run `sh -c 'sleep 3; exit 7'`.
+
+- Right: the time between the blackouts is too short for any run. So it's `too little time left to start`
+  and `time kept for closing files`, as it is when the command doesn't crash.
+- Seen: all of it is `the command exited with code 7; too little time left to restart`.
+
+**4. Minor: a report says that whiledark wasn't running when it was.**
+Run through dawn, at 06:42:28 on 2027-01-05. At 06:42:48, restart it with `"sun_below_horizon": 6`.
+
+- Right: those 20 seconds are `it wasn't dark by the settings of that time`.
+- Seen: `whiledark wasn't running`.
+
+### For the owner to decide
+I saw each of these. They look deliberate, but README.md and NOTES.md don't warn of the first two.
+
+- **The stop signal goes to every process of the command at once, which can lose its files.** With
+  `sh -c './camera | gzip > night.gz'`, a planned stop killed gzip before it had written anything. The file
+  was empty, and the whole run was covered. A camera whose script passes the signal on got it twice.
+- **A script that can never start is accepted.** One with no `#!` line, with Windows line ends or with a
+  missing interpreter only fails at the launch, which may be at dusk. `run` doesn't exit with 2.
+- **A wrong clock leaves lasting marks.** One that was a day ahead put covered time in a night still to
+  come. One that was behind, after the angle had been changed that morning, replaced the finished night's
+  window and saved report. A first start in 1970 led to a month of reports from before the station existed.
+- **A restart overwrites corrections by hand** in the last night's saved report.
+- **With no watches left, the report doesn't say so.** A working camera that then exited got 0s, and a dead
+  one got its whole run. The log only says `can't watch for signs of life`, and `too many files are open`.
+- **Renaming the station's folder during a run splits its journal,** since the old path is made again.
+
+### What else I tried, and found sound
+- Jumps of the clock forward and back, past dawn and into other nights. A run through 121 nights, by such
+  jumps, had one launch a night and a report for each that ended, and no growth in memory or descriptors.
+- Cameras under `timeout` or `setsid`, with either stop signal, one in a Python venv, and whiledark as its
+  own command. A command that took 4 or 16 seconds to die of SIGKILL.
+- Output that's closed, or goes to /dev/full, an unread socket or a file that isn't opened for appending.
+  An ignored SIGCHLD, the program's file replaced while it ran, and a journal over a limit on file size.
+- With `watch`: a flood of writes, /dev/shm, a folder above the station, hidden and non-UTF-8 names, a pipe,
+  a link that loops, 500 levels of folders, and a parent that was renamed. Deleting and chmod are no signs.
+
+I didn't try a real sleep, a disk that's really full, or a command run as another user.
