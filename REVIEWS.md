@@ -166,3 +166,9 @@ I saw each of these. They look deliberate, but README.md and NOTES.md don't warn
   a link that loops, 500 levels of folders, and a parent that was renamed. Deleting and chmod are no signs.
 
 I didn't try a real sleep, a disk that's really full, or a command run as another user.
+
+### Found by the gate, and mended
+test/silence.py failed as this review was landing, and did so in 12 of 200 runs of that case. If the watched
+folder was removed and made again within about 10 ms, a frame written at once could be no sign, so coverage
+ended at the frame before. That's the only bug here that has been mended. It can still happen on Linux
+before 5.8, or on a disk that keeps no birth times.

@@ -107,7 +107,7 @@ fn watch(place: Place) {
 // Watches the folder that's there now, until another takes its place.
 fn Signs.follow(edit self, place: Place) {
   opened_at = Clock.monotonic()
-  watched = look_at(place.folder)
+  watched = identify(place.folder)
   top = io.real_path(place.folder)
   var tree = file_watch.watch_tree(place.folder, [])
   @trouble = none
@@ -124,7 +124,7 @@ fn Signs.follow(edit self, place: Place) {
     began = Clock.monotonic()
 
     // Linux doesn't report a mount, or the removal of a folder that a process is in.
-    if not look_at(place.folder).is_same_file(watched) { return }
+    if identify(place.folder) != watched { return }
 
     changes = tasks.limit_waits(interval, () => tree.next()) else []
     if changes.any(change => is_sign(change, top, place.nights)) { @note_sign(@quiet_until) }
@@ -150,12 +150,20 @@ fn Signs.note_sign(edit self, earliest: MonotonicTime) {
 // There may have been a sign that wasn't seen.
 fn Signs.note_doubt(edit self) { @quiet_from = Clock.monotonic() }
 
-fn look_at(folder: Path) -> io.Stat {
-  io.Folder.open_to_read(folder).stat() else fail io.error(folder, :missing)
+// A folder that's removed and made again often gets the same inode, so its birth time is needed
+// too. Keeping the folder open would also tell them apart, but then its disk couldn't be unmounted.
+data Identity { device: Int, inode: Int, created: Int? }
+
+fn identify(folder: Path) -> Identity {
+  opened = io.Folder.open_to_read(folder)
+  stat = opened.stat() else fail io.error(folder, :missing)
+  created = if unix.FileInfo.id_of(opened.handle) is :ok(id) { id.created } else { none }
+  Identity { device: stat.device, inode: stat.inode, created }
 }
 
 fn has_filled_since(folder: Path, since: MonotonicTime) -> Bool {
-  modified = look_at(folder).modified.moment()
+  stat = io.Folder.open_to_read(folder).stat() else fail io.error(folder, :missing)
+  modified = stat.modified.moment()
   0s <= Clock.now() - modified <= Clock.monotonic() - since and not io.list_names(folder).is_empty()
 }
 

@@ -1,7 +1,7 @@
 #!/usr/bin/env python3
 # Tests the watch of the built program, $PROGRAM, with real files, processes and time. It runs in an
-# empty folder. Each case has a station of its own, and they all run at once.
-import json, os, signal, subprocess, time
+# empty folder. Each case has a station of its own, and all but one run at once.
+import json, os, shutil, signal, subprocess, time
 from concurrent.futures import ThreadPoolExecutor
 from contextlib import contextmanager
 from pathlib import Path
@@ -82,6 +82,29 @@ def folder_made_again_for_each_frame(station):
     check_writer(station, f"rm -r {frames}; mkdir {frames}; echo x > {frames}/frame")
 
 
+def folder_made_again_with_the_same_inode(station):
+    # The watch hears of the old frame's removal when the folder is gone too, and looks again 10 ms
+    # later. Linux only reports the folder's removal, and frees its inode, once it's closed.
+    frames = station / "frames"
+    with running(station, "echo x > frame; cd ..; sleep 120") as whiledark:
+        time.sleep(3)
+        old_folder = os.open(frames, os.O_RDONLY)
+        paused = time.time()
+        whiledark.send_signal(signal.SIGSTOP)
+        os.waitpid(whiledark.pid, os.WUNTRACED)
+        shutil.rmtree(frames)
+        whiledark.send_signal(signal.SIGCONT)
+        time.sleep(0.004)
+        os.close(old_folder)
+        frames.mkdir()
+        (frames / "frame").write_text("x")
+        written = time.time()
+        wait_for(lambda: has_logged(station, SILENT))
+
+    spans = covered(station)
+    assert spans and paused - 2 <= spans[-1]["to"] <= written, (station, spans, paused)
+
+
 def among_old_files_that_are_read_and_deleted(station):
     in_a_year = time.time() + 365 * 86400
     for folder in range(100):
@@ -124,6 +147,9 @@ def helper_that_writes_after_the_exit(station):
         wait_for(lambda: has_logged(station, "didn't close in time"))
     assert sum(span["to"] - span["from"] for span in covered(station)) <= 1, covered(station)
 
+
+# This one goes alone, since the others' files would take that inode.
+folder_made_again_with_the_same_inode(Path.cwd() / "same_inode")
 
 cases = [
     file_that_stays_open,
