@@ -390,6 +390,52 @@ fn flawless_night() -> List<Text> {
   ]
 }
 
+const flawless_report = """
+  Night of 2026-11-10: dark from 17:35:00 UTC to 05:53:00 UTC (12h 18m 00s)
+  Covered: 12h 17m 00s (99.8% of the window)
+  Missed: 1m 00s in 1 gap
+         1m 00s  time kept for closing files
+
+  Gaps:
+    05:52:00 UTC to 05:53:00 UTC       1m 00s  time kept for closing files
+
+  """
+
+test "report prints the saved report of a night whose journal is gone, and says so" {
+  (spoiled, saved) = each(("", "{flawless_report}"), (dew, "{flawless_report}\nLens cleaned.\n"))
+  with_settings("{greenwich}, \"time_zone\": \"UTC\"{spoiled}", () => {
+    write_file("cam/nights/2026-11-10.txt", saved)
+    write_file("cam/nights/2026-11-10.jsonl.gz", "(packed)\n")
+    result = run_command("report cam --night 2026-11-10")
+    expect result.exit_code == 0 and result.stdout == saved
+    expect result.stderr.contains("journal for 2026-11-10 is missing")
+      and result.stderr.contains("spoiled")
+  })
+}
+
+test "a saved report isn't printed if its night has a journal, or for another night" {
+  with_settings("{greenwich}, \"time_zone\": \"UTC\"{dew}", () => {
+    write_file("cam/nights/2026-11-09.txt", "Night of 2026-11-09: kept\n")
+    report = """
+      Night of 2026-11-10: dark from 17:34:29 UTC to 05:54:10 UTC (12h 19m 41s)
+      Covered: 0s (0.0% of the window)
+      Missed: 12h 19m 41s in 1 gap
+        12h 19m 41s  whiledark wasn't running
+
+      Gaps:
+        17:34:29 UTC to 05:54:10 UTC  12h 19m 41s  whiledark wasn't running
+
+      """
+    expect run_command("report cam --night 2026-11-10") == CommandResult { stdout: report }
+
+    write_file("cam/nights/2026-11-10.jsonl", flawless_night().join("\n") + "\n")
+    from_journal = run_command("report cam --night 2026-11-10")
+    write_file("cam/nights/2026-11-10.txt", flawless_report)
+    expect run_command("report cam --night 2026-11-10") == from_journal
+    expect from_journal.stdout.contains("spoiled (dew)") and from_journal.stderr == ""
+  })
+}
+
 test "the report of a night that was spoiled by dew" {
   report = """
     Night of 2026-11-10: dark from 17:35:00 UTC to 05:53:00 UTC (12h 18m 00s)
@@ -1315,6 +1361,21 @@ test "after days without power, each missed night gets its report" {
       and second.contains("wasn't running")
     expect read_file("cam/nights/2027-02-28.txt") is none
     expect read_file("cam/nights/2027-03-03.txt") is none
+  })
+}
+
+test "run keeps the saved report of a night whose journal has been packed away" {
+  behind = each(0s, 24h * 365 * 57)  // A board with no battery starts in 1970.
+  with_camera("", () => {
+    for name in ["2027-02-28.jsonl", "2027-03-01.jsonl.gz"] { write_file("cam/nights/{name}", "") }
+    write_file("cam/nights/2027-03-01.txt", "Covered: all of it\n")
+    whiledark = start_at(tonight("09:00:00") - behind)
+    wait(5s)
+    move_clock(behind)
+    wait(2m)
+    stop(whiledark)
+    expect read_file("cam/nights/2027-03-01.txt") == "Covered: all of it\n"
+    expect not whiledark.stderr().contains("report for 2027-03-01")
   })
 }
 
