@@ -12,6 +12,7 @@ import time { Date }
 import ./capture { Launcher }
 import ./clocks
 import ./journal
+import ./mornings
 import ./orphans
 import ./plan
 import ./report
@@ -56,6 +57,16 @@ claim before Launcher.launch(_, _, now, _) inside runner.run_tasks {
 }
 
 claim never uses exec.Exec.spawn except [Launcher.launch]
+
+// Nothing else can replace or remove a file.
+claim never uses files except [
+  files.read,
+  mornings.save,
+  io.append_lines,
+  io.make_folders,
+  io.lock,
+  exec.start,
+]
 
 fn show_plans(site: Station, options: PlanOptions) -> u8 {
   first = options.night else plan.upcoming(site, Clock.now().seconds()).night

@@ -25,6 +25,13 @@ pub fn due(file_names: [Text], latest: Date) -> List<Date> {
 fn file_name(night: Date) -> Text { "{night}.txt" }
 
 pub fn save(nights: Path, site: Station, night: Date) {
+  // Only a night's own journal can replace its report.
+  claim before io.save(_, _) {
+    last io.read(source) returned _ and source.bytes == journal.path(nights, night).bytes
+  }
+
+  claim never uses files except [files.read, io.save, io.save_new]
+
   text = report.write(site, night, journal.read(nights, night), none)
   io.save("{nights}/{file_name(night)}", text)
 }
