@@ -1,10 +1,7 @@
 # Notes
 
 ## Open questions
-- **What if a spoiled period overlaps time that was missed anyway?** Here only time that would have been
-  covered is spoiled. A blackout, a crash, the closing time or time that's still to come keeps its cause,
-  so such a period is shown shorter, in pieces or not at all. If "spoiled" should replace those causes,
-  Covered and Missed would stay the same, but marking a cloudy night would hide its crashes.
+None.
 
 ## Rules that must always hold
 1. Capture never starts during a blackout, in daylight, or on a date with no darkness.
@@ -21,6 +18,7 @@
    set, the machine sleeps or whiledark is held up.
 10. Marking time as spoiled never changes a journal, or when the command starts or stops.
 11. A night with no spoiled time reads exactly as it does without the setting.
+12. A saved report is only ever replaced from its night's journal.
 
 ## Other rules
 - A night runs from one mean solar noon to the next. In the polar night, capture closes before that
@@ -89,5 +87,7 @@
 - A report is saved within a minute of dawn, or of solar midnight if there's no darkness. Missing ones
   are made up for the last 30 nights, back to the station's first journal. The report for the last night
   with a journal is saved again each time that `run` starts.
+- A night that has a saved report and no journal only gets a new journal if `run` takes it up again before
+  its dawn, as after the angle was changed or the clock was set back. Its report then comes from that one.
 - `report` on a night that's under way shows the rest of it, and the last 70 seconds or so, as a gap
   that's still to come. With `watch`, so is up to `silence_seconds` more that has no record yet.

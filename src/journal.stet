@@ -44,11 +44,8 @@ pub fn decode(contents: [u8]) -> Journal {
 
 fn decode_line(line: [u8]) -> Record? { json.try_decode<Record>(try line.utf8()) }
 
-// A night on which whiledark never ran has an empty journal.
-pub fn read(nights: Path, night: Date) -> Journal {
-  contents = io.read(path(nights, night)) catch io.Error { reason: :missing, .. } {
-    return Journal {}
-  }
-
+// Returns none if whiledark never ran that night, or if its journal has been taken away.
+pub fn read(nights: Path, night: Date) -> Journal? {
+  contents = io.read(path(nights, night)) catch io.Error { reason: :missing, .. } { return none }
   decode(contents)
 }

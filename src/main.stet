@@ -11,7 +11,7 @@ import settings
 import time { Date }
 import ./capture { Launcher }
 import ./clocks
-import ./journal
+import ./journal { Journal }
 import ./mornings
 import ./orphans
 import ./plan
@@ -82,7 +82,17 @@ fn show_plans(site: Station, options: PlanOptions) -> u8 {
 fn show_report(nights: Path, site: Station, options: ReportOptions) -> u8 {
   now = Clock.now().seconds()
   night = options.night else report.latest_night(site, now)
-  io.write_stdout(report.write(site, night, journal.read(nights, night), now))
+  recorded = journal.read(nights, night)
+  if recorded is none and mornings.read(nights, night) is some(saved) {
+    io.write_stdout(saved)
+    io.print_error(
+      "whiledark: the journal for {night} is missing, so this is its saved report, "
+        + "and periods that were marked as spoiled later aren't shown"
+    )
+  } else {
+    io.write_stdout(report.write(site, night, recorded else Journal {}, now))
+  }
+
   0
 }
 

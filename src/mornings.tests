@@ -10,8 +10,10 @@ test "a new station has no reports due" {
 }
 
 test "nights without a report are made up, with or without a journal" {
-  expect due_on_9_january(["2027-01-06.jsonl", "2027-01-07.txt", "2027-01-09.txt"])
+  expect due_on_9_january(["2027-01-06.jsonl", "2027-01-07.txt"])
     == ["2027-01-06", "2027-01-08", "2027-01-09"]
+  expect due_on_9_january(["2027-01-06.jsonl", "2027-01-07.txt", "2027-01-09.txt"])
+    == ["2027-01-06", "2027-01-08"]
 }
 
 expect due_on_9_january(["1969-12-31.jsonl"]).size == 31

@@ -86,9 +86,15 @@ fn Writer.write(edit self, site: Station, finished: Date) {
 // If this fails, the records are kept. It does no harm if the next try repeats some lines.
 fn Writer.write_journal(edit self, night: Date) {
   (nights, lines) = (@nights, journal.encode(@unwritten[night]))
+  is_only_causes =
+    @unwritten[night].all(record => record is :entry(entry) and entry.activity is not :capturing)
   cores.without_blocking(() => {
-    io.make_folders(nights)
-    io.append_lines(journal.path(nights, night), lines, wait: lock_wait)
+    // A clock that's set after a reboot gives a cause for a night that's over. That mustn't begin
+    // a new journal, from which its report would be replaced.
+    if not (is_only_causes and mornings.has_outlasted_journal(nights, night)) {
+      io.make_folders(nights)
+      io.append_lines(journal.path(nights, night), lines, wait: lock_wait)
+    }
   })
 
   @unwritten.swap_remove(night)
@@ -103,13 +109,13 @@ fn Writer.save_reports(edit self, site: Station, finished: Date) {
   var is_done = not @unwritten.has(finished)
   for night in mornings.due(cores.without_blocking(() => io.list_names(nights)), finished) {
     if @unwritten.has(night) { continue }
-    cores.without_blocking(() => mornings.save(nights, site, night)) catch e {
+    is_saved = cores.without_blocking(() => mornings.save(nights, site, night)) catch e {
       log.line("couldn't save the report for {night}, and will try again: {e}")
       if night == finished { is_done = false }
       continue
     }
 
-    log.line("saved the report for {night}")
+    if is_saved { log.line("saved the report for {night}") }
   }
 
   if is_done { @reported = finished }
