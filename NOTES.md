@@ -33,6 +33,7 @@ None.
 - A command that's paused, as by SIGSTOP, counts as running. With `watch`, it's found silent.
 - If the sun comes too high between a night's first darkness and its last, as it can near the poles,
   that's shown as a blackout.
+- A script with no `#!` line is accepted if Linux has been told how to start its kind (binfmt_misc).
 - Any exit that wasn't asked for leads to a restart, even with code 0. The pause before it starts at 5
   seconds and doubles up to 5 minutes. It starts over after a run of a minute or a planned stop, and
   on each new night.

@@ -2,7 +2,9 @@ stet 55 sha384:26ddffcae810c9e652173bd82c143449b901fbec22662ef3d37be99e9c436ea6b
 
 // All that this program may access. If its code needs more, stet check says what to add.
 limits src/main.stet
-  may read $1/station.json, /etc/localtime, /usr/share/zoneinfo, /proc, config
+  // The command can be in any folder of PATH, and its interpreter anywhere.
+  may read anything
   may edit $1/nights
   may run $2 *
   only src/main may use exec.any_program
+  only src/script may use system.any_setting

@@ -8,6 +8,7 @@ import error
 import exec
 import io
 import settings
+import system
 import time { Date }
 import ./capture { Launcher }
 import ./clocks
@@ -17,6 +18,7 @@ import ./orphans
 import ./plan
 import ./report
 import ./runner
+import ./script
 import ./station { Station }
 import ./wording
 
@@ -96,7 +98,7 @@ fn show_report(nights: Path, site: Station, options: ReportOptions) -> u8 {
   0
 }
 
-// Only `run` asks for this, so that `plan` and `report` have no access there and never look.
+// Only `run` asks for this, so that `plan` and `report` never look there.
 fn find_watched_folder() -> Path {
   settings.load(() => {
     :run(folder, _, _) = cli.given<Action>() else panic("only run watches")
@@ -106,10 +108,15 @@ fn find_watched_folder() -> Path {
   }
 }
 
-fn run_nightly(nights: Path, site: Station, command: Command) -> u8 {
+fn run_nightly(nights: Path, site: Station, program: Setting, arguments: [Text]) -> u8 {
   // A mistyped command should be found now, and not at dusk when nobody is watching.
+  command = exec.any_program(program, arguments)
   exec.check_exists(command) catch e {
     return io.report(2, "whiledark: can't run the command: {e}")
+  }
+
+  if script.why_unstartable(program) is some(fault) {
+    return io.report(2, "whiledark: can't run the command: {system.unquoted_line(fault)}")
   }
 
   // The system releases a lock however its holders end, so it's never left stale. The folder's
@@ -150,7 +157,7 @@ fn main() -> u8 {
   match action {
     :plan(folder, options) => with_station(folder.path(), site => show_plans(site, options))
     :run(folder, program, arguments) => with_station(folder.path(), site => {
-      run_nightly("{folder.path()}/nights", site, exec.any_program(program.setting(), arguments))
+      run_nightly("{folder.path()}/nights", site, program.setting(), arguments)
     })
     :report(folder, options) =>
       with_station(folder.path(), site => show_report("{folder.path()}/nights", site, options))

@@ -1,5 +1,6 @@
 // These tests run the real main on a simulated machine, whose date is 1 March 2027 at 09:00 UTC.
 import exec { Orphan, Script }
+import file_details
 import io
 import sim
 import tzdata
@@ -991,6 +992,26 @@ test "a command that doesn't exist is refused at once" {
     Exec.only_scripts = true
     result = run_command("run cam -- cmaera")
     expect result.exit_code == 2 and result.stderr.contains("can't run the command")
+  })
+}
+
+test "a script with no #! line is accepted if Linux has been told how to start its kind" {
+  (entry, is_accepted) = each(
+    ("enabled\ninterpreter /bin/lua\nflags: \nextension .lua\n", true),
+    ("enabled\ninterpreter /bin/lua\nflags: \noffset 2\nmagic 6c7561\n", true),
+    ("enabled\ninterpreter /bin/lua\nflags: \noffset 2\nmagic 4c5541\nmask dfdfdf\n", true),
+    ("enabled\ninterpreter /bin/lua\nflags: \noffset 2\nmagic 4c5541\n", false),
+    ("enabled\ninterpreter /bin/java\nflags: \nextension .jar\n", false),
+    ("disabled\ninterpreter /bin/lua\nflags: \nextension .lua\n", false),
+  )
+  with_camera("", () => {
+    Exec.register("./camera.lua", Script {})
+    write_file("camera.lua", "--lua\n")
+    main_host().run_function(() => file_details.chmod("camera.lua", 0o755) catch e { panic("{e}") })
+    write_file("/proc/sys/fs/binfmt_misc/status", "enabled\n")
+    write_file("/proc/sys/fs/binfmt_misc/format", entry)
+    whiledark = start_command("run cam -- ./camera.lua")
+    expect whiledark.wait_for_exit(1s) == if is_accepted { none } else { 2 }
   })
 }
 

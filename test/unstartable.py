@@ -74,7 +74,8 @@ for start, (interpreter, body), end in itertools.product(starts, interpreters, e
         continue  # That's no script, so it's left to the launch.
 
     contents = start + interpreter + end + body
-    works_without_cr = gets_going(contents.replace(b"\r", b""))
+    has_cr = end.endswith(b"\r\n") and not end.startswith(b"\n")
+    works_without_cr = has_cr and gets_going(contents.replace(b"\r", b""))
     works = gets_going(contents)
     message = refusal("./camera")
     if works:
@@ -83,7 +84,7 @@ for start, (interpreter, body), end in itertools.product(starts, interpreters, e
         assert message and "Windows line ends" in message, (contents, message)
     elif works is None:
         assert message, contents
-    elif b"\r" not in contents:
+    elif not has_cr:
         assert message is None, (contents, message)
 
 for contents in [b"", b"#", b"#!", b"#!/bin/sh"]:
