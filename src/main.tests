@@ -836,6 +836,23 @@ test "a command that has been reaped has ended, though stet-exec is still about 
   })
 }
 
+test "an exit is seen though the machine was busy at the launch" {
+  with_camera("", () => {
+    Exec.register_once("camera", Script { steps: [:sleep(48h)] })
+    allow_leftovers(0)
+    set_disk_fault(:stalled("/proc"))
+    _ = start_at(tonight("22:00:00"))
+    wait(600ms)
+    set_disk_fault(:ok)
+    wait_until("22:00:14")
+    exit_leaving_something(3)
+    wait_until("22:00:15")
+    expect Exec.signals == [:term]
+    wait_until("22:02:00")
+    expect gaps()[1] == "22:00:14 22:00:20 the command exited with code 3; waiting to restart"
+  })
+}
+
 // Returns the seconds from each start to the next. They all have to be due to stop at one time.
 fn seconds_between_starts(first: Int = 0) -> List<Int> {
   List.filled_by(
