@@ -709,6 +709,13 @@ fn exit_leaving_something(code: Int) {
   Exec.from_file.answer_next(:ok(reader))
 }
 
+// The command has left nothing, so stet-exec takes its exit status, and ends when its script does.
+fn exit_and_be_reaped() {
+  :ok(unreadable, _) = Exec.pipe() else panic("no pipe")
+  Net.close(unreadable)
+  Exec.from_file.answer_next(:ok(unreadable))
+}
+
 // When stet-exec is killed, the command ends, and its camera falls to whiledark. So this is called
 // just as a script ends.
 fn let_camera_loose(ignores_signals: Bool) {
@@ -828,9 +835,7 @@ test "a command that has been reaped has ended, though stet-exec is still about 
     allow_leftovers(0)
     _ = start_at(tonight("22:00:00"))
     wait_until("22:00:09")
-    :ok(unreadable, _) = Exec.pipe() else panic("no pipe")
-    Net.close(unreadable)
-    Exec.from_file.answer_next(:ok(unreadable))
+    exit_and_be_reaped()
     wait_until("22:02:00")
     expect gaps()[1] == "22:00:09 22:00:15 the command exited with code 3; waiting to restart"
   })
@@ -850,6 +855,33 @@ test "an exit is seen though the machine was busy at the launch" {
     expect Exec.signals == [:term]
     wait_until("22:02:00")
     expect gaps()[1] == "22:00:14 22:00:20 the command exited with code 3; waiting to restart"
+  })
+}
+
+type Lag = Int where 0 <= it <= 12_000  // in milliseconds
+
+test "however long the system takes to answer, coverage ends at the exit and the gap names it" (
+  proc_lag: Lag,
+  helper_lag: Lag,
+  leaves_something: Bool,
+) {
+  with_camera("", () => {
+    lasts = if leaves_something { 48h } else { 14_500ms + Duration.from_ms(helper_lag) }
+    Exec.register_once("camera", Script { steps: [:sleep(lasts)], code: 3 })
+    allow_leftovers(0)
+    set_disk_fault(:stalled("/proc"), optional: true)
+    whiledark = start_at(tonight("22:00:00"))
+    wait(Duration.from_ms(proc_lag))
+    set_disk_fault(:ok)
+    wait_until("22:00:14")
+    if leaves_something { exit_leaving_something(3) } else { exit_and_be_reaped() }
+    wait_until("22:00:15")
+    expect Exec.signals.size == if leaves_something { 1 } else { 0 }
+    wait_until("22:00:40")
+    stop_and_move_on(whiledark)
+    expect gaps().any(gap => {
+      gap.starts_with("22:00:14") and gap.ends_with("exited with code 3; waiting to restart")
+    })
   })
 }
 
