@@ -82,6 +82,7 @@ fn is_of_format(entry: Str, name: Str, head: [u8]) -> Bool {
   (some(offset), some(magic)) =
     (field(entry, "offset")?.to_int(), hex_field(entry, "magic")) else return false
   mask = hex_field(entry, "mask") else List.filled(magic.size, u8(0xff))
+  if mask.size != magic.size { return false }
 
   // Linux pads a short file with zeros.
   for i, byte in magic {
