@@ -10,7 +10,7 @@ None.
 4. A night keeps one name across midnight, restarts and daylight saving changes.
 5. Covered seconds and explained gaps add up to the whole window.
 6. A second is never reported as covered unless the command was seen to be running. None is after the
-   command itself has exited, whatever it has left behind.
+   command itself has exited, whatever it has left behind and however busy the machine was.
 7. While whiledark runs, a station never has two captures at once.
 8. With `watch`, time after a run's last sign of life is never reported as covered, even after a power
    cut, unless a planned stop or a signal to whiledark ended that run before it was found silent.
@@ -56,6 +56,8 @@ None.
 - If that disk doesn't answer within 10 seconds when `run` starts, it counts as unreadable, and `run`
   exits with 2.
 - If the watched folder is in nights/, nothing is ever a sign.
+- If stet-exec is killed while the machine is too busy to list /proc in a quarter of a second, only the
+  topmost of the command's processes get the stop signal. The rest are still killed after the closing time.
 - A process of the command's that can't be killed holds up the next start, and whiledark's exit, until
   it ends.
 - The command always gets its whole closing time, even if a sleep, a hold-up or a change of the clock

@@ -102,7 +102,7 @@ pub fn Capture.ending(self) -> Ending? {
     }
   }
 
-  match tasks.limit_waits(1s, () => exec.wait_for_end(@child)) {
+  match exec.wait_for_end(@child) {
     :exited(code) => :exited(code)
     :killed(signal) => :killed(signal)
     :gone | :timed_out => :lost

@@ -753,6 +753,21 @@ test "a disk that hangs doesn't hold up the killing of a camera that gets loose"
   })
 }
 
+test "a disk that hangs just before a launch doesn't hide that command's exit" {
+  hangs_at = each("22:00:05", "22:00:14")
+  with_camera("", () => {
+    Exec.register_once("camera", exits_after(10, 1))
+    allow_leftovers(1)
+    _ = start_at(tonight("22:00:00"))
+    wait_until(hangs_at)
+    set_disk_fault(:stalled("cam/nights"), optional: true)
+    wait_until("22:00:20")
+    exit_leaving_something(3)
+    wait_until("22:00:21")
+    expect Exec.signals == [:term]
+  })
+}
+
 test "nothing is launched while the orphans can't be listed" {
   with_camera("", () => {
     Exec.register_once("camera", exits_after(10, 3))

@@ -1,10 +1,8 @@
 // What Linux says of one process, in /proc/PID/stat. stet-exec only tells how the command ended
 // once everything that it started has ended too, and until then it leaves the command a zombie.
-import cores
 import exec
 import io
 import net
-import tasks
 import ./ending { Ending }
 
 // The file is kept open, so that looking at it again involves no path and no disk.
@@ -13,17 +11,10 @@ pub type StatusFile { file: io.File }
 // `reaped` means that it has ended, and that its parent has taken its exit status.
 pub type Status = running | ended(Ending) | reaped
 
-// Returns none if the process is already gone, or is hidden.
+// Returns none if the process is already gone, or is hidden. This has no time limit, since a busy
+// machine could overrun any, and opening a file in /proc waits for no disk.
 pub fn open(pid: Int) -> StatusFile? {
-  // /proc is on no disk, but checking a path against the limits may look at one that hangs.
-  file = tasks.limit_waits(
-    250ms,
-    () => cores.without_blocking(() => io.open("/proc/{pid}/stat")),
-  ) catch _ {
-    return none
-  }
-
-  StatusFile { file }
+  StatusFile { file: io.open("/proc/{pid}/stat") catch _ { return none } }
 }
 
 // Returns none if it can't tell.
