@@ -92,11 +92,16 @@ fn variables(night: Date, now: Second, stop_at: Second) -> List<exec.Variable> {
 // Returns none while the command itself is running, whatever else is.
 pub fn Capture.ending(self) -> Ending? {
   claim (result is none)
-    == (Exec.has_ended returned false and not (StatusFile.read returned some(:ended(_) | :reaped)))
+    == (Exec.has_ended returned false
+      and not (StatusFile.read returned some(:ended(_) | :reaped))
+      and not (Process.is_alive returned false))
 
   if not Exec.has_ended(@child) {
+    pid = Exec.pid(@child)
     match @status?.read() {
-      none | some(:running) => return none
+      // It may have been reaped before its file could be opened.
+      none => if pid <= 0 or Process.is_alive(pid) { return none }
+      some(:running) => return none
       some(:ended(ending)) => return ending
       some(:reaped) => {}  // It left nothing, so stet-exec is about to end.
     }

@@ -856,6 +856,16 @@ test "a command that has been reaped has ended, though stet-exec is still about 
   })
 }
 
+test "a command that's reaped before it can be looked at covers nothing, though stet-exec lags" {
+  with_camera("", () => {
+    Exec.register_once("camera", exits_after(4, 3))
+    Process.is_alive.answer_next(false)
+    _ = start_at(tonight("22:00:00"))
+    wait_until("22:02:00")
+    expect gaps()[1] == "22:00:00 22:00:06 the command exited with code 3; waiting to restart"
+  })
+}
+
 test "an exit is seen though the machine was busy at the launch" {
   with_camera("", () => {
     Exec.register_once("camera", Script { steps: [:sleep(48h)] })
