@@ -383,6 +383,62 @@ test "the report of a silence and then a power cut" {
   expect_report(`, "watch": "/media/usb/frames", "silence_seconds": 600`, records, report)
 }
 
+const porch_light = `{"span":{"from":1794351600,"to":1794353400},"reason":"porch light"}`
+
+test "the report of two launches that waited" {
+  records: List<Text> = [
+    plan_record(porch_light),
+    entry_record(1794332100, 1794332120, `"starting"`),
+    entry_record(1794332120, 1794351540, `"capturing"`),
+    entry_record(1794351540, 1794351600, `"closing"`),
+    entry_record(1794353400, 1794353408, `"starting"`),
+    entry_record(1794353408, 1794376320, `"capturing"`),
+    entry_record(1794376320, 1794376380, `"closing"`),
+  ]
+
+  report = """
+    Night of 2026-11-10: dark from 17:35:00 UTC to 05:53:00 UTC (12h 18m 00s)
+    Covered: 11h 45m 32s (95.6% of the window, 99.6% of the time outside blackouts)
+    Missed: 32m 28s in 5 gaps
+          30m 00s  blackout (porch light)
+           2m 00s  time kept for closing files
+              28s  the command was about to be started
+
+    Gaps:
+      17:35:00 UTC to 17:35:20 UTC          20s  the command was about to be started
+      22:59:00 UTC to 23:00:00 UTC       1m 00s  time kept for closing files
+      23:00:00 UTC to 23:30:00 UTC      30m 00s  blackout (porch light)
+      23:30:00 UTC to 23:30:08 UTC           8s  the command was about to be started
+      05:52:00 UTC to 05:53:00 UTC       1m 00s  time kept for closing files
+
+    """
+  expect_report("", records, report)
+}
+
+test "the report of an old journal that has capture in a blackout" {
+  records: List<Text> = [
+    plan_record(porch_light),
+    entry_record(1794332100, 1794351540, `"capturing"`),
+    entry_record(1794351540, 1794351608, `"capturing"`),
+    entry_record(1794353400, 1794376320, `"capturing"`),
+    entry_record(1794376320, 1794376380, `"closing"`),
+  ]
+
+  report = """
+    Night of 2026-11-10: dark from 17:35:00 UTC to 05:53:00 UTC (12h 18m 00s)
+    Covered: 11h 47m 08s (95.8% of the window, 99.8% of the time outside blackouts)
+    Missed: 30m 52s in 2 gaps
+          29m 52s  blackout (porch light)
+           1m 00s  time kept for closing files
+
+    Gaps:
+      23:00:08 UTC to 23:30:00 UTC      29m 52s  blackout (porch light)
+      05:52:00 UTC to 05:53:00 UTC       1m 00s  time kept for closing files
+
+    """
+  expect_report("", records, report)
+}
+
 fn flawless_night() -> List<Text> {
   [
     plan_record(),
@@ -1357,6 +1413,64 @@ test "time during which whiledark is paused isn't counted as covered" {
     wait_until("22:05:00")
     expect gaps()[1] == "22:00:30 22:02:30 {Activity.stalled.describe()}"
   })
+}
+
+const short_blackout = `, "shortest_run_seconds": 2, "closing_seconds": 3`
+  + `, "blackouts": [{"from": "22:00:20", "to": "22:00:30"}]`
+
+test "a pause of whiledark doesn't hide a blackout" {
+  with_camera(short_blackout, () => {
+    whiledark = start_at(tonight("22:00:00"))
+    wait_until("22:00:12")
+    main_host().pause(22s)
+    wait_until("22:00:40")
+    stop_and_move_on(whiledark)
+    expect gaps()[1] == "22:00:20 22:00:30 blackout"
+  })
+}
+
+// Starts whiledark at 22:00:00 for `scene`. Its first launch waits, as it would for a leased file.
+fn with_slow_launch(delay: Duration, scene: fn(HostProcess)) {
+  move_clock(tonight("22:00:00") - now())
+  simulate(
+    replay: "slow(Exec.spawn, 1, {delay.ms()}ms)",
+    () => scene(start_command("run cam -- camera")),
+  )
+}
+
+test "the time that a launch waits is a gap, unless it's under a second" {
+  (delay, covered) = each((900ms, 40), (1100ms, 39), (20_300ms, 20))
+  with_camera("", () => with_slow_launch(delay, whiledark => {
+    wait_until("22:00:40")
+    stop_and_move_on(whiledark)
+    expect covered_seconds() == covered
+    expect gaps().has("22:00:00 22:00:{(40 - covered).zero_pad(2)} {Activity.starting.describe()}")
+      == (covered < 40)
+  }))
+}
+
+test "a launch that's still waiting at its planned stop is given up" {
+  with_camera(short_blackout, () => with_slow_launch(28s, whiledark => {
+    wait_until("22:00:29")
+    expect Exec.calls.is_empty() and whiledark.stderr().contains("given up")
+    wait_until("22:00:40")
+    stop_and_move_on(whiledark)
+    expect gaps()[1..] == [
+      "22:00:00 22:00:17 {Activity.starting.describe()}",
+      "22:00:17 22:00:20 time kept for closing files",
+      "22:00:20 22:00:30 blackout",
+      "22:00:40 05:31:42 whiledark was stopped by SIGTERM",
+    ]
+  }))
+}
+
+test "silence is counted from when the command really starts" {
+  with_watch("", () => with_slow_launch(15_100ms, _ => {
+    wait_until("22:00:34")
+    expect Exec.signals.is_empty()
+    wait_until("22:00:36")
+    expect Exec.signals == [:term]
+  }))
 }
 
 test "a short hold-up doesn't make a blackout or daylight seem to last longer" {
