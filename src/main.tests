@@ -1473,6 +1473,45 @@ test "silence is counted from when the command really starts" {
   }))
 }
 
+type Delay = Int where 0 <= it <= 45_000  // in milliseconds
+
+test "whatever is held up, no second is covered before the start or in a blackout" (
+  launch: Delay,
+  pause_at: Delay,
+  pause: Delay,
+  is_watched: Bool,
+) {
+  watch = if is_watched { `, "watch": "."` } else { "" }
+  with_camera(
+    short_blackout + watch,
+    () => with_slow_launch(Duration.from_ms(launch), whiledark => {
+      var not_started_at = now()
+      while now() < tonight("22:01:40") {
+        if Exec.calls.is_empty() { not_started_at = now() }
+        if (now() - tonight("22:00:00")).ms() / 500 == pause_at / 500 {
+          main_host().pause(Duration.from_ms(pause))
+        }
+
+        wait(500ms)
+      }
+
+      stop(whiledark)
+      recorded =
+        journal.decode(read_file_bytes("cam/nights/2027-03-01.jsonl") else panic("no journal"))
+      captured =
+        recorded.entries.filter(entry => entry.activity is :capturing).map(entry => entry.span)
+      expect captured.any(span => span.has(tonight("22:01:38").seconds()))
+
+      // A launch that takes under a second counts from when it began.
+      earliest = if launch < 1000 { tonight("22:00:00") } else { not_started_at }
+      for span in captured {
+        expect span.from >= earliest.seconds()
+        expect span.clipped(tonight("22:00:20").seconds(), tonight("22:00:30").seconds()) is none
+      }
+    }),
+  )
+}
+
 test "a short hold-up doesn't make a blackout or daylight seem to last longer" {
   (from, allowed, until) =
     each(("23:01:50", "23:02:00", "23:02:10"), ("18:51:49", "18:51:59", "18:52:09"))

@@ -262,6 +262,18 @@ fn Runner.step(edit self, now: Reading) {
     }
   }
 
+  // However late a step is, it records no capture in daylight or a blackout.
+  claim before Recorder.add(_, _, entry) {
+    if entry.activity is :capturing {
+      is_allowed_throughout(old @plan, entry.span.from, entry.span.to)
+    }
+  }
+
+  // What the next step covers begins less than a second before the command was known to be running.
+  claim after Launcher.launch(_, _, _, _) returned _ {
+    last clocks.read() returned later and later.steady - @last_step.steady < 1s
+  }
+
   // Time is only put down to daylight or a blackout if the plan allowed no capture in any of it.
   claim before Recorder.add(_, _, entry) {
     if entry.activity is :daylight | :blackout(_) {
