@@ -19,6 +19,7 @@ None.
 10. Marking time as spoiled never changes a journal, or when the command starts or stops.
 11. A night with no spoiled time reads exactly as it does without the setting.
 12. A saved report is only ever replaced from its night's journal.
+13. `run` never records capture during one of its blackouts.
 
 ## Other rules
 - A night runs from one mean solar noon to the next. In the polar night, capture closes before that
@@ -68,7 +69,8 @@ None.
 - The journal is written once a minute, so a power cut or a kill can turn up to a minute of capture
   into a gap, and with `watch` the time since the last sign too. If it can't be written, capture goes on,
   and the records wait in memory.
-- If whiledark is held up for over 30 seconds, that time is a gap, even if the command kept running.
+- If whiledark is held up for over 30 seconds, that time is a gap, even if the command kept running. So is
+  the part of a shorter hold-up that's in a blackout, or after the noon that ends a polar night.
 - A disk that's slow or hangs doesn't hold up capture. If whiledark is told to exit, it stops the
   command and then waits for that disk.
 - Nor does a log that isn't being read. Up to 1,000 lines wait for it, and they get a second at exit.

@@ -223,7 +223,7 @@ fn Runner.step(edit self, now: Reading) {
   spec was_steady = old @phase is :capturing(_, _) and clocks.lapse(old @last_step, now) is none
   claim before Recorder.add(_, _, entry) {
     if entry.activity is :capturing and (old @station).watch is none {
-      was_steady and last Capture.ending returned none and entry.span == elapsed
+      was_steady and last Capture.ending returned none and entry.span.is_within(elapsed)
     }
   }
 
@@ -243,13 +243,13 @@ fn Runner.step(edit self, now: Reading) {
   claim before Recorder.add(_, _, entry) {
     if entry.activity is :capturing and old @vigil is some(kept) {
       (last Latest.get() returned seen and any stretch in kept.waiting {
-        stretch.span == entry.span and stretch.ended_at <= max(kept.alive_at, seen.alive_at)
+        entry.span.is_within(stretch.span) and stretch.ended_at <= max(kept.alive_at, seen.alive_at)
       })
         or (is_stopping
           and last Capture.ending returned none
           and last Vigil.is_silent returned false
-          and (kept.waiting.any(stretch => stretch.span == entry.span)
-            or (was_steady and entry.span == elapsed)))
+          and (kept.waiting.any(stretch => entry.span.is_within(stretch.span))
+            or (was_steady and entry.span.is_within(elapsed))))
     }
   }
 
@@ -374,7 +374,7 @@ fn Runner.notice_ending(edit self, now: Reading) {
 fn Runner.heed_signs(edit self, now: Reading) {
   edit kept = @vigil else return
   kept.update(@seen, @last_step.steady, now.steady)
-  for stretch in kept.take_confirmed() { @record_past(stretch.span, :capturing) }
+  for stretch in kept.take_confirmed() { @record_capture(stretch.span) }
 }
 
 fn Runner.notice_silence(edit self, now: Reading) {
@@ -455,7 +455,7 @@ fn Runner.begin_closing(edit self, now: Reading) {
 
   // A run that wasn't found silent is covered up to its stop.
   kept = @vigil.take() else return
-  for stretch in kept.waiting { @record_past(stretch.span, :capturing) }
+  for stretch in kept.waiting { @record_capture(stretch.span) }
 }
 
 // Settings that are changed after dawn mustn't alter the night that's over, so that gets no plan.
@@ -488,8 +488,18 @@ fn Runner.record_until(edit self, now: Reading) {
   } else if lapse is none and edit @vigil is some(kept) {
     // The journal can't take back a capture, so these seconds wait for a sign.
     kept.hold(Stretch { span: Span { from, to: now.second }, ended_at: now.steady })
+  } else if lapse is none and @phase is :capturing(_, _) {
+    @record_capture(Span { from, to: now.second })
   } else {
     @record_past(Span { from, to: now.second }, lapse else @activity_at(from))
+  }
+}
+
+// If whiledark was held up, the command may have run on through a blackout. That's no capture.
+fn Runner.record_capture(edit self, span: Span) {
+  for second in span.from..span.to {
+    activity: Activity = if schedule.allows(@plan, second) { :capturing } else { :stalled }
+    @record_past(Span { from: second, to: second + 1 }, activity)
   }
 }
 

@@ -49,6 +49,12 @@ fn allowed_until(plan: Plan, now: Second) -> Second {
   until
 }
 
+pub fn allows(plan: Plan, second: Second) -> Bool {
+  claim result == is_allowed(plan, second)
+
+  allowed_until(plan, second) > second
+}
+
 // Says whether to start the command now, if it isn't running.
 pub fn decide(plan: Plan, timing: Timing, now: Second) -> Decision {
   // It starts exactly when there's room for the shortest run and for closing its files.

@@ -22,6 +22,8 @@ pub fn Span.has(self, second: Int) -> Bool {
   @from <= second < @to
 }
 
+pub spec fn Span.is_within(self, other: Span) -> Bool { other.from <= @from and @to <= other.to }
+
 pub spec fn covers(spans: [Span], second: Int) -> Bool {
   any span in spans { span.from <= second < span.to }
 }
