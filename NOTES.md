@@ -1,16 +1,20 @@
 # Notes
 
 ## Open questions
-None.
+- **Is a second covered if a quick launch began in it, and the command only started in the next?** Here it
+  is, since a launch that takes under a second is to read as it always has. So up to a second before the
+  start can be covered. Leaving it out would put a gap of 1s before a few launches on a slow machine.
 
 ## Rules that must always hold
-1. Capture never starts during a blackout, in daylight, or on a date with no darkness.
+1. Capture never starts during a blackout, in daylight, or on a date with no darkness. If a launch's wait
+   can't be given up, the command is stopped as it starts.
 2. Capture is started whenever enough night remains, and only then.
 3. Capture is asked to stop early enough to close its files before dawn or a blackout.
 4. A night keeps one name across midnight, restarts and daylight saving changes.
 5. Covered seconds and explained gaps add up to the whole window.
-6. A second is never reported as covered unless the command was seen to be running. None is after the
-   command itself has exited, whatever it has left behind and however busy the machine was.
+6. A second is never reported as covered unless the command was seen to be running. None is before the
+   command has started, or after it has itself exited, whatever it has left behind and however busy the
+   machine was.
 7. While whiledark runs, a station never has two captures at once.
 8. With `watch`, time after a run's last sign of life is never reported as covered, even after a power
    cut, unless a planned stop or a signal to whiledark ended that run before it was found silent.
@@ -35,6 +39,9 @@ None.
 - If the sun comes too high between a night's first darkness and its last, as it can near the poles,
   that's shown as a blackout.
 - A script with no `#!` line is accepted if Linux has been told how to start its kind (binfmt_misc).
+- After a launch that waited, coverage begins with the second in which the command started.
+- A launch that has waited for 30 seconds is given up, and made again about 2 seconds later if enough night
+  remains. A launch that's given up is no failure, and the pause before a restart starts over.
 - Any exit that wasn't asked for leads to a restart, even with code 0. The pause before it starts at 5
   seconds and doubles up to 5 minutes. It starts over after a run of a minute or a planned stop, and
   on each new night.

@@ -38,9 +38,13 @@ pub type Capture {
   orphans: Orphans,
 }
 
-pub fn Launcher.launch(self, plan: Plan, now: Second, stop_at: Second) -> Capture {
+// A launch is `given_up` if it's canceled while it waits, or has waited as long as one can. What's
+// left of it is among the orphans, and would still start the command for a moment.
+pub type Launch = started(Capture) | failed(Ending) | given_up
+
+pub fn Launcher.launch(self, plan: Plan, now: Second, stop_at: Second) -> Launch {
   proved require schedule.is_allowed_throughout(plan, now, stop_at) and now < stop_at
-  claim if succeeds { result.stop_signal == @stop_signal }
+  claim if result is :started(capture) { capture.stop_signal == @stop_signal }
 
   // Even if whiledark is killed, the command gets its own stop signal and its whole closing time.
   claim before exec.start(_, start) {
@@ -51,7 +55,7 @@ pub fn Launcher.launch(self, plan: Plan, now: Second, stop_at: Second) -> Captur
 
   lock = match Exec.from_file(@lock.file, 0) {
     :ok(shared_lock) => shared_lock
-    :failed(reason) => fail Ending.not_started("{reason}")
+    :failed(reason) => return :failed(:not_started("{reason}"))
   }
 
   // The tree would send its own SIGTERM to what the command leaves. That has to come after the
@@ -70,15 +74,20 @@ pub fn Launcher.launch(self, plan: Plan, now: Second, stop_at: Second) -> Captur
     parent_death_signal: @stop_signal.kind,
   }
 
+  began = Clock.monotonic()
   match exec.start(@command, options) {
-    :started(child) => Capture {
+    :started(child) => :started(Capture {
       status: status.open(Exec.pid(child)),
       child,
       stop_signal: @stop_signal,
       orphans: @orphans,
-    }
-    :not_runnable => fail Ending.not_started("it isn't a program")
-    :failed(reason) => fail Ending.not_started("{reason}")
+    })
+    :not_runnable => :failed(:not_started("it isn't a program"))
+    :failed(:canceled) => :given_up
+
+    // A start times out after 30 seconds. It's also busy, but at once, if Linux refuses a process.
+    :failed(:busy) if Clock.monotonic() - began > 29s => :given_up
+    :failed(reason) => :failed(:not_started("{reason}"))
   }
 }
 

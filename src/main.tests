@@ -1464,6 +1464,53 @@ test "a launch that's still waiting at its planned stop is given up" {
   }))
 }
 
+test "a launch that's waiting is given up if the clock is set into a blackout" {
+  with_camera(floodlights, () => with_slow_launch(20s, whiledark => {
+    wait_until("22:00:05")
+    move_clock(1h)
+    wait_until("23:01:59")
+    expect Exec.calls.is_empty()
+    wait_until("23:02:10")
+    stop_and_move_on(whiledark)
+    expect covered_seconds() == 10
+  }))
+}
+
+test "a wait that outlasts one try is still one gap, and no failure" {
+  with_camera("", () => with_slow_launch(40s, whiledark => {
+    wait_until("22:01:00")
+    stop_and_move_on(whiledark)
+    expect gaps()[1] == "22:00:00 22:00:32 {Activity.starting.describe()}" and gaps().size == 3
+  }))
+}
+
+test "nothing is launched until what's left of a launch that was given up is gone" {
+  with_camera("", () => with_slow_launch(40s, _ => {
+    wait_until("22:00:29")
+    for _ in 0..20 { Exec.adopted.answer_next(:failed(:busy)) }
+    let_camera_loose(ignores_signals: true)
+    wait_until("22:00:35")
+    expect Exec.calls.is_empty()
+    wait_until("22:01:00")
+    expect Exec.calls.size == 1 and not is_camera_loose()
+  }))
+}
+
+test "a command that's only known to have started in a blackout is stopped at once" {
+  with_camera(short_blackout, () => {
+    allow_leftovers(0)
+    set_disk_fault(:stalled("/proc"))
+    whiledark = start_at(tonight("22:00:00"))
+    wait_until("22:00:25")
+    set_disk_fault(:ok)
+    while not whiledark.stderr().contains("capturing until") { wait(10ms) }
+    wait(50ms)
+    expect Exec.signals == [:term]
+    stop(whiledark)
+    expect covered_seconds() == 0
+  })
+}
+
 test "silence is counted from when the command really starts" {
   with_watch("", () => with_slow_launch(15_100ms, _ => {
     wait_until("22:00:34")

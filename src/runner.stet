@@ -10,10 +10,10 @@ import ./capture { Capture, Launcher }
 import ./clocks { Reading }
 import ./ending { Ending }
 import ./log { Lines }
-import ./orphans { Unsent }
+import ./orphans { Orphans, Unsent }
 import ./plan { Plan }
 import ./recorder { Recorder }
-import ./schedule { Seconds, is_allowed_throughout }
+import ./schedule { Seconds, Timing, is_allowed_throughout }
 import ./signs { Latest, Signs }
 import ./span { Second, Span }
 import ./station { Station }
@@ -26,6 +26,7 @@ type Phase =
   | capturing(Capture, since: MonotonicTime)
   | closing(Capture, kill_at: MonotonicTime)
   | clearing(Capture, kill_at: MonotonicTime)  // the command has failed, and isn't all gone
+  | withdrawing                                // a launch was given up, and isn't all gone
 
 // The command's latest failure, and the pause that follows it.
 data Setback { ending: Ending, pause: Seconds, retry_at: MonotonicTime }
@@ -33,6 +34,7 @@ data Setback { ending: Ending, pause: Seconds, retry_at: MonotonicTime }
 type Runner {
   station: Station,
   launcher: read Launcher,
+  signals: read sockets.SignalQueue,
   recorder: Recorder,
   plan: Plan,
   last_step: Reading,
@@ -81,6 +83,7 @@ fn run_tasks(site: Station, launcher: Launcher, nights: Path, signals: sockets.S
   var runner = Runner {
     station: site,
     launcher,
+    signals,
     recorder: Recorder {},
     plan: tonight,
     last_step: now,
@@ -91,7 +94,7 @@ fn run_tasks(site: Station, launcher: Launcher, nights: Path, signals: sockets.S
       Unsent = queue.Queue<unix.SignalKind>.new(8) {
     signal = log.printing(() => {
       tasks.all(
-        () => adopted.signaling(() => runner.run_until_signal(signals)),
+        () => adopted.signaling(() => runner.run_until_signal()),
         () => writer.run(nights, site),
       ).0
     })
@@ -101,7 +104,7 @@ fn run_tasks(site: Station, launcher: Launcher, nights: Path, signals: sockets.S
   }
 }
 
-fn Runner.run_until_signal(edit self, signals: sockets.SignalQueue) -> unix.SignalKind {
+fn Runner.run_until_signal(edit self) -> unix.SignalKind {
   require @phase is :idle and @vigil is none
 
   // A file or the log can hang, and the command would then run on through dawn or a blackout.
@@ -120,20 +123,29 @@ fn Runner.run_until_signal(edit self, signals: sockets.SignalQueue) -> unix.Sign
 
     // While the writer is held up, the records stay here.
     if queue.try_put(inbox, @batch()) { @recorder = Recorder {} }
-    received = signals.next(wait: @time_to_next_step())
+    received = @signals.next(wait: @time_to_next_step())
     @exit_signal = @exit_signal else received
   }
 }
 
 fn Runner.time_to_next_step(self) -> Duration {
-  // That second may have begun during the step. A wait drops any part of a millisecond.
-  next_second = Moment.from_seconds(@last_step.second + 1)
-  to_next_second = (next_second - Clock.now() + 999us).clamp(0s, 1s)
+  // A command that only started once its stop was due is stopped at once.
+  if @phase is :capturing(_, _) and @is_stop_due() { return 0s }
+  to_next_second = time_to_end_of(@last_step.second)
 
   // The closer the looks, the better a last sign is told from what's written after an exit.
   if @vigil is not none { return min(to_next_second, signs.interval) }
   deadline = @next_deadline() else return to_next_second
   (deadline - Clock.monotonic()).clamp(0s, to_next_second)
+}
+
+// It may have ended already. A wait drops any part of a millisecond.
+fn time_to_end_of(second: Second) -> Duration {
+  (Moment.from_seconds(second + 1) - Clock.now() + 999us).clamp(0s, 1s)
+}
+
+fn Runner.is_stop_due(self) -> Bool {
+  @exit_signal is not none or schedule.must_stop(@plan, @station.timing, @last_step.second)
 }
 
 // These needn't fall on a whole second, so they get a step of their own.
@@ -258,7 +270,7 @@ fn Runner.step(edit self, now: Reading) {
     match old @vigil {
       some(before) =>
         last Latest.get() returned seen and kept.alive_at == max(before.alive_at, seen.alive_at)
-      none => kept.alive_at == now.steady
+      none => last clocks.read() returned later and kept.alive_at == later.steady
     }
   }
 
@@ -282,6 +294,7 @@ fn Runner.step(edit self, now: Reading) {
   }
 
   claim @last_step == now
+    or (Launcher.launch called and last clocks.read() returned later and @last_step == later)
 
   // It moves on to a new night as soon as it's idle, and keeps nothing from the last one.
   claim if old @phase is :idle and may_go_on { @plan.night == @station.night_at(now.second) }
@@ -294,8 +307,15 @@ fn Runner.step(edit self, now: Reading) {
   claim (Capture.ending called) == (old @phase is :capturing(_, _))
   claim if old @phase is :closing(_, _) | :clearing(_, _) { Capture.is_gone called }
   claim Launcher.launch.calls.size <= if old @phase is :idle { 1 } else { 0 }
-  claim if Launcher.launch returned _ { @phase is :capturing(_, _) }
-  claim if old @phase is not :idle and @phase is :idle { last Capture.is_gone returned true }
+  claim if Launcher.launch returned :started(_) { @phase is :capturing(_, _) }
+  claim if Launcher.launch returned :given_up { @phase is :withdrawing }
+  claim if old @phase is not :idle and @phase is :idle {
+    if old @phase is :withdrawing {
+      last Orphans.are_gone returned true
+    } else {
+      last Capture.is_gone returned true
+    }
+  }
 
   @record_plan_once()
 
@@ -307,10 +327,7 @@ fn Runner.step(edit self, now: Reading) {
 
   match @phase {
     :idle => if was_idle and @exit_signal is none { @step_idle(now) }
-    :capturing(_, _) => if @exit_signal is not none
-        or schedule.must_stop(@plan, @station.timing, now.second) {
-      @begin_closing(now)
-    }
+    :capturing(_, _) => if @is_stop_due() { @begin_closing(now) }
     :closing(running, kill_at) => if now.steady >= kill_at and running.kill() {
       log.line("the command didn't close in time, so it was killed")
       span = Span { from: now.second - @station.timing.closing, to: now.second }
@@ -322,6 +339,7 @@ fn Runner.step(edit self, now: Reading) {
       log.line("{what} didn't close in time, so it was killed")
       @phase = :idle
     }
+    :withdrawing => orphans.signal(:kill)
   }
 }
 
@@ -368,6 +386,7 @@ fn Runner.notice_ending(edit self, now: Reading) {
       log.line("capture has stopped")
       @phase = :idle
     }
+    :withdrawing => if @launcher.orphans.are_gone() { @phase = :idle }
   }
 }
 
@@ -430,13 +449,51 @@ fn Runner.step_idle(edit self, now: Reading) {
   :start(stop_at) = schedule.decide(@plan, @station.timing, now.second) else return
   if @setback is some(setback) and now.steady < setback.retry_at { return }
 
-  started = @launcher.launch(@plan, now.second, stop_at) catch ending {
-    return @note_failure(ending, 0, now)
-  }
+  // A launch can wait, as for a leased file, so it's given up as soon as a capture would be
+  // stopped.
+  (launcher, tonight, timing, signals) = (@launcher, @plan, @station.timing, @signals)
+  (launch, signal) = tasks.race(
+    () => launcher.launch(tonight, now.second, stop_at),
+    () => await_stop(tonight, timing, signals),
+  )
 
-  @phase = :capturing(started, now.steady)
-  @vigil = @station.watch.map(watch => Vigil.new(watch.silence, now.steady))
-  log.line("capturing until {wording.clock_time(stop_at, @station.zone)}")
+  @exit_signal = signal
+  later = clocks.read()
+  if later.steady - now.steady >= 1s { @record_wait_until(later) }
+
+  match take launch {
+    :started(started) => {
+      @phase = :capturing(started, @last_step.steady)
+      @vigil = @station.watch.map(watch => Vigil.new(watch.silence, later.steady))
+      log.line("capturing until {wording.clock_time(stop_at, @station.zone)}")
+    }
+    :failed(ending) => @note_failure(ending, 0, @last_step)
+    :given_up => {
+      log.line("the command still hadn't started, so its launch was given up")
+      orphans.signal(:kill)
+      @phase = :withdrawing
+      @setback = none
+    }
+  }
+}
+
+// Returns none at the planned stop, or else the signal that tells whiledark to exit.
+fn await_stop(tonight: Plan, timing: Timing, signals: sockets.SignalQueue) -> unix.SignalKind? {
+  loop {
+    second = Clock.now().seconds()
+    if tasks.is_canceled() or schedule.must_stop(tonight, timing, second) { return none }
+    if signals.next(wait: time_to_end_of(second)) is some(signal) { return signal }
+  }
+}
+
+// Records the time that a launch took, so that the next step only covers what comes after it.
+fn Runner.record_wait_until(edit self, now: Reading) {
+  from = @last_step.second
+  has_jumped = clocks.lapse(@last_step, now) is some(:clock_jumped)
+  @last_step = now
+  if from < now.second {
+    @record_past(Span { from, to: now.second }, if has_jumped { :clock_jumped } else { :starting })
+  }
 }
 
 fn Runner.note_failure(edit self, ending: Ending, ran_for: Int, now: Reading) {
@@ -480,7 +537,7 @@ fn Runner.record_until(edit self, now: Reading) {
   @last_step = now
   if now.second <= from { return }
 
-  if lapse is none and @phase is :idle | :clearing(_, _) {
+  if lapse is none and @phase is :idle | :clearing(_, _) | :withdrawing {
     // A late step may have passed dusk or the end of a blackout, so each second gets its own cause.
     for second in from..now.second {
       @record_past(Span { from: second, to: second + 1 }, @activity_at(second))
@@ -519,7 +576,7 @@ fn Runner.record(edit self, entry: Entry) {
 fn Runner.activity_at(self, second: Second) -> Activity {
   claim (result is :capturing) == (@phase is :capturing(_, _))
   claim if result is :daylight | :blackout(_) {
-    @phase is :idle | :clearing(_, _) and not schedule.is_allowed(@plan, second)
+    @phase is :idle | :clearing(_, _) | :withdrawing and not schedule.is_allowed(@plan, second)
   }
 
   if @phase is :capturing(_, _) { return :capturing }
