@@ -736,6 +736,20 @@ test "a daily blackout that runs through the day takes both ends of the night" {
   })
 }
 
+const crash_at_closing = "the command was killed by SIGSEGV while closing its files"
+
+test "a crash on the stop signal is the cause of all that closing time" {
+  with_camera("", () => {
+    whiledark = start_at(tonight("05:25:00"))
+    wait_until("05:30:42")
+    Exec.wait.answer_next(:killed(11))
+    wait_until("05:33:00")
+    expect gaps()[1..] == ["05:30:42 05:31:42 {crash_at_closing}"]
+    expect whiledark.stderr().count(crash_at_closing) == 1
+    expect read_file("cam/nights/2027-03-01.txt") == run_command("report cam").stdout
+  })
+}
+
 test "a command that fails is restarted, until too little of the night is left" {
   with_camera("", () => {
     Exec.register("camera", Script { steps: [:sleep(99500ms)], code: 3 })
@@ -759,11 +773,13 @@ test "a command that fails is restarted, until too little of the night is left" 
 fn allow_leftovers(start: Int) { write_file("/proc/{4_000_001 + start}/stat", "") }
 
 // The simulated machine reads nothing from a file's stream, so a pipe stands in for the next look.
-fn exit_leaving_something(code: Int) {
+fn end_leaving_something(status: Int) {
   :ok(reader, writer) = Exec.pipe() else panic("no pipe")
-  _ = Net.write(writer, stat_line("camera", "Z", 1, code * 256))
+  _ = Net.write(writer, stat_line("camera", "Z", 1, status))
   Exec.from_file.answer_next(:ok(reader))
 }
+
+fn exit_leaving_something(code: Int) { end_leaving_something(code * 256) }
 
 // The command has left nothing, so stet-exec takes its exit status, and ends when its script does.
 fn exit_and_be_reaped() {
