@@ -750,6 +750,51 @@ test "a crash on the stop signal is the cause of all that closing time" {
   })
 }
 
+type ExitCode = Int where 0 <= it <= 255
+type SignalNumber = Int where 1 <= it <= 31
+type End = exits(ExitCode) | dies(SignalNumber) | hangs
+
+// A stop at 22:00:10, with ten seconds to close before a blackout. `after` is in whole seconds.
+data Stop { end: End, after: Int, leaves_something: Bool, is_exiting: Bool } where 0 <= after < 10
+
+test "a closing time names a crash exactly if the command itself died of another's signal" (
+  planned: Stop,
+) {
+  Stop { end, after, leaves_something, is_exiting } = planned
+  times = `, "shortest_run_seconds": 2, "closing_seconds": 10`
+  with_camera(times + `, "blackouts": [{"from": "22:00:20", "to": "22:00:30"}]`, () => {
+    is_killed = leaves_something or end is :hangs
+    lasts = if is_killed { 48h } else { Duration.from_seconds(10 + after) + 700ms }
+    Exec.register_once("camera", Script { steps: [:sleep(lasts)], ignores_signals: true })
+    allow_leftovers(0)
+    whiledark = start_at(tonight("22:00:00"))
+    wait_until("22:00:10")
+    if is_exiting { whiledark.signal(:term) }
+    wait(Duration.from_seconds(after) + 100ms)
+    match end {
+      :exits(code) if leaves_something => exit_leaving_something(code)
+      :dies(signal) if leaves_something => end_leaving_something(signal)
+      :exits(code) => Exec.wait.answer_next(:exited(code))
+      :dies(signal) => Exec.wait.answer_next(:killed(signal))
+      :hangs => {}
+    }
+
+    wait_until("22:00:40")
+    if not is_exiting { stop(whiledark) }
+    move_clock(12h)
+    expect covered_seconds() == if is_exiting { 10 } else { 20 }
+
+    if end is :dies(signal) and signal != 15 and signal != 2 {
+      crash = "{Ending.killed(signal).describe()} while closing its files"
+      expect gaps()[1] == "22:00:10 22:00:20 {crash}" and whiledark.stderr().count(crash) == 1
+    } else {
+      expect not (gaps().join("") + whiledark.stderr()).contains("while closing")
+      usual: Activity = if is_killed { :killed_while_closing } else { :closing }
+      expect is_exiting or gaps()[1] == "22:00:10 22:00:20 {usual.describe()}"
+    }
+  })
+}
+
 test "a command that fails is restarted, until too little of the night is left" {
   with_camera("", () => {
     Exec.register("camera", Script { steps: [:sleep(99500ms)], code: 3 })
