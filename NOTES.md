@@ -50,6 +50,9 @@
 - With `watch`, a restart waits for the next whole second.
 - After a silence, the pause goes by how long the command ran up to its last sign. After an exit it goes
   by how long it ran, even with `watch`.
+- A crash while closing is the cause of all that closing time, even if what it left then has to be killed.
+  If only a signal to whiledark began that stop, the crash is logged, and the gap still names that signal.
+  A silent command that crashes on its stop signal stays silent in both.
 - A silent command, or what a crash leaves, gets one stop signal, even if a planned stop or a signal to
   whiledark follows. Killing it isn't mentioned in the report.
 - Time in which the machine sleeps, or whiledark is held up for over a second, doesn't count toward

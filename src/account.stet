@@ -45,8 +45,9 @@ pub spec fn is_shown_spoiled(gaps: [Gap], second: Int) -> Bool {
 
 // Entries may overlap and come in any order. A second was captured if any of them says so, since
 // nothing that happens later can undo a capture. Otherwise the last entry for it gives the cause,
-// though one that's only presumed never replaces one that was seen. Only a second that
-// was captured can be spoiled, and the last mark on it gives the reason.
+// though one that's only presumed never replaces one that was seen, and a crash while closing keeps
+// all of its closing time. Only a second that was captured can be spoiled, and the last mark on it
+// gives the reason.
 pub fn of(window: Window, entries: [Entry], marks: [Mark] = []) -> Account {
   claim result.covered + result.gaps.sum(gap => gap.span.seconds()) == window.seconds()
   claim result.covered
@@ -127,7 +128,15 @@ fn overlay(edit sources: [Size?], from: Size, to: Size, entries: [Entry], index:
 }
 
 fn replaces(entries: [Entry], index: Size, source: Size?) -> Bool {
-  not is_capture(entries, source) and (is_seen(entries, index) or not is_seen(entries, source))
+  not is_capture(entries, source)
+    and (is_seen(entries, index) or not is_seen(entries, source))
+    and not hides_crash(entries, index, source)
+}
+
+fn hides_crash(entries: [Entry], index: Size, source: Size?) -> Bool {
+  source is some(earlier)
+    and entries.get(earlier)?.activity is some(:crashed_while_closing(_))
+    and entries.get(index)?.activity is some(:closing | :killed_while_closing | :stalled)
 }
 
 fn is_seen(entries: [Entry], source: Size?) -> Bool {

@@ -25,6 +25,13 @@ test "a later entry replaces a cause, but never a capture" {
   }
 }
 
+test "a crash while closing keeps its closing time, unless that's captured after all" {
+  (later, crash) =
+    (each(Activity.closing, :killed_while_closing, :stalled), Activity.crashed_while_closing(6))
+  entries = [entry(10, 50, crash), entry(15, 50, later), entry(40, 50, :capturing)]
+  expect of(window, entries) == Account { covered: 10, gaps: [missed(10, 40, crash)] }
+}
+
 test "a second that was captured twice, after the clock was set back, counts once" {
   expect of(window, [entry(10, 30, :capturing), entry(20, 35, :capturing)]).covered == 25
 }

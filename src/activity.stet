@@ -10,6 +10,7 @@ pub type Activity =
   | starting
   | closing
   | killed_while_closing
+  | crashed_while_closing(signal: Int)
   | awaiting_restart(Ending)
   | too_late_to_restart(Ending)
   | too_late_to_start
@@ -36,6 +37,7 @@ pub fn Activity.describe(self) -> Text {
     :starting => "the command was about to be started"
     :closing => "time kept for closing files"
     :killed_while_closing => "the command didn't close its files in time, and was killed"
+    :crashed_while_closing(signal) => "{Ending.killed(signal).describe()} while closing its files"
     :awaiting_restart(ending) => "{ending.describe()}; waiting to restart"
     :too_late_to_restart(ending) => "{ending.describe()}; too little time left to restart"
     :too_late_to_start => "too little time left to start"

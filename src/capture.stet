@@ -105,15 +105,14 @@ pub fn Capture.ending(self) -> Ending? {
       and not (StatusFile.read returned some(:ended(_) | :reaped))
       and not (Process.is_alive returned false))
 
-  if not Exec.has_ended(@child) {
-    pid = Exec.pid(@child)
-    match @status?.read() {
-      // It may have been reaped before its file could be opened.
-      none => if pid <= 0 or Process.is_alive(pid) { return none }
-      some(:running) => return none
-      some(:ended(ending)) => return ending
-      some(:reaped) => {}  // It left nothing, so stet-exec is about to end.
-    }
+  // If stet-exec has been killed, the command may have ended before that, so /proc comes first.
+  (has_ended, pid) = (Exec.has_ended(@child), Exec.pid(@child))
+  match @status?.read() {
+    // It may have been reaped before its file could be opened.
+    none => if not has_ended and (pid <= 0 or Process.is_alive(pid)) { return none }
+    some(:running) => if not has_ended { return none }
+    some(:ended(ending)) => return ending
+    some(:reaped) => {}  // It left nothing, so stet-exec is about to end.
   }
 
   match exec.wait_for_end(@child) {

@@ -21,6 +21,17 @@ pub fn Ending.describe(self) -> Text {
   }
 }
 
+// Returns the signal, if this is a crash even for a command that has been asked to stop. A script
+// may pass on either stop signal as the other.
+pub fn Ending.crash_signal(self) -> Int? {
+  :killed(signal) = self else return none
+  if signal == unix.SignalKind.term.number or signal == unix.SignalKind.int.number {
+    none
+  } else {
+    signal
+  }
+}
+
 pub fn signal_name(number: Int) -> Text {
   kind = unix.SignalKind.of_number(number) else return "signal {number}"
   "SIG{kind.name.upper_ascii()}"

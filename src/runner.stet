@@ -24,9 +24,13 @@ import ./writer { Batch, Inbox, inbox }
 type Phase =
   | idle
   | capturing(Capture, since: MonotonicTime)
-  | closing(Capture, kill_at: MonotonicTime)
+  | closing(Capture, kill_at: MonotonicTime, stop: Stop?)
   | clearing(Capture, kill_at: MonotonicTime)  // the command has failed, and isn't all gone
   | withdrawing                                // a launch was given up, and isn't all gone
+
+// This is kept until the command itself has ended, or whiledark kills it. `closing_time` is none if
+// the stop wasn't planned.
+data Stop { closing_time: Span? }
 
 // The command's latest failure, and the pause that follows it.
 data Setback { ending: Ending, pause: Seconds, retry_at: MonotonicTime }
@@ -113,6 +117,8 @@ fn Runner.run_until_signal(edit self) -> unix.SignalKind {
 
   @begin_night()
   loop {
+    invariant @has_vigil_if_needed()
+
     @step(clocks.read())
     if @phase is :idle and @exit_signal is some(signal) {
       @record_rest_of_night(:stopped(signal.number))
@@ -150,7 +156,7 @@ fn Runner.is_stop_due(self) -> Bool {
 
 // These needn't fall on a whole second, so they get a step of their own.
 fn Runner.next_deadline(self) -> MonotonicTime? {
-  if @phase is :closing(_, kill_at) | :clearing(_, kill_at) { return kill_at }
+  if @phase is :closing(_, kill_at, _) | :clearing(_, kill_at) { return kill_at }
 
   // With a watch, a failure is found at any time, but a restart waits for a whole second to cover.
   if @station.watch is not none { return none }
@@ -189,12 +195,12 @@ fn Runner.step(edit self, now: Reading) {
   }
 
   // A capture goes on exactly while more than its closing time is left, unless a signal has come.
-  claim if old @phase is :capturing(_, _) and @phase is :capturing(_, _) | :closing(_, _) {
+  claim if old @phase is :capturing(_, _) and @phase is :capturing(_, _) | :closing(_, _, _) {
     if may_go_on and is_allowed_throughout(@plan, now.second, now.second + closing + 1) {
       @phase is :capturing(_, _) and not Capture.ask_to_close called
     } else {
       Capture.ask_to_close called
-        and @phase is :closing(_, kill_at)
+        and @phase is :closing(_, kill_at, _)
         and kill_at == now.steady + Duration.from_seconds(closing)
     }
   }
@@ -205,7 +211,10 @@ fn Runner.step(edit self, now: Reading) {
       == (@phase is :idle | :clearing(_, _))
   }
 
-  claim (Vigil.is_silent called) == (@station.watch is not none and Capture.ending returned none)
+  claim (Vigil.is_silent called)
+    == (old @phase is :capturing(_, _)
+      and @station.watch is not none
+      and Capture.ending returned none)
 
   claim if old @phase is :capturing(_, _) and @phase is :clearing(_, kill_at) {
     last Capture.is_gone returned false
@@ -218,11 +227,11 @@ fn Runner.step(edit self, now: Reading) {
   // It's only asked once. It's killed when the whole of that time has passed, and no sooner.
   claim Capture.ask_to_close.calls.size <= if old @phase is :capturing(_, _) { 1 } else { 0 }
   claim (Capture.kill called)
-    == (old @phase is :closing(_, kill_at) | :clearing(_, kill_at)
+    == (old @phase is :closing(_, kill_at, _) | :clearing(_, kill_at)
       and now.steady >= kill_at
-      and Capture.is_gone returned false)
-  claim if old @phase is :closing(_, kill_at) and @phase is not :idle {
-    @phase is :closing(_, kept) and kept == kill_at
+      and (Capture.ending returned none or Capture.is_gone returned false))
+  claim if old @phase is :closing(_, kill_at, _) and @phase is not :idle {
+    @phase is :closing(_, kept, _) and kept == kill_at
   }
 
   claim if old @phase is :clearing(_, kill_at) and @phase is not :idle {
@@ -281,6 +290,24 @@ fn Runner.step(edit self, now: Reading) {
     }
   }
 
+  // A command that's closing is followed until it ends or is killed, and whiledark's own kill is
+  // never taken for a crash.
+  claim if old @phase is :capturing(_, _) and @phase is :closing(_, _, stop) { stop is not none }
+  claim if old @phase is :closing(_, _, before) {
+    (@phase is :closing(_, _, some(_)))
+      == (before is not none and Capture.ending returned none and Capture.kill never called)
+  }
+
+  claim before Recorder.add(_, _, entry) {
+    if entry.activity is :crashed_while_closing(signal) {
+      last Capture.ending returned some(:killed(cause))
+        and cause == signal
+        and signal != 15
+        and signal != 2
+        and Capture.kill never called
+    }
+  }
+
   // What the next step covers begins less than a second before the command was known to be running.
   claim after Launcher.launch(_, _, _, _) returned _ {
     last clocks.read() returned later and later.steady - @last_step.steady < 1s
@@ -304,8 +331,11 @@ fn Runner.step(edit self, now: Reading) {
   }
 
   // It never starts a second command, or loses track of one that may still be running.
-  claim (Capture.ending called) == (old @phase is :capturing(_, _))
-  claim if old @phase is :closing(_, _) | :clearing(_, _) { Capture.is_gone called }
+  claim (Capture.ending called) == (old @phase is :capturing(_, _) | :closing(_, _, some(_)))
+  claim if old @phase is :closing(_, _, _) | :clearing(_, _) {
+    Capture.ending returned none or Capture.is_gone called
+  }
+
   claim Launcher.launch.calls.size <= if old @phase is :idle { 1 } else { 0 }
   claim if Launcher.launch returned :started(_) { @phase is :capturing(_, _) }
   claim if Launcher.launch returned :given_up { @phase is :withdrawing }
@@ -328,12 +358,7 @@ fn Runner.step(edit self, now: Reading) {
   match @phase {
     :idle => if was_idle and @exit_signal is none { @step_idle(now) }
     :capturing(_, _) => if @is_stop_due() { @begin_closing(now) }
-    :closing(running, kill_at) => if now.steady >= kill_at and running.kill() {
-      log.line("the command didn't close in time, so it was killed")
-      span = Span { from: now.second - @station.timing.closing, to: now.second }
-      @record(Entry { span, activity: :killed_while_closing })
-      @phase = :idle
-    }
+    :closing(_, kill_at, _) => if now.steady >= kill_at { @kill_while_closing(now) }
     :clearing(left, kill_at) => if was_clearing and now.steady >= kill_at and left.kill() {
       what = if @is_silent() { "the silent command" } else { "what the command left" }
       log.line("{what} didn't close in time, so it was killed")
@@ -365,8 +390,10 @@ fn Runner.notice_ending(edit self, now: Reading) {
       and setback.retry_at == now.steady + Duration.from_seconds(pause)
   }
 
+  @notice_crash_while_closing()
   match @phase {
-    :idle => {}
+    // Until the command itself has ended, asking whether it's gone could use up its exit status.
+    :idle | :closing(_, _, some(_)) => {}
     :capturing(running, since) => if running.ending() is some(ending) {
       @note_failure(ending, (now.steady - since).seconds(), now)
       @begin_clearing(now)
@@ -382,7 +409,7 @@ fn Runner.notice_ending(edit self, now: Reading) {
       @heed_signs(now)
       @notice_silence(now)
     }
-    :closing(running, _) | :clearing(running, _) => if running.is_gone() {
+    :closing(running, _, none) | :clearing(running, _) => if running.is_gone() {
       log.line("capture has stopped")
       @phase = :idle
     }
@@ -505,14 +532,44 @@ fn Runner.note_failure(edit self, ending: Ending, ran_for: Int, now: Reading) {
 // The command gets all of its closing time even if this comes late, as after the machine has slept
 // past dawn, since cutting it short could lose the night's files.
 fn Runner.begin_closing(edit self, now: Reading) {
+  claim @phase is :closing(_, _, _) and @vigil is none
+
   :capturing(running, _) = replace(edit @phase, :idle) else panic("only a capture is closed")
   running.ask_to_close()
-  @phase = :closing(running, now.steady + Duration.from_seconds(@station.timing.closing))
+  closing = @station.timing.closing
+  is_planned = schedule.must_stop(@plan, @station.timing, now.second)
+  closing_time = if is_planned { Span { from: now.second, to: now.second + closing } } else { none }
+  @phase = :closing(running, now.steady + Duration.from_seconds(closing), Stop { closing_time })
   @setback = none
 
   // A run that wasn't found silent is covered up to its stop.
   kept = @vigil.take() else return
   for stretch in kept.waiting { @record_capture(stretch.span) }
+}
+
+fn Runner.notice_crash_while_closing(edit self) {
+  :closing(running, _, awaited) = edit @phase else return
+  stop = copy awaited else return
+  ending = running.ending() else return
+  awaited = none
+
+  signal = ending.crash_signal() else return
+  crash = Activity.crashed_while_closing(signal)
+  log.line(crash.describe())
+  if stop.closing_time is some(span) { @record_past(span, crash) }
+}
+
+fn Runner.kill_while_closing(edit self, now: Reading) {
+  claim @phase is :idle | :closing(_, _, none) and identical(@vigil, old @vigil)
+
+  :closing(running, _, awaited) = edit @phase else panic("only what's closing is killed")
+  awaited = none
+  if not running.kill() { return }
+
+  log.line("the command didn't close in time, so it was killed")
+  span = Span { from: now.second - @station.timing.closing, to: now.second }
+  @record(Entry { span, activity: :killed_while_closing })
+  @phase = :idle
 }
 
 // Settings that are changed after dawn mustn't alter the night that's over, so that gets no plan.
@@ -581,7 +638,7 @@ fn Runner.activity_at(self, second: Second) -> Activity {
 
   if @phase is :capturing(_, _) { return :capturing }
   if @exit_signal is some(signal) { return :stopped(signal.number) }
-  if @phase is :closing(_, _) { return :closing }
+  if @phase is :closing(_, _, _) { return :closing }
   @obstacle_at(second)
 }
 

@@ -64,6 +64,7 @@ wait_for events_are closing "started TERM"
 kill_helper closing
 wait $whiledark || true
 events_are closing "started TERM closed"
+test "$(grep -c 'while closing' closing/log)" = 0
 
 echo "A crash ends the coverage. What it left is asked to stop, and closes before the restart."
 station crash '"closing_seconds": 80'

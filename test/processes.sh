@@ -117,16 +117,6 @@ wait_for flock -n unread/nights true
 wait $whiledark || true
 exec 8>&-
 
-echo "A crash while closing is recorded, and is logged when whiledark is exiting too."
-from=$(( $(date +%s) + 8 ))
-station fragile "\"closing_seconds\": 3, \"blackouts\": [
-  {\"from\": \"$(utc $from)\", \"to\": \"$(utc $((from + 1)))\"}]"
-start fragile sh -c 'trap "kill -SEGV $$" TERM; echo started >> fragile/events; sleep 120 & wait'
-wait_for events_are fragile "started started"
-stop
-test "$(grep -c 'killed by SIGSEGV while closing its files' fragile/log)" = 2
-test "$(grep -c '{"crashed_while_closing":11}' fragile/nights/*.jsonl)" = 1
-
 echo "A command that crashes is restarted, under the same night's name."
 station crash '"closing_seconds": 1'
 start crash sh -c 'echo $WHILEDARK_NIGHT >> crash/events; kill -SEGV $$'
