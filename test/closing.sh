@@ -1,6 +1,6 @@
 #!/bin/sh
-# Tests what the built program, $PROGRAM, does when a command crashes as it closes its files. It runs
-# in an empty folder.
+# Tests what the built program, $PROGRAM, does as a command closes its files. It runs in
+# an empty folder.
 set -eu
 . "$(dirname "$0")/helpers.sh"
 
@@ -23,3 +23,11 @@ stop
 is_gone "$(cat stuck/helper)"
 grep -q 'killed by SIGABRT while closing its files' stuck/log
 grep -q "didn't close in time" stuck/log
+
+echo "The pipeline that README.md recommends keeps its file."
+station piped '"closing_seconds": 30'
+start piped sh -c '(echo frame; sleep 120) | (trap "" TERM; exec gzip > piped/night.gz)'
+wait_for test -e piped/night.gz
+sleep 1
+stop
+test "$(gzip -dc piped/night.gz)" = frame
