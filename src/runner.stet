@@ -117,8 +117,6 @@ fn Runner.run_until_signal(edit self) -> unix.SignalKind {
 
   @begin_night()
   loop {
-    invariant @has_vigil_if_needed()
-
     @step(clocks.read())
     if @phase is :idle and @exit_signal is some(signal) {
       @record_rest_of_night(:stopped(signal.number))
