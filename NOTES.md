@@ -72,7 +72,7 @@
 - A process of the command's that can't be killed holds up the next start, and whiledark's exit, until
   it ends.
 - The command always gets its whole closing time, even if a sleep, a hold-up or a change of the clock
-  makes that run into dawn or a blackout.
+  makes that run into dawn or a blackout. Only a launch that's given up is killed without it.
 - If whiledark is killed, the command is asked to stop, and `run` is refused until it has.
 - A second `run` is refused even if the files in nights/ have been deleted, but not if that folder itself
   has been moved or deleted.

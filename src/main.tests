@@ -1537,6 +1537,16 @@ test "a launch that's waiting is given up if the clock is set into a blackout" {
   }))
 }
 
+test "a signal gives up a launch that waits, but lets a quick one finish and close its files" {
+  (delay, starts) = each((800ms, 1), (20s, 0))
+  with_camera("", () => with_slow_launch(delay, whiledark => {
+    wait(300ms)
+    whiledark.signal(:term)
+    expect whiledark.wait_for_exit(3s) == 143
+    expect Exec.calls.size == starts and sent(:term) == starts
+  }))
+}
+
 test "a wait that outlasts one try is still one gap, and no failure" {
   with_camera("", () => with_slow_launch(40s, whiledark => {
     wait_until("22:01:00")

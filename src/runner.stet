@@ -504,6 +504,8 @@ fn Runner.step_idle(edit self, now: Reading) {
 
 // Returns none at the planned stop, or else the signal that tells whiledark to exit.
 fn await_stop(tonight: Plan, timing: Timing, signals: sockets.SignalQueue) -> unix.SignalKind? {
+  // Giving up kills a command that has just started, so a quick launch is left to finish.
+  _ = tasks.sleep(1s)
   loop {
     second = Clock.now().seconds()
     if tasks.is_canceled() or schedule.must_stop(tonight, timing, second) { return none }
