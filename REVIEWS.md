@@ -1,4 +1,6 @@
 # Reviews
+Since mended: bugs 1 and 2 of the first review, and bug 1 of the second. So are the crash while closing,
+the blackout that a pause hid, and the script that can never start. The other bugs are still open.
 
 ## 2027-01-08, at f4c57d6
 

@@ -38,8 +38,10 @@ pub fn has_outlasted_journal(nights: Path, night: Date) -> Bool {
 // Returns false if the night has a report and no journal, which leaves that report as it is.
 pub fn save(nights: Path, site: Station, night: Date) -> Bool {
   // Only a night's own journal can replace its report.
-  claim before io.save(_, _) {
-    last io.read(source) returned _ and source.bytes == journal.path(nights, night).bytes
+  claim before io.save(target, _) {
+    target.bytes == path(nights, night).bytes
+      and last io.read(source) returned _
+      and source.bytes == journal.path(nights, night).bytes
   }
 
   claim never uses files except [files.read, io.save, io.save_new]

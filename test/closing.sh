@@ -1,6 +1,6 @@
 #!/bin/sh
-# Tests what the built program, $PROGRAM, does as a command closes its files. It runs in
-# an empty folder.
+# Tests what the built program, $PROGRAM, does as a command closes its files. It runs in an empty
+# folder.
 set -eu
 . "$(dirname "$0")/helpers.sh"
 
