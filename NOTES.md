@@ -1,10 +1,5 @@
 # Notes
 
-## Open questions
-- **Is a second covered if a quick launch began in it, and the command only started in the next?** Here it
-  is, since a launch that takes under a second is to read as it always has. So up to a second before the
-  start can be covered. Leaving it out would put a gap of 1s before a few launches on a slow machine.
-
 ## Rules that must always hold
 1. Capture never starts during a blackout, in daylight, or on a date with no darkness. If a launch's wait
    can't be given up, the command is stopped as it starts.
@@ -13,8 +8,8 @@
 4. A night keeps one name across midnight, restarts and daylight saving changes.
 5. Covered seconds and explained gaps add up to the whole window.
 6. A second is never reported as covered unless the command was seen to be running. None is before the
-   command has started, or after it has itself exited, whatever it has left behind and however busy the
-   machine was.
+   command has started, except that a launch that takes under a second counts from when it began. None is
+   after the command has itself exited, whatever it has left behind and however busy the machine was.
 7. While whiledark runs, a station never has two captures at once.
 8. With `watch`, time after a run's last sign of life is never reported as covered, even after a power
    cut, unless a planned stop or a signal to whiledark ended that run before it was found silent.
