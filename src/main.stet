@@ -14,10 +14,10 @@ import ./capture { Launcher }
 import ./clocks
 import ./journal { Journal }
 import ./mornings
+import ./nightly
 import ./orphans
 import ./plan
 import ./report
-import ./runner
 import ./script
 import ./station { Station }
 import ./wording
@@ -54,7 +54,7 @@ claim before Launcher.launch(launcher, tonight, now, _) {
     and launcher.stop_signal == site.stop_signal
 }
 
-claim before Launcher.launch(_, _, now, _) inside runner.run_tasks {
+claim before Launcher.launch(_, _, now, _) inside nightly.run_tasks {
   last clocks.read() returned reading and now == reading.second
 }
 
@@ -141,7 +141,7 @@ fn run_nightly(nights: Path, site: Station, program: Setting, arguments: [Text])
     orphans: adopted,
   }
 
-  runner.run(site, launcher, nights, find_watched_folder)
+  nightly.run(site, launcher, nights, find_watched_folder)
 }
 
 fn with_station(folder: Path, work: fn(Station) -> u8 fails io.Error) -> u8 {

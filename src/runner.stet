@@ -1,6 +1,5 @@
 // The loop that starts and stops the command. It looks at the clock once a second and decides
 // afresh, so a clock that's set or a machine that sleeps can't leave it acting on an old decision.
-import error
 import queue
 import sockets
 import tasks
@@ -9,8 +8,8 @@ import ./activity { Activity, Entry }
 import ./capture { Capture, Launcher }
 import ./clocks { Reading }
 import ./ending { Ending }
-import ./log { Lines }
-import ./orphans { Orphans, Unsent }
+import ./log
+import ./orphans { Orphans }
 import ./plan { Plan }
 import ./recorder { Recorder }
 import ./schedule { Seconds, Timing, is_allowed_throughout }
@@ -19,7 +18,7 @@ import ./span { Second, Span }
 import ./station { Station }
 import ./vigil { Stretch, Vigil }
 import ./wording
-import ./writer { Batch, Inbox, inbox }
+import ./writer { Batch, inbox }
 
 type Phase =
   | idle
@@ -35,13 +34,13 @@ data Stop { closing_time: Span? }
 // The command's latest failure, and the pause that follows it.
 data Setback { ending: Ending, pause: Seconds, retry_at: MonotonicTime }
 
-type Runner {
+pub type Runner {
   station: Station,
   launcher: read Launcher,
   signals: read sockets.SignalQueue,
-  recorder: Recorder,
   plan: Plan,
   last_step: Reading,
+  recorder: Recorder = Recorder {},
   phase: Phase = :idle,
   setback: Setback? = none,
   vigil: Vigil? = none,  // while capturing, if a folder is watched
@@ -53,62 +52,17 @@ type Runner {
   claim @launcher.closing == @station.timing.closing
     and @launcher.stop_signal == @station.stop_signal
 
-// Runs until a signal arrives and the command has closed its files. The program then ends by that
-// signal.
-pub fn run(
-  site: Station,
-  launcher: Launcher,
-  nights: Path,
-  find_watched_folder: concurrent fn() -> Path fails error.Error,
-) -> u8 {
-  proved require launcher.closing == site.timing.closing
-    and launcher.stop_signal == site.stop_signal
-
-  with Latest = Signs {} {
-    sockets.receive_signals([:term, :int, :hup], signals => {
-      watch = site.watch else return run_tasks(site, launcher, nights, signals)
-      signs.watch_until_exit(
-        watch.folder,
-        find_watched_folder,
-        nights,
-        () => run_tasks(site, launcher, nights, signals),
-      )
-    })
-  }
-}
-
-fn run_tasks(site: Station, launcher: Launcher, nights: Path, signals: sockets.SignalQueue) -> u8 {
+pub fn Runner.new(site: Station, launcher: Launcher, signals: sockets.SignalQueue) -> Runner {
   proved require launcher.closing == site.timing.closing
     and launcher.stop_signal == site.stop_signal
 
   now = clocks.read()
   tonight = plan.for_night(site, site.night_at(now.second))
-  adopted = launcher.orphans
-  var runner = Runner {
-    station: site,
-    launcher,
-    signals,
-    recorder: Recorder {},
-    plan: tonight,
-    last_step: now,
-  }
-
-  with Inbox = queue.Queue<Batch>.new(1),
-      Lines = queue.Queue<Text>.new(log.backlog),
-      Unsent = queue.Queue<unix.SignalKind>.new(8) {
-    signal = log.printing(() => {
-      tasks.all(
-        () => adopted.signaling(() => runner.run_until_signal()),
-        () => writer.run(nights, site),
-      ).0
-    })
-
-    Signals.exit_with_signal(signal)
-    signal.exit_code()
-  }
+  Runner { station: site, launcher, signals, plan: tonight, last_step: now }
 }
 
-fn Runner.run_until_signal(edit self) -> unix.SignalKind {
+// Returns the signal that told whiledark to exit, once nothing is left of the command.
+pub fn Runner.run_until_signal(edit self) -> unix.SignalKind {
   require @phase is :idle and @vigil is none
 
   // A file or the log can hang, and the command would then run on through dawn or a blackout.
