@@ -23,13 +23,15 @@ import ./writer { Batch, inbox }
 type Phase =
   | idle
   | capturing(Capture, since: MonotonicTime)
-  | closing(Capture, kill_at: MonotonicTime, stop: Stop?)
-  | clearing(Capture, kill_at: MonotonicTime)  // the command has failed, and isn't all gone
-  | withdrawing                                // a launch was given up, and isn't all gone
+  | closing(Capture, kill_at: MonotonicTime, stop: Stop)  // it was working, and was asked to stop
+  | clearing(Capture, kill_at: MonotonicTime)  // it has failed, and isn't all gone
+  | withdrawing  // a launch was given up, and isn't all gone
 
-// This is kept until the command itself has ended, or whiledark kills it. `closing_time` is none if
-// the stop wasn't planned.
-data Stop { closing_time: Span? }
+// Why a command is closing. That only matters for as long as it can still crash.
+type Stop =
+  | planned(closing_time: Span)  // the plan called for it
+  | for_exit                     // only a signal to whiledark did
+  | finishing                    // the command itself has ended or been killed, but isn't all gone
 
 // The command's latest failure, and the pause that follows it.
 data Setback { ending: Ending, pause: Seconds, retry_at: MonotonicTime }
@@ -244,10 +246,13 @@ fn Runner.step(edit self, now: Reading) {
 
   // A command that's closing is followed until it ends or is killed, and whiledark's own kill is
   // never taken for a crash.
-  claim if old @phase is :capturing(_, _) and @phase is :closing(_, _, stop) { stop is not none }
+  claim if old @phase is :capturing(_, _) and @phase is :closing(_, _, stop) {
+    stop is not :finishing
+  }
+
   claim if old @phase is :closing(_, _, before) {
-    (@phase is :closing(_, _, some(_)))
-      == (before is not none and Capture.ending returned none and Capture.kill never called)
+    (@phase is :closing(_, _, :planned(_) | :for_exit))
+      == (before is not :finishing and Capture.ending returned none and Capture.kill never called)
   }
 
   claim before Recorder.add(_, _, entry) {
@@ -283,7 +288,8 @@ fn Runner.step(edit self, now: Reading) {
   }
 
   // It never starts a second command, or loses track of one that may still be running.
-  claim (Capture.ending called) == (old @phase is :capturing(_, _) | :closing(_, _, some(_)))
+  claim (Capture.ending called)
+    == (old @phase is :capturing(_, _) | :closing(_, _, :planned(_) | :for_exit))
   claim if old @phase is :closing(_, _, _) | :clearing(_, _) {
     Capture.ending returned none or Capture.is_gone called
   }
@@ -312,7 +318,12 @@ fn Runner.step(edit self, now: Reading) {
     :capturing(_, _) => if @is_stop_due() { @begin_closing(now) }
     :closing(_, kill_at, _) => if now.steady >= kill_at { @kill_while_closing(now) }
     :clearing(left, kill_at) => if was_clearing and now.steady >= kill_at and left.kill() {
-      what = if @is_silent() { "the silent command" } else { "what the command left" }
+      what = if @last_failure_was_silence() {
+        "the silent command"
+      } else {
+        "what the command left"
+      }
+
       log.line("{what} didn't close in time, so it was killed")
       @phase = :idle
     }
@@ -345,7 +356,7 @@ fn Runner.notice_ending(edit self, now: Reading) {
   @notice_crash_while_closing()
   match @phase {
     // Until the command itself has ended, asking whether it's gone could use up its exit status.
-    :idle | :closing(_, _, some(_)) => {}
+    :idle | :closing(_, _, :planned(_) | :for_exit) => {}
     :capturing(running, since) => if running.ending() is some(ending) {
       @note_failure(ending, (now.steady - since).seconds(), now)
       @begin_clearing(now)
@@ -361,7 +372,7 @@ fn Runner.notice_ending(edit self, now: Reading) {
       @heed_signs(now)
       @notice_silence(now)
     }
-    :closing(running, _, none) | :clearing(running, _) => if running.is_gone() {
+    :closing(running, _, :finishing) | :clearing(running, _) => if running.is_gone() {
       log.line("capture has stopped")
       @phase = :idle
     }
@@ -401,14 +412,14 @@ fn Runner.end_vigil_by_failure(edit self) {
   }
 }
 
-fn Runner.is_silent(self) -> Bool { @setback?.ending is some(:silent) }
+fn Runner.last_failure_was_silence(self) -> Bool { @setback?.ending is some(:silent) }
 
 fn Runner.begin_clearing(edit self, now: Reading) {
   :capturing(left, _) = replace(edit @phase, :idle) else panic("only a capture is cleared")
   if left.is_gone() { return }
 
   log.line(
-    if @is_silent() {
+    if @last_failure_was_silence() {
       "stopping the silent command"
     } else {
       "stopping what the command left running"
@@ -491,9 +502,13 @@ fn Runner.begin_closing(edit self, now: Reading) {
   :capturing(running, _) = replace(edit @phase, :idle) else panic("only a capture is closed")
   running.ask_to_close()
   closing = @station.timing.closing
-  is_planned = schedule.must_stop(@plan, @station.timing, now.second)
-  closing_time = if is_planned { Span { from: now.second, to: now.second + closing } } else { none }
-  @phase = :closing(running, now.steady + Duration.from_seconds(closing), Stop { closing_time })
+  stop: Stop = if schedule.must_stop(@plan, @station.timing, now.second) {
+    :planned(Span { from: now.second, to: now.second + closing })
+  } else {
+    :for_exit
+  }
+
+  @phase = :closing(running, now.steady + Duration.from_seconds(closing), stop)
   @setback = none
 
   // A run that wasn't found silent is covered up to its stop.
@@ -502,22 +517,22 @@ fn Runner.begin_closing(edit self, now: Reading) {
 }
 
 fn Runner.notice_crash_while_closing(edit self) {
-  :closing(running, _, awaited) = edit @phase else return
-  stop = copy awaited else return
+  :closing(running, _, stop) = edit @phase else return
+  if stop is :finishing { return }
   ending = running.ending() else return
-  awaited = none
+  begun_as = replace(edit stop, :finishing)
 
   signal = ending.crash_signal() else return
   crash = Activity.crashed_while_closing(signal)
   log.line(crash.describe())
-  if stop.closing_time is some(span) { @record_past(span, crash) }
+  if begun_as is :planned(span) { @record_past(span, crash) }
 }
 
 fn Runner.kill_while_closing(edit self, now: Reading) {
-  claim @phase is :idle | :closing(_, _, none) and identical(@vigil, old @vigil)
+  claim @phase is :idle | :closing(_, _, :finishing) and identical(@vigil, old @vigil)
 
-  :closing(running, _, awaited) = edit @phase else panic("only what's closing is killed")
-  awaited = none
+  :closing(running, _, stop) = edit @phase else panic("only what's closing is killed")
+  stop = :finishing
   if not running.kill() { return }
 
   log.line("the command didn't close in time, so it was killed")
