@@ -1,8 +1,10 @@
-// Collects records in memory, until the writer is ready for them.
+// Sorts records into their nights' journals, and keeps them in memory until the writer is ready.
 import time { Date }
 import ./activity { Activity, Entry }
 import ./journal { Record }
 import ./plan { Plan }
+import ./span { Second, Span }
+import ./station { Station }
 
 pub data Recorder { records: Map<Date, List<Record>> = Map() }
 
@@ -10,7 +12,45 @@ pub fn Recorder.add_plan(edit self, plan: Plan) {
   @records.get_or_insert(plan.night, []).push(:plan(plan))
 }
 
-pub fn Recorder.add(edit self, night: Date, entry: Entry) {
+// Adds an entry to the journal for `tonight`, unless that night was over when the span began.
+pub fn Recorder.add_tonight(
+  edit self,
+  site: Station,
+  tonight: Plan,
+  span: Span,
+  activity: Activity,
+) {
+  if not tonight.is_over(site, span.from) { @add(tonight.night, Entry { span, activity }) }
+}
+
+// Like `add_tonight`, but if the span ends in another night, that night's journal gets it too. The
+// next night may have begun before its plan could be taken up.
+pub fn Recorder.add_across_noon(
+  edit self,
+  site: Station,
+  tonight: Plan,
+  span: Span,
+  activity: Activity,
+) {
+  @add_tonight(site, tonight, span, activity)
+  night = site.night_at(span.to)
+  if night != tonight.night and activity is not :daylight { @add(night, Entry { span, activity }) }
+}
+
+// Says in advance why the rest of the night was missed. Any later entry takes this one's place, so
+// it only explains the time for which nothing else could be written.
+pub fn Recorder.add_rest_of_night(
+  edit self,
+  site: Station,
+  tonight: Plan,
+  from: Second,
+  cause: Activity,
+) {
+  to = tonight.end(site)
+  if from < to { @add_tonight(site, tonight, Span { from, to }, cause) }
+}
+
+fn Recorder.add(edit self, night: Date, entry: Entry) {
   add_entry(edit @records.get_or_insert(night, []), entry)
 }
 

@@ -1,10 +1,12 @@
 // The loop that starts and stops the command. It looks at the clock once a second and decides
 // afresh, so a clock that's set or a machine that sleeps can't leave it acting on an old decision.
+part runner/accounting
+
 import queue
 import sockets
 import tasks
 import unix
-import ./activity { Activity, Entry }
+import ./activity { Activity }
 import ./capture { Capture, Launcher }
 import ./clocks { Reading }
 import ./ending { Ending }
@@ -75,7 +77,7 @@ pub fn Runner.run_until_signal(edit self) -> unix.SignalKind {
   loop {
     @step(clocks.read())
     if @phase is :idle and @exit_signal is some(signal) {
-      @record_rest_of_night(:stopped(signal.number))
+      @recorder.add_rest_of_night(@station, @plan, @last_step.second, :stopped(signal.number))
       _ = queue.put(inbox, @batch())
       queue.close(inbox)
       return signal
@@ -305,13 +307,13 @@ fn Runner.step(edit self, now: Reading) {
     }
   }
 
-  @record_plan_once()
+  @announce_plan()
 
   // Looking first means that a second is only covered if the command was still there at its end.
   (was_idle, was_clearing) = (@phase is :idle, @phase is :clearing(_, _))
   @read_signs()
   @notice_ending(now)
-  @record_until(now)
+  @account_for_step(now)
 
   match @phase {
     :idle => if was_idle and @exit_signal is none { @step_idle(now) }
@@ -383,7 +385,7 @@ fn Runner.notice_ending(edit self, now: Reading) {
 fn Runner.heed_signs(edit self, now: Reading) {
   edit kept = @vigil else return
   kept.update(@seen, @last_step.steady, now.steady)
-  for stretch in kept.take_confirmed() { @record_capture(stretch.span) }
+  for stretch in kept.take_confirmed() { @account_for_each_second(stretch.span, :working) }
 }
 
 fn Runner.notice_silence(edit self, now: Reading) {
@@ -405,11 +407,7 @@ fn Runner.notice_silence(edit self, now: Reading) {
 // The time since its last sign is recorded as if it had ended then.
 fn Runner.end_vigil_by_failure(edit self) {
   kept = @vigil.take() else return
-  for stretch in kept.waiting {
-    for second in stretch.span.from..stretch.span.to {
-      @record_past(Span { from: second, to: second + 1 }, @obstacle_at(second))
-    }
-  }
+  for stretch in kept.waiting { @account_for_each_second(stretch.span, :not_working) }
 }
 
 fn Runner.last_failure_was_silence(self) -> Bool { @setback?.ending is some(:silent) }
@@ -449,7 +447,7 @@ fn Runner.step_idle(edit self, now: Reading) {
 
   @exit_signal = signal
   later = clocks.read()
-  if later.steady - now.steady >= 1s { @record_wait_until(later) }
+  if later.steady - now.steady >= 1s { @account_for_slow_launch(later) }
 
   match take launch {
     :started(started) => {
@@ -478,16 +476,6 @@ fn await_stop(tonight: Plan, timing: Timing, signals: sockets.SignalQueue) -> un
   }
 }
 
-// Records the time that a launch took, so that the next step only covers what comes after it.
-fn Runner.record_wait_until(edit self, now: Reading) {
-  from = @last_step.second
-  has_jumped = clocks.lapse(@last_step, now) is some(:clock_jumped)
-  @last_step = now
-  if from < now.second {
-    @record_past(Span { from, to: now.second }, if has_jumped { :clock_jumped } else { :starting })
-  }
-}
-
 fn Runner.note_failure(edit self, ending: Ending, ran_for: Int, now: Reading) {
   log.line(ending.describe())
   pause = schedule.next_pause(@setback?.pause, ran_for)
@@ -513,7 +501,7 @@ fn Runner.begin_closing(edit self, now: Reading) {
 
   // A run that wasn't found silent is covered up to its stop.
   kept = @vigil.take() else return
-  for stretch in kept.waiting { @record_capture(stretch.span) }
+  for stretch in kept.waiting { @account_for_each_second(stretch.span, :working) }
 }
 
 fn Runner.notice_crash_while_closing(edit self) {
@@ -525,7 +513,7 @@ fn Runner.notice_crash_while_closing(edit self) {
   signal = ending.crash_signal() else return
   crash = Activity.crashed_while_closing(signal)
   log.line(crash.describe())
-  if begun_as is :planned(span) { @record_past(span, crash) }
+  if begun_as is :planned(span) { @recorder.add_across_noon(@station, @plan, span, crash) }
 }
 
 fn Runner.kill_while_closing(edit self, now: Reading) {
@@ -537,99 +525,8 @@ fn Runner.kill_while_closing(edit self, now: Reading) {
 
   log.line("the command didn't close in time, so it was killed")
   span = Span { from: now.second - @station.timing.closing, to: now.second }
-  @record(Entry { span, activity: :killed_while_closing })
+  @recorder.add_tonight(@station, @plan, span, :killed_while_closing)
   @phase = :idle
-}
-
-// Settings that are changed after dawn mustn't alter the night that's over, so that gets no plan.
-fn Runner.record_plan_once(edit self) {
-  if @has_recorded_plan or @plan.is_over(@station, @last_step.second) { return }
-
-  @has_recorded_plan = true
-  @recorder.add_plan(@plan)
-  @record_rest_of_night(:interrupted)
-}
-
-// Says in advance why the rest of the night was missed. Any later entry takes this one's place, so
-// it only explains the time for which nothing else could be written.
-fn Runner.record_rest_of_night(edit self, activity: Activity) {
-  (from, to) = (@last_step.second, @plan.end(@station))
-  if from < to { @record(Entry { span: Span { from, to }, activity }) }
-}
-
-fn Runner.record_until(edit self, now: Reading) {
-  from = @last_step.second
-  lapse = clocks.lapse(@last_step, now)
-  @last_step = now
-  if now.second <= from { return }
-
-  if lapse is none and @phase is :idle | :clearing(_, _) | :withdrawing {
-    // A late step may have passed dusk or the end of a blackout, so each second gets its own cause.
-    for second in from..now.second {
-      @record_past(Span { from: second, to: second + 1 }, @activity_at(second))
-    }
-  } else if lapse is none and edit @vigil is some(kept) {
-    // The journal can't take back a capture, so these seconds wait for a sign.
-    kept.hold(Stretch { span: Span { from, to: now.second }, ended_at: now.steady })
-  } else if lapse is none and @phase is :capturing(_, _) {
-    @record_capture(Span { from, to: now.second })
-  } else {
-    @record_past(Span { from, to: now.second }, lapse else @activity_at(from))
-  }
-}
-
-// If whiledark was held up, the command may have run on through a blackout. That's no capture.
-fn Runner.record_capture(edit self, span: Span) {
-  for second in span.from..span.to {
-    activity: Activity = if schedule.allows(@plan, second) { :capturing } else { :stalled }
-    @record_past(Span { from: second, to: second + 1 }, activity)
-  }
-}
-
-fn Runner.record_past(edit self, span: Span, activity: Activity) {
-  entry = Entry { span, activity }
-  @record(entry)
-
-  // The next night may have begun before its plan could be taken up.
-  night = @station.night_at(span.to)
-  if night != @plan.night and activity is not :daylight { @recorder.add(night, entry) }
-}
-
-fn Runner.record(edit self, entry: Entry) {
-  if not @plan.is_over(@station, entry.span.from) { @recorder.add(@plan.night, entry) }
-}
-
-fn Runner.activity_at(self, second: Second) -> Activity {
-  claim (result is :capturing) == (@phase is :capturing(_, _))
-  claim if result is :daylight | :blackout(_) {
-    @phase is :idle | :clearing(_, _) | :withdrawing and not schedule.is_allowed(@plan, second)
-  }
-
-  if @phase is :capturing(_, _) { return :capturing }
-  if @exit_signal is some(signal) { return :stopped(signal.number) }
-  if @phase is :closing(_, _, _) { return :closing }
-  @obstacle_at(second)
-}
-
-// Returns why the command isn't started at that second.
-fn Runner.obstacle_at(self, second: Second) -> Activity {
-  if @station.night_at(second) != @plan.night {
-    if @phase is :clearing(_, _) and @setback is some(setback) {
-      return :awaiting_restart(setback.ending)
-    }
-
-    return :starting
-  }
-
-  match (schedule.decide(@plan, @station.timing, second), @setback?.ending) {
-    (:wait(:daylight), _) => :daylight
-    (:wait(:blackout), _) => :blackout("")
-    (:wait(:closing_time | :too_little_left), some(ending)) => :too_late_to_restart(ending)
-    (:wait(:closing_time), none) => :closing
-    (:wait(:too_little_left), none) => :too_late_to_start
-    (:start(_), some(ending)) => :awaiting_restart(ending)
-    (:start(_), none) => :starting
-  }
 }
 
 fn Runner.batch(self) -> Batch {
