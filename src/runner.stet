@@ -1,6 +1,6 @@
 // The loop that starts and stops the command. It looks at the clock once a second and decides
 // afresh, so a clock that's set or a machine that sleeps can't leave it acting on an old decision.
-part runner/accounting
+part runner/accounting, runner/launching, runner/stopping, runner/watching
 
 import queue
 import sockets
@@ -106,10 +106,6 @@ fn time_to_end_of(second: Second) -> Duration {
   (Moment.from_seconds(second + 1) - Clock.now() + 999us).clamp(0s, 1s)
 }
 
-fn Runner.is_stop_due(self) -> Bool {
-  @exit_signal is not none or schedule.must_stop(@plan, @station.timing, @last_step.second)
-}
-
 // These needn't fall on a whole second, so they get a step of their own.
 fn Runner.next_deadline(self) -> MonotonicTime? {
   if @phase is :closing(_, kill_at, _) | :clearing(_, kill_at) { return kill_at }
@@ -118,12 +114,6 @@ fn Runner.next_deadline(self) -> MonotonicTime? {
   if @station.watch is not none { return none }
   retry_at = try @setback?.retry_at
   if retry_at > @last_step.steady { retry_at } else { none }
-}
-
-fn Runner.begin_night(edit self) {
-  @setback = none
-  @has_recorded_plan = false
-  log.line(wording.headline(@plan, @station.zone))
 }
 
 spec fn Runner.has_vigil_if_needed(self) -> Bool {
@@ -319,214 +309,23 @@ fn Runner.step(edit self, now: Reading) {
     :idle => if was_idle and @exit_signal is none { @step_idle(now) }
     :capturing(_, _) => if @is_stop_due() { @begin_closing(now) }
     :closing(_, kill_at, _) => if now.steady >= kill_at { @kill_while_closing(now) }
-    :clearing(left, kill_at) => if was_clearing and now.steady >= kill_at and left.kill() {
-      what = if @last_failure_was_silence() {
-        "the silent command"
-      } else {
-        "what the command left"
-      }
-
-      log.line("{what} didn't close in time, so it was killed")
-      @phase = :idle
-    }
+    :clearing(_, kill_at) => if was_clearing and now.steady >= kill_at { @kill_while_clearing() }
     :withdrawing => orphans.signal(:kill)
   }
 }
 
-fn Runner.read_signs(edit self) {
-  seen = Latest.get()
-  if seen.trouble != @seen.trouble {
-    log.line(match seen.trouble {
-      some(trouble) => "can't watch for signs of life: {trouble}"
-      none => "watching for signs of life again"
-    })
-  }
-
-  @seen = seen
-}
-
-fn Runner.notice_ending(edit self, now: Reading) {
-  // Any ending that wasn't asked for, even with code 0, only delays the next start by a pause.
-  claim if old @phase is :capturing(_, since) and Capture.ending returned some(_) {
-    pause = schedule.next_pause((old @setback)?.pause, (now.steady - since).seconds())
-    @phase is :idle | :clearing(_, _)
-      and @setback is some(setback)
-      and setback.pause == pause
-      and setback.retry_at == now.steady + Duration.from_seconds(pause)
-  }
-
-  @notice_crash_while_closing()
-  match @phase {
-    // Until the command itself has ended, asking whether it's gone could use up its exit status.
-    :idle | :closing(_, _, :planned(_) | :for_exit) => {}
-    :capturing(running, since) => if running.ending() is some(ending) {
-      @note_failure(ending, (now.steady - since).seconds(), now)
-      @begin_clearing(now)
-
-      // A sign since the last look is the command's own, unless something that it left can have
-      // made it.
-      if @phase is :idle and not vigil.was_held_up(@last_step.steady, now.steady) {
-        @heed_signs(now)
-      }
-
-      @end_vigil_by_failure()
-    } else {
-      @heed_signs(now)
-      @notice_silence(now)
-    }
-    :closing(running, _, :finishing) | :clearing(running, _) => if running.is_gone() {
-      log.line("capture has stopped")
-      @phase = :idle
-    }
-    :withdrawing => if @launcher.orphans.are_gone() { @phase = :idle }
-  }
-}
-
-fn Runner.heed_signs(edit self, now: Reading) {
-  edit kept = @vigil else return
-  kept.update(@seen, @last_step.steady, now.steady)
-  for stretch in kept.take_confirmed() { @account_for_each_second(stretch.span, :working) }
-}
-
-fn Runner.notice_silence(edit self, now: Reading) {
-  // The pause begins now, and goes by how long it ran up to its last sign.
-  claim if Vigil.is_silent returned true and old @vigil is some(kept) {
-    pause = schedule.next_pause((old @setback)?.pause, (kept.alive_at - kept.launched_at).seconds())
-    @setback
-      == Setback { ending: :silent, pause, retry_at: now.steady + Duration.from_seconds(pause) }
-  }
-
-  kept = @vigil else return
-  if not kept.is_silent(@seen, now.steady) { return }
-
-  @note_failure(:silent, kept.seconds_alive(), now)
-  @begin_clearing(now)
-  @end_vigil_by_failure()
-}
-
-// The time since its last sign is recorded as if it had ended then.
-fn Runner.end_vigil_by_failure(edit self) {
-  kept = @vigil.take() else return
-  for stretch in kept.waiting { @account_for_each_second(stretch.span, :not_working) }
-}
-
-fn Runner.last_failure_was_silence(self) -> Bool { @setback?.ending is some(:silent) }
-
-fn Runner.begin_clearing(edit self, now: Reading) {
-  :capturing(left, _) = replace(edit @phase, :idle) else panic("only a capture is cleared")
-  if left.is_gone() { return }
-
-  log.line(
-    if @last_failure_was_silence() {
-      "stopping the silent command"
-    } else {
-      "stopping what the command left running"
-    }
-  )
-  left.ask_to_close()
-  @phase = :clearing(left, now.steady + Duration.from_seconds(@station.timing.closing))
-}
-
 fn Runner.step_idle(edit self, now: Reading) {
   night = @station.night_at(now.second)
-  if night != @plan.night {
-    @plan = plan.for_night(@station, night)
-    return @begin_night()
-  }
+  if night == @plan.night { return @launch_if_due(now) }
 
-  :start(stop_at) = schedule.decide(@plan, @station.timing, now.second) else return
-  if @setback is some(setback) and now.steady < setback.retry_at { return }
-
-  // A launch can wait, as for a leased file, so it's given up as soon as a capture would be
-  // stopped.
-  (launcher, tonight, timing, signals) = (@launcher, @plan, @station.timing, @signals)
-  (launch, signal) = tasks.race(
-    () => launcher.launch(tonight, now.second, stop_at),
-    () => await_stop(tonight, timing, signals),
-  )
-
-  @exit_signal = signal
-  later = clocks.read()
-  if later.steady - now.steady >= 1s { @account_for_slow_launch(later) }
-
-  match take launch {
-    :started(started) => {
-      @phase = :capturing(started, @last_step.steady)
-      @vigil = @station.watch.map(watch => Vigil.new(watch.silence, later.steady))
-      log.line("capturing until {wording.clock_time(stop_at, @station.zone)}")
-    }
-    :failed(ending) => @note_failure(ending, 0, @last_step)
-    :given_up => {
-      log.line("the command still hadn't started, so its launch was given up")
-      orphans.signal(:kill)
-      @phase = :withdrawing
-      @setback = none
-    }
-  }
+  @plan = plan.for_night(@station, night)
+  @begin_night()
 }
 
-// Returns none at the planned stop, or else the signal that tells whiledark to exit.
-fn await_stop(tonight: Plan, timing: Timing, signals: sockets.SignalQueue) -> unix.SignalKind? {
-  // Giving up kills a command that has just started, so a quick launch is left to finish.
-  _ = tasks.sleep(1s)
-  loop {
-    second = Clock.now().seconds()
-    if tasks.is_canceled() or schedule.must_stop(tonight, timing, second) { return none }
-    if signals.next(wait: time_to_end_of(second)) is some(signal) { return signal }
-  }
-}
-
-fn Runner.note_failure(edit self, ending: Ending, ran_for: Int, now: Reading) {
-  log.line(ending.describe())
-  pause = schedule.next_pause(@setback?.pause, ran_for)
-  @setback = Setback { ending, pause, retry_at: now.steady + Duration.from_seconds(pause) }
-}
-
-// The command gets all of its closing time even if this comes late, as after the machine has slept
-// past dawn, since cutting it short could lose the night's files.
-fn Runner.begin_closing(edit self, now: Reading) {
-  claim @phase is :closing(_, _, _) and @vigil is none
-
-  :capturing(running, _) = replace(edit @phase, :idle) else panic("only a capture is closed")
-  running.ask_to_close()
-  closing = @station.timing.closing
-  stop: Stop = if schedule.must_stop(@plan, @station.timing, now.second) {
-    :planned(Span { from: now.second, to: now.second + closing })
-  } else {
-    :for_exit
-  }
-
-  @phase = :closing(running, now.steady + Duration.from_seconds(closing), stop)
+fn Runner.begin_night(edit self) {
   @setback = none
-
-  // A run that wasn't found silent is covered up to its stop.
-  kept = @vigil.take() else return
-  for stretch in kept.waiting { @account_for_each_second(stretch.span, :working) }
-}
-
-fn Runner.notice_crash_while_closing(edit self) {
-  :closing(running, _, stop) = edit @phase else return
-  if stop is :finishing { return }
-  ending = running.ending() else return
-  begun_as = replace(edit stop, :finishing)
-
-  signal = ending.crash_signal() else return
-  crash = Activity.crashed_while_closing(signal)
-  log.line(crash.describe())
-  if begun_as is :planned(span) { @recorder.add_across_noon(@station, @plan, span, crash) }
-}
-
-fn Runner.kill_while_closing(edit self, now: Reading) {
-  claim @phase is :idle | :closing(_, _, :finishing) and identical(@vigil, old @vigil)
-
-  :closing(running, _, stop) = edit @phase else panic("only what's closing is killed")
-  stop = :finishing
-  if not running.kill() { return }
-
-  log.line("the command didn't close in time, so it was killed")
-  span = Span { from: now.second - @station.timing.closing, to: now.second }
-  @recorder.add_tonight(@station, @plan, span, :killed_while_closing)
-  @phase = :idle
+  @has_recorded_plan = false
+  log.line(wording.headline(@plan, @station.zone))
 }
 
 fn Runner.batch(self) -> Batch {
