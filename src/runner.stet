@@ -1,12 +1,12 @@
 // The loop that starts and stops the command. It looks at the clock once a second and decides
 // afresh, so a clock that's set or a machine that sleeps can't leave it acting on an old decision.
-part runner/accounting, runner/launching, runner/stopping, runner/watching
+part runner/accounting, runner/launching, runner/rules, runner/stopping, runner/watching
 
 import queue
 import sockets
 import tasks
 import unix
-import ./activity { Activity }
+import ./activity { Activity, Entry }
 import ./capture { Capture, Launcher }
 import ./clocks { Reading }
 import ./ending { Ending }
@@ -59,6 +59,7 @@ pub type Runner {
 pub fn Runner.new(site: Station, launcher: Launcher, signals: sockets.SignalQueue) -> Runner {
   proved require launcher.closing == site.timing.closing
     and launcher.stop_signal == site.stop_signal
+  claim identical(result.station, site)
 
   now = clocks.read()
   tonight = plan.for_night(site, site.night_at(now.second))
@@ -116,186 +117,46 @@ fn Runner.next_deadline(self) -> MonotonicTime? {
   if retry_at > @last_step.steady { retry_at } else { none }
 }
 
-spec fn Runner.has_vigil_if_needed(self) -> Bool {
-  (@vigil is not none) == (@phase is :capturing(_, _) and @station.watch is not none)
-}
-
-spec fn Runner.was_held(self, stretch: Stretch) -> Bool {
-  @vigil is some(kept) and kept.waiting.has(stretch)
-}
-
+// runner/rules.stet spells out and explains each of these claims, in the same order.
 fn Runner.step(edit self, now: Reading) {
+  spec prior = old self
   proved require @has_vigil_if_needed()
   claim @has_vigil_if_needed()
 
-  spec closing = (old @station).timing.closing
-  spec needed = (old @station).timing.shortest_run + closing
-  spec may_go_on = old @exit_signal is none
+  // Starts
+  claim launches_exactly_when_due(prior, self, now)
+  claim moves_on_when_idle(prior, self, now)
+  claim begins_each_night_afresh(prior, self)
 
-  // With nothing running, it launches exactly when enough night remains and no pause is under way.
-  claim if old @phase is :idle and @station.night_at(now.second) == (old @plan).night {
-    (Launcher.launch called)
-      == (may_go_on
-        and is_allowed_throughout(@plan, now.second, now.second + needed)
-        and not (old @setback is some(setback) and now.steady < setback.retry_at))
-  }
+  // One capture at a time
+  claim launches_only_when_idle(prior)
+  claim follows_every_launch(self)
+  claim looks_until_the_command_ends(prior)
+  claim looks_for_what_is_left(prior)
+  claim is_idle_only_once_all_is_gone(prior, self)
 
-  // A capture goes on exactly while more than its closing time is left, unless a signal has come.
-  claim if old @phase is :capturing(_, _) and @phase is :capturing(_, _) | :closing(_, _, _) {
-    if may_go_on and is_allowed_throughout(@plan, now.second, now.second + closing + 1) {
-      @phase is :capturing(_, _) and not Capture.ask_to_close called
-    } else {
-      Capture.ask_to_close called
-        and @phase is :closing(_, kill_at, _)
-        and kill_at == now.steady + Duration.from_seconds(closing)
-    }
-  }
+  // Stops
+  claim stops_exactly_when_due(prior, self, now)
+  claim looks_for_silence(prior, self)
+  claim clears_exactly_after_a_failure(prior, self)
+  claim stops_what_a_failure_leaves(prior, self, now)
+  claim asks_to_stop_only_once(prior, self)
+  claim keeps_the_time_of_the_kill(prior, self)
+  claim kills_exactly_when_due(prior, now)
 
-  // A silent command, or what one that has ended leaves behind, is asked to stop at once.
-  claim if old @phase is :capturing(_, _) {
-    (Capture.ending returned some(_) or Vigil.is_silent returned true)
-      == (@phase is :idle | :clearing(_, _))
-  }
+  // Coverage
+  claim before Recorder.add(_, _, entry) { covers_only_what_the_plan_allows(prior, entry) }
+  claim before Recorder.add(_, _, entry) { covers_only_what_it_saw_running(prior, now, entry) }
+  claim holds_only_what_it_saw_running(prior, self, now)
+  claim before Recorder.add(_, _, entry) { covers_only_what_is_confirmed(prior, now, entry) }
+  claim invents_no_sign(prior, self)
+  claim goes_on_from_a_real_reading(self, now)
+  claim after Launcher.launch(_, _, _, _) returned _ { counts_from_the_real_start(self) }
 
-  claim (Vigil.is_silent called)
-    == (old @phase is :capturing(_, _)
-      and @station.watch is not none
-      and Capture.ending returned none)
-
-  claim if old @phase is :capturing(_, _) and @phase is :clearing(_, kill_at) {
-    last Capture.is_gone returned false
-      and Capture.ask_to_close called
-      and kill_at == now.steady + Duration.from_seconds(closing)
-  }
-
-  claim if @phase is :idle { Capture.ask_to_close never called }
-
-  // It's only asked once. It's killed when the whole of that time has passed, and no sooner.
-  claim Capture.ask_to_close.calls.size <= if old @phase is :capturing(_, _) { 1 } else { 0 }
-  claim (Capture.kill called)
-    == (old @phase is :closing(_, kill_at, _) | :clearing(_, kill_at)
-      and now.steady >= kill_at
-      and (Capture.ending returned none or Capture.is_gone returned false))
-  claim if old @phase is :closing(_, kill_at, _) and @phase is not :idle {
-    @phase is :closing(_, kept, _) and kept == kill_at
-  }
-
-  claim if old @phase is :clearing(_, kill_at) and @phase is not :idle {
-    @phase is :clearing(_, kept) and kept == kill_at
-  }
-
-  // Time is only recorded as captured if the command was running before it, is seen to be running
-  // after it, and the clocks kept step in between. With a watch, it's held first.
-  spec elapsed = Span { from: min((old @last_step).second, now.second), to: now.second }
-  spec was_steady = old @phase is :capturing(_, _) and clocks.lapse(old @last_step, now) is none
-  claim before Recorder.add(_, _, entry) {
-    if entry.activity is :capturing and (old @station).watch is none {
-      was_steady and last Capture.ending returned none and entry.span.is_within(elapsed)
-    }
-  }
-
-  claim if @vigil is some(kept) {
-    every stretch in kept.waiting {
-      (old self).was_held(stretch)
-        or (was_steady
-          and last Capture.ending returned none
-          and stretch == Stretch { span: elapsed, ended_at: now.steady })
-    }
-  }
-
-  // It's then only recorded once a sign has followed it, or the run has reached a planned stop or a
-  // signal without having ended or been found silent.
-  spec is_stopping =
-    not (may_go_on and is_allowed_throughout(old @plan, now.second, now.second + closing + 1))
-  claim before Recorder.add(_, _, entry) {
-    if entry.activity is :capturing and old @vigil is some(kept) {
-      (last Latest.get() returned seen and any stretch in kept.waiting {
-        entry.span.is_within(stretch.span) and stretch.ended_at <= max(kept.alive_at, seen.alive_at)
-      })
-        or (is_stopping
-          and last Capture.ending returned none
-          and last Vigil.is_silent returned false
-          and (kept.waiting.any(stretch => entry.span.is_within(stretch.span))
-            or (was_steady and entry.span.is_within(elapsed))))
-    }
-  }
-
-  // Only a sign that the watch has reported moves the time of the last one.
-  claim if @vigil is some(kept) {
-    match old @vigil {
-      some(before) =>
-        last Latest.get() returned seen and kept.alive_at == max(before.alive_at, seen.alive_at)
-      none => last clocks.read() returned later and kept.alive_at == later.steady
-    }
-  }
-
-  // However late a step is, it records no capture in daylight or a blackout.
-  claim before Recorder.add(_, _, entry) {
-    if entry.activity is :capturing {
-      is_allowed_throughout(old @plan, entry.span.from, entry.span.to)
-    }
-  }
-
-  // A command that's closing is followed until it ends or is killed, and whiledark's own kill is
-  // never taken for a crash.
-  claim if old @phase is :capturing(_, _) and @phase is :closing(_, _, stop) {
-    stop is not :finishing
-  }
-
-  claim if old @phase is :closing(_, _, before) {
-    (@phase is :closing(_, _, :planned(_) | :for_exit))
-      == (before is not :finishing and Capture.ending returned none and Capture.kill never called)
-  }
-
-  claim before Recorder.add(_, _, entry) {
-    if entry.activity is :crashed_while_closing(signal) {
-      last Capture.ending returned some(:killed(cause))
-        and cause == signal
-        and signal != 15
-        and signal != 2
-        and Capture.kill never called
-    }
-  }
-
-  // What the next step covers begins less than a second before the command was known to be running.
-  claim after Launcher.launch(_, _, _, _) returned _ {
-    last clocks.read() returned later and later.steady - @last_step.steady < 1s
-  }
-
-  // Time is only put down to daylight or a blackout if the plan allowed no capture in any of it.
-  claim before Recorder.add(_, _, entry) {
-    if entry.activity is :daylight | :blackout(_) {
-      every second in entry.span.from..entry.span.to { not schedule.is_allowed(old @plan, second) }
-    }
-  }
-
-  claim @last_step == now
-    or (Launcher.launch called and last clocks.read() returned later and @last_step == later)
-
-  // It moves on to a new night as soon as it's idle, and keeps nothing from the last one.
-  claim if old @phase is :idle and may_go_on { @plan.night == @station.night_at(now.second) }
-
-  claim if @plan != old @plan {
-    @plan == plan.for_night(@station, @plan.night) and @setback is none and not @has_recorded_plan
-  }
-
-  // It never starts a second command, or loses track of one that may still be running.
-  claim (Capture.ending called)
-    == (old @phase is :capturing(_, _) | :closing(_, _, :planned(_) | :for_exit))
-  claim if old @phase is :closing(_, _, _) | :clearing(_, _) {
-    Capture.ending returned none or Capture.is_gone called
-  }
-
-  claim Launcher.launch.calls.size <= if old @phase is :idle { 1 } else { 0 }
-  claim if Launcher.launch returned :started(_) { @phase is :capturing(_, _) }
-  claim if Launcher.launch returned :given_up { @phase is :withdrawing }
-  claim if old @phase is not :idle and @phase is :idle {
-    if old @phase is :withdrawing {
-      last Orphans.are_gone returned true
-    } else {
-      last Capture.is_gone returned true
-    }
-  }
+  // Causes
+  claim before Recorder.add(_, _, entry) { blames_the_plan_only_for_what_it_forbids(prior, entry) }
+  claim follows_a_command_as_it_closes(prior, self)
+  claim before Recorder.add(_, _, entry) { blames_only_a_real_crash(entry) }
 
   @announce_plan()
 
