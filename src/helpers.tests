@@ -3,12 +3,17 @@ import time { Date }
 import tzdata
 import zone { Zone }
 import ./night { Longitude }
-import ./span { Second, Span }
+import ./span { Second, Span, seconds_per_day }
 import ./station { Station }
 import ./sun { Latitude, Sky }
 
 // Reads a time such as 2027-01-07T18:00:00Z.
 pub fn at(text: Str) -> Second { (time.parse(text) else panic("not a time")).seconds() }
+
+// Reads a UTC time such as 18:00:00. One before noon is on the morning after that evening.
+pub fn on_night_of(evening: Str, time: Str) -> Second {
+  at("{evening}T{time}Z") + if time < "12:00:00" { seconds_per_day } else { 0 }
+}
 
 pub fn date(text: Str) -> Date { Date.parse(text) else panic("not a date") }
 

@@ -12,7 +12,7 @@ import server/scenarios {
 import ./account
 import ./activity { Activity }
 import ./ending { Ending }
-import ./helpers { at, stat_line }
+import ./helpers { at, on_night_of, stat_line }
 import ./log
 
 const greenwich = `"latitude": 51.48, "longitude": 0, "sun_below_horizon": 12`
@@ -183,24 +183,34 @@ fn expect_report(more_settings: Str, records: [Text], report: Str, zone_name: St
   })
 }
 
-fn plan_record(blackouts: Str = "") -> Text {
-  `{"plan":{"night":"2026-11-10","window":{"from":1794332100,"to":1794376380},"blackouts":[`
-    + blackouts
-    + "]}}"
+// A journal has seconds since 1970. This takes UTC times on the night of 10 November 2026.
+fn span_json(from: Str, to: Str) -> Text {
+  "\{\"from\":{on_night_of("2026-11-10", from)},\"to\":{on_night_of("2026-11-10", to)}}"
 }
 
-fn entry_record(from: Int, to: Int, activity: Str) -> Text {
-  "\{\"entry\":\{\"span\":\{\"from\":{from},\"to\":{to}},\"activity\":{activity}}}"
+expect span_json("17:35:00", "05:53:00") == `{"from":1794332100,"to":1794376380}`
+
+fn plan_record(blackouts: Str = "") -> Text {
+  window = span_json("17:35:00", "05:53:00")
+  "\{\"plan\":\{\"night\":\"2026-11-10\",\"window\":{window},\"blackouts\":[{blackouts}]}}"
+}
+
+fn porch_light() -> Text {
+  "\{\"span\":{span_json("23:00:00", "23:30:00")},\"reason\":\"porch light\"}"
+}
+
+fn entry_record(from: Str, to: Str, activity: Str) -> Text {
+  "\{\"entry\":\{\"span\":{span_json(from, to)},\"activity\":{activity}}}"
 }
 
 test "the report of a crash whose leftovers took over a minute to go" {
   records: List<Text> = [
     plan_record(),
-    entry_record(1794332100, 1794376380, `"interrupted"`),
-    entry_record(1794332100, 1794348000, `"capturing"`),
-    entry_record(1794348000, 1794348085, `{"awaiting_restart":{"exited":1}}`),
-    entry_record(1794348085, 1794376300, `"capturing"`),
-    entry_record(1794376300, 1794376380, `"closing"`),
+    entry_record("17:35:00", "05:53:00", `"interrupted"`),
+    entry_record("17:35:00", "22:00:00", `"capturing"`),
+    entry_record("22:00:00", "22:01:25", `{"awaiting_restart":{"exited":1}}`),
+    entry_record("22:01:25", "05:51:40", `"capturing"`),
+    entry_record("05:51:40", "05:53:00", `"closing"`),
   ]
 
   report = """
@@ -221,9 +231,9 @@ test "the report of a crash whose leftovers took over a minute to go" {
 test "the report of a crash just before closing" {
   records: List<Text> = [
     plan_record(),
-    entry_record(1794332100, 1794376380, `"interrupted"`),
-    entry_record(1794332100, 1794376280, `"capturing"`),
-    entry_record(1794376280, 1794376380, `{"too_late_to_restart":{"exited":3}}`),
+    entry_record("17:35:00", "05:53:00", `"interrupted"`),
+    entry_record("17:35:00", "05:51:20", `"capturing"`),
+    entry_record("05:51:20", "05:53:00", `{"too_late_to_restart":{"exited":3}}`),
   ]
 
   report = """
@@ -241,15 +251,15 @@ test "the report of a crash just before closing" {
 
 test "the report of a night on which stet-exec was killed" {
   records: List<Text> = [
-    plan_record(`{"span":{"from":1794351600,"to":1794353400},"reason":"porch light"}`),
-    entry_record(1794332100, 1794376380, `"interrupted"`),
-    entry_record(1794332100, 1794348000, `"capturing"`),
-    entry_record(1794348000, 1794348025, `{"awaiting_restart":{"killed":9}}`),
-    entry_record(1794348025, 1794351540, `"capturing"`),
-    entry_record(1794351540, 1794351600, `"closing"`),
-    entry_record(1794351600, 1794353400, `{"blackout":""}`),
-    entry_record(1794353400, 1794376320, `"capturing"`),
-    entry_record(1794376320, 1794376380, `"closing"`),
+    plan_record(porch_light()),
+    entry_record("17:35:00", "05:53:00", `"interrupted"`),
+    entry_record("17:35:00", "22:00:00", `"capturing"`),
+    entry_record("22:00:00", "22:00:25", `{"awaiting_restart":{"killed":9}}`),
+    entry_record("22:00:25", "22:59:00", `"capturing"`),
+    entry_record("22:59:00", "23:00:00", `"closing"`),
+    entry_record("23:00:00", "23:30:00", `{"blackout":""}`),
+    entry_record("23:30:00", "05:52:00", `"capturing"`),
+    entry_record("05:52:00", "05:53:00", `"closing"`),
   ]
 
   report = """
@@ -277,10 +287,10 @@ test "the report of a night on which stet-exec was killed" {
 test "the report of an exit that waited for the disk" {
   records: List<Text> = [
     plan_record(),
-    entry_record(1794348000, 1794376380, `"interrupted"`),
-    entry_record(1794348000, 1794348060, `"capturing"`),
-    entry_record(1794348060, 1794348600, `"capturing"`),
-    entry_record(1794348600, 1794376380, `{"stopped":15}`),
+    entry_record("22:00:00", "05:53:00", `"interrupted"`),
+    entry_record("22:00:00", "22:01:00", `"capturing"`),
+    entry_record("22:01:00", "22:10:00", `"capturing"`),
+    entry_record("22:10:00", "05:53:00", `{"stopped":15}`),
   ]
 
   report = """
@@ -301,11 +311,11 @@ test "the report of an exit that waited for the disk" {
 test "the report of a camera that went silent once" {
   records: List<Text> = [
     plan_record(),
-    entry_record(1794332100, 1794376380, `"interrupted"`),
-    entry_record(1794332100, 1794359400, `"capturing"`),
-    entry_record(1794359400, 1794359525, `{"awaiting_restart":"silent"}`),
-    entry_record(1794359525, 1794376320, `"capturing"`),
-    entry_record(1794376320, 1794376380, `"closing"`),
+    entry_record("17:35:00", "05:53:00", `"interrupted"`),
+    entry_record("17:35:00", "01:10:00", `"capturing"`),
+    entry_record("01:10:00", "01:12:05", `{"awaiting_restart":"silent"}`),
+    entry_record("01:12:05", "05:52:00", `"capturing"`),
+    entry_record("05:52:00", "05:53:00", `"closing"`),
   ]
 
   report = """
@@ -325,16 +335,16 @@ test "the report of a camera that went silent once" {
 
 test "the report of a camera that went silent for good" {
   records: List<Text> = [
-    plan_record(`{"span":{"from":1794351600,"to":1794353400},"reason":"porch light"}`),
-    entry_record(1794332100, 1794376380, `"interrupted"`),
-    entry_record(1794332100, 1794351540, `"capturing"`),
-    entry_record(1794351540, 1794351600, `"closing"`),
-    entry_record(1794353400, 1794353435, `{"awaiting_restart":{"exited":1}}`),
-    entry_record(1794353435, 1794375600, `"capturing"`),
-    entry_record(1794375600, 1794375725, `{"awaiting_restart":"silent"}`),
-    entry_record(1794375725, 1794375855, `{"awaiting_restart":"silent"}`),
-    entry_record(1794375855, 1794376021, `{"awaiting_restart":"silent"}`),
-    entry_record(1794376021, 1794376380, `{"too_late_to_restart":"silent"}`),
+    plan_record(porch_light()),
+    entry_record("17:35:00", "05:53:00", `"interrupted"`),
+    entry_record("17:35:00", "22:59:00", `"capturing"`),
+    entry_record("22:59:00", "23:00:00", `"closing"`),
+    entry_record("23:30:00", "23:30:35", `{"awaiting_restart":{"exited":1}}`),
+    entry_record("23:30:35", "05:40:00", `"capturing"`),
+    entry_record("05:40:00", "05:42:05", `{"awaiting_restart":"silent"}`),
+    entry_record("05:42:05", "05:44:15", `{"awaiting_restart":"silent"}`),
+    entry_record("05:44:15", "05:47:01", `{"awaiting_restart":"silent"}`),
+    entry_record("05:47:01", "05:53:00", `{"too_late_to_restart":"silent"}`),
   ]
 
   report = """
@@ -361,11 +371,11 @@ test "the report of a camera that went silent for good" {
 test "the report of a silence and then a power cut" {
   records: List<Text> = [
     plan_record(),
-    entry_record(1794332100, 1794376380, `"interrupted"`),
-    entry_record(1794332100, 1794344400, `"capturing"`),
-    entry_record(1794344400, 1794345005, `{"awaiting_restart":"silent"}`),
-    entry_record(1794345005, 1794362400, `"capturing"`),
-    entry_record(1794344700, 1794376380, `"interrupted"`),
+    entry_record("17:35:00", "05:53:00", `"interrupted"`),
+    entry_record("17:35:00", "21:00:00", `"capturing"`),
+    entry_record("21:00:00", "21:10:05", `{"awaiting_restart":"silent"}`),
+    entry_record("21:10:05", "02:00:00", `"capturing"`),
+    entry_record("21:05:00", "05:53:00", `"interrupted"`),
   ]
 
   report = """
@@ -383,17 +393,15 @@ test "the report of a silence and then a power cut" {
   expect_report(`, "watch": "/media/usb/frames", "silence_seconds": 600`, records, report)
 }
 
-const porch_light = `{"span":{"from":1794351600,"to":1794353400},"reason":"porch light"}`
-
 test "the report of two launches that waited" {
   records: List<Text> = [
-    plan_record(porch_light),
-    entry_record(1794332100, 1794332120, `"starting"`),
-    entry_record(1794332120, 1794351540, `"capturing"`),
-    entry_record(1794351540, 1794351600, `"closing"`),
-    entry_record(1794353400, 1794353408, `"starting"`),
-    entry_record(1794353408, 1794376320, `"capturing"`),
-    entry_record(1794376320, 1794376380, `"closing"`),
+    plan_record(porch_light()),
+    entry_record("17:35:00", "17:35:20", `"starting"`),
+    entry_record("17:35:20", "22:59:00", `"capturing"`),
+    entry_record("22:59:00", "23:00:00", `"closing"`),
+    entry_record("23:30:00", "23:30:08", `"starting"`),
+    entry_record("23:30:08", "05:52:00", `"capturing"`),
+    entry_record("05:52:00", "05:53:00", `"closing"`),
   ]
 
   report = """
@@ -417,11 +425,11 @@ test "the report of two launches that waited" {
 
 test "the report of an old journal that has capture in a blackout" {
   records: List<Text> = [
-    plan_record(porch_light),
-    entry_record(1794332100, 1794351540, `"capturing"`),
-    entry_record(1794351540, 1794351608, `"capturing"`),
-    entry_record(1794353400, 1794376320, `"capturing"`),
-    entry_record(1794376320, 1794376380, `"closing"`),
+    plan_record(porch_light()),
+    entry_record("17:35:00", "22:59:00", `"capturing"`),
+    entry_record("22:59:00", "23:00:08", `"capturing"`),
+    entry_record("23:30:00", "05:52:00", `"capturing"`),
+    entry_record("05:52:00", "05:53:00", `"closing"`),
   ]
 
   report = """
@@ -442,8 +450,8 @@ test "the report of an old journal that has capture in a blackout" {
 fn flawless_night() -> List<Text> {
   [
     plan_record(),
-    entry_record(1794332100, 1794376320, `"capturing"`),
-    entry_record(1794376320, 1794376380, `"closing"`),
+    entry_record("17:35:00", "05:52:00", `"capturing"`),
+    entry_record("05:52:00", "05:53:00", `"closing"`),
   ]
 }
 
@@ -517,13 +525,13 @@ test "the report of spoiled periods among other gaps" {
       \{"from": "2026-11-11 00:10:15", "to": "2026-11-11 00:10:45"}]
     """
   records: List<Text> = [
-    plan_record(`{"span":{"from":1794351600,"to":1794353400},"reason":"porch light"}`),
-    entry_record(1794332100, 1794351540, `"capturing"`),
-    entry_record(1794351540, 1794351600, `"closing"`),
-    entry_record(1794353400, 1794362400, `"capturing"`),
-    entry_record(1794362400, 1794362526, `{"awaiting_restart":"silent"}`),
-    entry_record(1794362526, 1794376320, `"capturing"`),
-    entry_record(1794376320, 1794376380, `"closing"`),
+    plan_record(porch_light()),
+    entry_record("17:35:00", "22:59:00", `"capturing"`),
+    entry_record("22:59:00", "23:00:00", `"closing"`),
+    entry_record("23:30:00", "02:00:00", `"capturing"`),
+    entry_record("02:00:00", "02:02:06", `{"awaiting_restart":"silent"}`),
+    entry_record("02:02:06", "05:52:00", `"capturing"`),
+    entry_record("05:52:00", "05:53:00", `"closing"`),
   ]
 
   report = """
@@ -551,17 +559,7 @@ test "the report of spoiled periods among other gaps" {
 
 test "the report of the night after a spoiled one" {
   spoiled = `, "spoiled": [{"from": "2026-11-09 20:00", "to": "2026-11-10 03:00", "reason": "dew"}]`
-  report = """
-    Night of 2026-11-10: dark from 17:35:00 UTC to 05:53:00 UTC (12h 18m 00s)
-    Covered: 12h 17m 00s (99.8% of the window)
-    Missed: 1m 00s in 1 gap
-           1m 00s  time kept for closing files
-
-    Gaps:
-      05:52:00 UTC to 05:53:00 UTC       1m 00s  time kept for closing files
-
-    """
-  expect_report(spoiled, flawless_night(), report)
+  expect_report(spoiled, flawless_night(), flawless_report)
 }
 
 test "the report of a spoiled period in local time" {
@@ -597,9 +595,7 @@ fn with_camera(more_settings: Str, scene: fn()) {
 fn now() -> Moment { Moment.from_ms(checkpoint().at) }
 
 // Takes a UTC time on the night of 1 March.
-fn tonight(time: Str) -> Moment {
-  Moment.from_seconds(at("2027-03-0{if time < "12" { 2 } else { 1 }}T{time}Z"))
-}
+fn tonight(time: Str) -> Moment { Moment.from_seconds(on_night_of("2027-03-01", time)) }
 
 fn start_at(moment: Moment) -> HostProcess {
   move_clock(moment - now())
