@@ -29,3 +29,22 @@ pub fn zone_named(name: Str) -> Zone { tzdata.load(name) else panic("no such zon
 pub fn station_at(latitude: Latitude, longitude: Longitude, zone_name: Str) -> Station {
   Station.new(Sky { latitude, longitude, depression: 12.0 }, zone_named(zone_name))
 }
+
+pub data ListedGap { from: Text, to: Text, cause: Text }
+
+// Reads the list at the end of a report.
+pub fn gaps_in(report: Str) -> List<ListedGap> {
+  (_, listed) = report.cut_text("Gaps:\n")
+  (listed else "").lines().map(read_gap)
+}
+
+// A gap's times, length and cause are set apart by two or more spaces.
+fn read_gap(line: Str) -> ListedGap {
+  columns = line.split_text("  ").filter(column => not column.is_empty())
+  [times, _length, cause] = columns else panic("not a gap")
+  [from, _from_zone, "to", to, _to_zone] = times.words().list() else panic("not a gap's times")
+  ListedGap { from, to, cause }
+}
+
+expect read_gap("  22:59:00 GMT to 23:00:00 GMT       1m 00s  time kept for closing files")
+  == ListedGap { from: "22:59:00", to: "23:00:00", cause: "time kept for closing files" }

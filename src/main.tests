@@ -12,7 +12,7 @@ import server/scenarios {
 import ./account
 import ./activity { Activity }
 import ./ending { Ending }
-import ./helpers { at, on_night_of, stat_line }
+import ./helpers { ListedGap, at, gaps_in, on_night_of, stat_line }
 import ./log
 
 const greenwich = `"latitude": 51.48, "longitude": 0, "sun_below_horizon": 12`
@@ -584,10 +584,16 @@ test "the report of a spoiled period in local time" {
 
 // At Greenwich the night of 1 March is dark from 18:51:59 to 05:31:42.
 
+// This keeps going until it's asked to stop.
+const steady_camera = Script { steps: [:sleep(48h)] }
+
+// This keeps going until it's killed.
+const stubborn_camera = Script { ..steady_camera, ignores_signals: true }
+
 // Runs a scene whose `camera` keeps going until it's stopped.
 fn with_camera(more_settings: Str, scene: fn()) {
   with_settings("{greenwich}{more_settings}", () => {
-    Exec.register("camera", Script { steps: [:sleep(48h)] })
+    Exec.register("camera", steady_camera)
     scene()
   })
 }
@@ -609,11 +615,11 @@ fn wait_past(moment: Moment) {
 
 fn wait_until(time: Str) { wait_past(tonight(time)) }
 
-// Returns the start, the end and the cause of each gap in the report on the night of 1 March.
-fn gaps() -> List<Text> {
-  (_, listed) = run_command("report cam --night 2027-03-01").stdout.cut_text("Gaps:\n")
-  (listed else "").lines().map(line => "{line[2..10]} {line[18..26]} {line[45..]}")
-}
+// Returns the gaps in the report on the night of 1 March.
+fn listed_gaps() -> List<ListedGap> { gaps_in(run_command("report cam --night 2027-03-01").stdout) }
+
+// Returns the start, the end and the cause of each of those gaps, as a line to compare.
+fn gaps() -> List<Text> { listed_gaps().map(gap => "{gap.from} {gap.to} {gap.cause}") }
 
 fn variable(start: Int, name: Str) -> Text {
   (Exec.start_settings[start].env.first_where(each_one => each_one.name == name)
@@ -634,7 +640,7 @@ test "capture starts at dusk, and not before" {
 
 test "the command is asked to stop a minute before dawn, and is killed at dawn if it won't" {
   with_camera(`, "stop_signal": "SIGINT"`, () => {
-    Exec.register("camera", Script { steps: [:sleep(48h)], ignores_signals: true })
+    Exec.register("camera", stubborn_camera)
     _ = start_at(tonight("05:25:00"))
     wait_until("05:30:41")
     expect variable(0, "WHILEDARK_NIGHT") == "2027-03-01" and Exec.signals.is_empty()
@@ -655,7 +661,7 @@ test "the command is asked to stop a minute before dawn, and is killed at dawn i
 test "the command gets all of a closing time of any length, before dawn" {
   closing = Duration.from_seconds(each(1, 61, 900))
   with_camera(`, "shortest_run_seconds": 5, "closing_seconds": ` + "{closing.seconds()}", () => {
-    Exec.register("camera", Script { steps: [:sleep(48h)], ignores_signals: true })
+    Exec.register("camera", stubborn_camera)
     dawn = tonight("05:31:42")
     _ = start_at(dawn - closing - 5s)
     wait_past(dawn - closing - 1s)
@@ -905,7 +911,7 @@ test "run is refused if it can't adopt orphans" {
 // Starts whiledark with a command that exits with code 3 in its `seconds`th second, and leaves
 // something that ignores signals. Returns at that exit.
 fn crash_leaving_a_helper(start: Moment, seconds: Int) -> HostProcess {
-  Exec.register_once("camera", Script { steps: [:sleep(48h)], ignores_signals: true })
+  Exec.register_once("camera", stubborn_camera)
   allow_leftovers(0)
   whiledark = start_at(start)
   wait_past(start + Duration.from_seconds(seconds - 1))
@@ -945,7 +951,7 @@ test "whiledark doesn't exit before what a crash left is gone, or signal that ag
 
 test "what a crash left holds up the next night's start too, and that gap names the exit" {
   with_settings(`"latitude": 90, "longitude": 0, "sun_below_horizon": 6`, () => {
-    Exec.register("camera", Script { steps: [:sleep(48h)] })
+    Exec.register("camera", steady_camera)
     _ = crash_leaving_a_helper(Moment.from_seconds(at("2027-12-21T11:50:00Z")), 10)
     move_clock(9m + 30s)
     wait(1m)
@@ -981,7 +987,7 @@ test "a command that's reaped before it can be looked at covers nothing, though 
 
 test "an exit is seen though the machine was busy at the launch" {
   with_camera("", () => {
-    Exec.register_once("camera", Script { steps: [:sleep(48h)] })
+    Exec.register_once("camera", steady_camera)
     allow_leftovers(0)
     set_disk_fault(:stalled("/proc"))
     _ = start_at(tonight("22:00:00"))
@@ -1125,7 +1131,7 @@ test "a date with no darkness causes no launch" {
 
 test "in the polar night, each night gets a capture of its own" {
   with_settings(`"latitude": 90, "longitude": 0, "sun_below_horizon": 6`, () => {
-    Exec.register("camera", Script { steps: [:sleep(48h)] })
+    Exec.register("camera", steady_camera)
     _ = start_at(Moment.from_seconds(at("2027-12-21T11:53:00Z")))
     wait(8m)
     expect variable(0, "WHILEDARK_NIGHT") == "2027-12-20"
@@ -1150,7 +1156,7 @@ test "a signal stops the command, and then whiledark" {
 
 test "whiledark waits out the closing time, however many signals it gets, and ends by the first" {
   with_camera("", () => {
-    Exec.register("camera", Script { steps: [:sleep(48h)], ignores_signals: true })
+    Exec.register("camera", stubborn_camera)
     whiledark = start_at(tonight("22:00:00"))
     wait_until("22:00:05")
     whiledark.signal(:int)
@@ -1411,7 +1417,7 @@ test "time that the machine sleeps through isn't counted as covered" {
 
 test "after sleeping past dawn, the command is stopped at once, with all of its closing time" {
   with_camera("", () => {
-    Exec.register("camera", Script { steps: [:sleep(48h)], ignores_signals: true })
+    Exec.register("camera", stubborn_camera)
     _ = start_at(tonight("22:00:00"))
     wait_until("22:00:30")
     move_clock(10h)
@@ -1610,10 +1616,9 @@ test "whatever is held up, no second is covered before the start or in a blackou
       }
 
       stop(whiledark)
-      recorded =
-        journal.decode(read_file_bytes("cam/nights/2027-03-01.jsonl") else panic("no journal"))
-      captured =
-        recorded.entries.filter(entry => entry.activity is :capturing).map(entry => entry.span)
+      captured = tonights_journal().entries
+        .filter(entry => entry.activity is :capturing)
+        .map(entry => entry.span)
       expect captured.any(span => span.has(tonight("22:01:38").seconds()))
 
       // A launch that takes under a second counts from when it began.
@@ -1826,7 +1831,7 @@ test "a saved report is brought up to date if the clock is set back into its nig
 
 test "a saved report is brought up to date if the command is only killed afterward" {
   with_camera("", () => {
-    Exec.register("camera", Script { steps: [:sleep(48h)], ignores_signals: true })
+    Exec.register("camera", stubborn_camera)
     _ = start_at(tonight("05:24:00"))
     wait_until("05:25:30")
     move_clock(5m + 50s)  // This leaves less than the closing time before dawn.
@@ -1905,8 +1910,12 @@ test "whatever fails, earlier coverage is kept, none is invented, and the report
   })
 }
 
+fn tonights_journal() -> Journal {
+  journal.decode(read_file_bytes("cam/nights/2027-03-01.jsonl") else panic("no journal"))
+}
+
 fn covered_seconds() -> Int {
-  recorded = journal.decode(read_file_bytes("cam/nights/2027-03-01.jsonl") else panic("no journal"))
+  recorded = tonights_journal()
   account.of(recorded.plan?.window else panic("no plan"), recorded.entries).covered
 }
 
@@ -1935,7 +1944,7 @@ fn write_frame_at(time: Str) {
 
 test "a silent command gets one stop signal and its whole closing time, and is then restarted" {
   with_watch("", () => {
-    Exec.register_once("camera", Script { steps: [:sleep(48h)], ignores_signals: true })
+    Exec.register_once("camera", stubborn_camera)
     whiledark = start_at(tonight("22:00:00"))
     write_frame_at("22:00:10")
     wait_until("22:00:29")
@@ -2019,7 +2028,7 @@ test "what a crash left can't cover the time before it by writing" {
 
 test "a silence keeps its cause though the planned stop falls due, and the command is killed" {
   with_watch(`, "shortest_run_seconds": 30`, () => {
-    Exec.register("camera", Script { steps: [:sleep(48h)], ignores_signals: true })
+    Exec.register("camera", stubborn_camera)
     _ = start_at(tonight("05:30:00"))
     write_frame_at("05:30:05")
     wait_until("05:31:24")
@@ -2394,11 +2403,9 @@ fn Run.play(self, age: Int, is_closing: Bool) {
 fn sent(kind: unix.SignalKind) -> Int { Exec.signals.count(one => one == kind) }
 
 fn Outcome.read_report(edit self) {
-  // A gap that began in the evening is open at the front.
-  missed = gaps().map(gap => (if gap[..8] > "12" { "" } else { gap[..8] }, gap[9..17], gap[18..]))
+  missed = listed_gaps().map(gap => (tonight(gap.from), tonight(gap.to), gap.cause))
   for time in 0..until_dawn {
-    shown = on_the_clock(time)
-    match missed.first_where(((from, to, _)) => from <= shown < to) {
+    match missed.first_where(((from, to, _)) => from <= modeled(time) < to) {
       none => @covered.push(time)
       some((_, _, cause)) => {
         if cause == "spoiled" { @spoiled.push(time) }
@@ -2550,8 +2557,11 @@ fn WatchedNight.expected(self) -> Outcome {
 }
 
 fn Camera.script(self) -> Script {
-  if self is :exits(seconds) { return exits_after(seconds, 1) }
-  Script { steps: [:sleep(48h)], ignores_signals: self is :ignores_signals }
+  match self {
+    :exits(seconds) => exits_after(seconds, 1)
+    :obeys => steady_camera
+    :ignores_signals => stubborn_camera
+  }
 }
 
 test "with a watch, starts, stops and the report agree with a plain model" (night: WatchedNight) {

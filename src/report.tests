@@ -1,6 +1,6 @@
 import ./activity { Activity }
 import ./blackout { parse_dated }
-import ./helpers { at, between, date, station_at }
+import ./helpers { at, between, date, gaps_in, station_at }
 import ./plan { Blackout }
 import ./station { SpoiledPeriod, Watch }
 
@@ -61,10 +61,8 @@ test "a night that's under way doesn't blame whiledark for what it hasn't writte
   )
 }
 
-// Returns the start and cause of each gap.
-fn gaps_in(report: Str) -> List<Text> {
-  (_, listed) = report.cut_text("Gaps:\n")
-  (listed else "").lines().map(line => "{line[2..10]} {line[45..]}")
+fn starts_and_causes(report: Str) -> List<Text> {
+  gaps_in(report).map(gap => "{gap.from} {gap.cause}")
 }
 
 // This station's commands are silent after ten minutes.
@@ -77,7 +75,7 @@ fn gaps_with_watch(entries: [Entry], now: Str) -> List<Text> {
     entries: [entry("02:00:00", "04:00:00", :interrupted)] + entries,
   }
 
-  gaps_in(write(site, night, recorded, at("2027-10-31T{now}Z")))
+  starts_and_causes(write(site, night, recorded, at("2027-10-31T{now}Z")))
 }
 
 const to_come = Activity.not_yet_known.describe()
@@ -121,14 +119,15 @@ test "a night that's all spoiled keeps its blackout, its crash and what's still 
     entry("02:00:00", "03:00:00", :capturing),
   ]
   spoiled = [period("00:00", "12:00", "cloud")]
-  expect gaps_in(report_on(entries, now: at("2027-10-31T03:00:30Z"), spoiled: spoiled)) == [
-    "01:00:00 spoiled (cloud)",
-    "01:29:00 time kept for closing files",
-    "01:30:00 blackout (floodlights)",
-    "01:30:00 the command exited with code 3; waiting to restart",
-    "02:00:00 spoiled (cloud)",
-    "03:00:00 {to_come}",
-  ]
+  expect starts_and_causes(report_on(entries, now: at("2027-10-31T03:00:30Z"), spoiled: spoiled))
+    == [
+      "01:00:00 spoiled (cloud)",
+      "01:29:00 time kept for closing files",
+      "01:30:00 blackout (floodlights)",
+      "01:30:00 the command exited with code 3; waiting to restart",
+      "02:00:00 spoiled (cloud)",
+      "03:00:00 {to_come}",
+    ]
 }
 
 // Even the blackout was captured, as if it had only been added later.
@@ -158,7 +157,7 @@ test "spoiled periods that overlap count once, under the reason of the later one
     period("02:45", "03:00", "cloud"),
   ])
   expect report.contains("Covered: 3h 00m 00s")
-  expect gaps_in(report)
+  expect starts_and_causes(report)
     == ["02:00:00 spoiled (cloud)", "02:20:00 spoiled (spider)", "02:30:00 spoiled (cloud)"]
 }
 
