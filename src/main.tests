@@ -1,23 +1,34 @@
-// These tests run the real main on a simulated machine, whose date is 1 March 2027 at 09:00 UTC.
-import exec { Orphan, Script }
+// The tests in scenarios/ run the real main on a simulated machine, and have a file for each
+// subject. What they share is in scenarios/machine.tests and scenarios/camera.tests. Only this file
+// can name main.
+import exec { Script }
 import file_details
 import io
 import sim
 import tzdata
 import unix
 import server/scenarios {
-  CommandResult, HostProcess, checkpoint, main_host, move_clock, power_loss, read_file,
-  read_file_bytes, run_command, set_disk_fault, start_command, wait, write_file,
+  CommandResult, HostProcess, main_host, move_clock, power_loss, read_file, run_command,
+  set_disk_fault, start_command, wait, write_file,
 }
-import ./account
 import ./activity { Activity }
 import ./ending { Ending }
-import ./helpers { ListedGap, at, gaps_in, on_night_of, stat_line }
+import ./helpers { at, on_night_of }
 import ./log
+import ./scenarios/camera {
+  allow_leftovers, crash_leaving_a_helper, end_leaving_something, exit_and_be_reaped,
+  exit_leaving_something, exits_after, is_camera_loose, let_camera_loose, seconds_between_starts,
+  sent, steady_camera, stubborn_camera, variable, write_frame, write_frame_at,
+}
+import ./scenarios/machine {
+  covered_seconds, dew, floodlights, gaps, greenwich, listed_gaps, now, short_blackout, start_at,
+  stop, stop_and_move_on, tonight, tonights_journal, wait_past, wait_until, with_camera, with_watch,
+}
 
-const greenwich = `"latitude": 51.48, "longitude": 0, "sun_below_horizon": 12`
+with scenarios
 
-fn with_settings(fields: Str, scene: fn()) {
+// Runs a scene in which cam/station.json has these fields.
+pub fn with_settings(fields: Str, scene: fn()) {
   contents = "\{{fields}}"
   scenarios.run(
     main,
@@ -27,8 +38,6 @@ fn with_settings(fields: Str, scene: fn()) {
     scene,
   )
 }
-
-with scenarios
 
 test "plan shows tonight, or the nights that are asked for" {
   with_settings(greenwich, () => {
@@ -140,8 +149,6 @@ test "a spoiled period needs dates, and has to end after it begins" {
     expect run_command("plan cam") == result and run_command("run cam -- camera") == result
   })
 }
-
-const dew = `, "spoiled": [{"from": "2026-11-10 23:30", "to": "2026-11-11 01:00", "reason": "dew"}]`
 
 test "plan doesn't show spoiled time" {
   with_settings("{greenwich}, \"time_zone\": \"UTC\"{dew}", () => {
@@ -582,50 +589,6 @@ test "the report of a spoiled period in local time" {
   expect_report(spoiled, flawless_night(), report, zone_name: "Europe/Paris")
 }
 
-// At Greenwich the night of 1 March is dark from 18:51:59 to 05:31:42.
-
-// This keeps going until it's asked to stop.
-const steady_camera = Script { steps: [:sleep(48h)] }
-
-// This keeps going until it's killed.
-const stubborn_camera = Script { ..steady_camera, ignores_signals: true }
-
-// Runs a scene whose `camera` keeps going until it's stopped.
-fn with_camera(more_settings: Str, scene: fn()) {
-  with_settings("{greenwich}{more_settings}", () => {
-    Exec.register("camera", steady_camera)
-    scene()
-  })
-}
-
-fn now() -> Moment { Moment.from_ms(checkpoint().at) }
-
-// Takes a UTC time on the night of 1 March.
-fn tonight(time: Str) -> Moment { Moment.from_seconds(on_night_of("2027-03-01", time)) }
-
-fn start_at(moment: Moment) -> HostProcess {
-  move_clock(moment - now())
-  start_command("run cam -- camera --gain 3")
-}
-
-// Waits until half a second after `moment`. A longer wait than ten minutes would skip ahead.
-fn wait_past(moment: Moment) {
-  while now() < moment + 500ms { wait(min(moment + 500ms - now(), 5m)) }
-}
-
-fn wait_until(time: Str) { wait_past(tonight(time)) }
-
-// Returns the gaps in the report on the night of 1 March.
-fn listed_gaps() -> List<ListedGap> { gaps_in(run_command("report cam --night 2027-03-01").stdout) }
-
-// Returns the start, the end and the cause of each of those gaps, as a line to compare.
-fn gaps() -> List<Text> { listed_gaps().map(gap => "{gap.from} {gap.to} {gap.cause}") }
-
-fn variable(start: Int, name: Str) -> Text {
-  (Exec.start_settings[start].env.first_where(each_one => each_one.name == name)
-    else panic("unset")).value
-}
-
 test "capture starts at dusk, and not before" {
   with_camera("", () => {
     _ = start_at(tonight("18:51:00"))
@@ -690,8 +653,6 @@ test "the command is started with the stop signal and closing time that it gets 
   })
 }
 
-const floodlights = `, "blackouts": [{"from": "23:00", "to": "23:02", "reason": "floodlights"}]`
-
 test "capture stops before a blackout, and starts again after it" {
   with_camera(floodlights, () => {
     _ = start_at(tonight("22:53:00"))
@@ -753,7 +714,9 @@ test "a crash on the stop signal is the cause of all that closing time" {
 }
 
 type ExitCode = Int where 0 <= it <= 255
+
 type SignalNumber = Int where 1 <= it <= 31
+
 type End = exits(ExitCode) | dies(SignalNumber) | hangs
 
 // A stop at 22:00:10, with ten seconds to close before a blackout. `after` is in whole seconds.
@@ -813,35 +776,6 @@ test "a command that fails is restarted, until too little of the night is left" 
     ]
   })
 }
-
-// A script stands for stet-exec, and lasts while anything that the command started does. To have
-// the command itself exit sooner, call this before the start that has that number, and then
-// `exit_leaving_something`.
-fn allow_leftovers(start: Int) { write_file("/proc/{4_000_001 + start}/stat", "") }
-
-// The simulated machine reads nothing from a file's stream, so a pipe stands in for the next look.
-fn end_leaving_something(status: Int) {
-  :ok(reader, writer) = Exec.pipe() else panic("no pipe")
-  _ = Net.write(writer, stat_line("camera", "Z", 1, status))
-  Exec.from_file.answer_next(:ok(reader))
-}
-
-fn exit_leaving_something(code: Int) { end_leaving_something(code * 256) }
-
-// The command has left nothing, so stet-exec takes its exit status, and ends when its script does.
-fn exit_and_be_reaped() {
-  :ok(unreadable, _) = Exec.pipe() else panic("no pipe")
-  Net.close(unreadable)
-  Exec.from_file.answer_next(:ok(unreadable))
-}
-
-// When stet-exec is killed, the command ends, and its camera falls to whiledark. So this is called
-// just as a script ends.
-fn let_camera_loose(ignores_signals: Bool) {
-  Exec.orphans.push(Orphan { pid: 77, is_running: true, ignores_signals })
-}
-
-fn is_camera_loose() -> Bool { Exec.orphans.any(orphan => orphan.is_running) }
 
 test "a camera that gets loose is asked to stop, and is killed before the next one starts" {
   with_camera("", () => {
@@ -906,17 +840,6 @@ test "run is refused if it can't adopt orphans" {
     result = run_command("run cam -- camera")
     expect result.exit_code == 1 and result.stderr.contains("can't keep track of")
   })
-}
-
-// Starts whiledark with a command that exits with code 3 in its `seconds`th second, and leaves
-// something that ignores signals. Returns at that exit.
-fn crash_leaving_a_helper(start: Moment, seconds: Int) -> HostProcess {
-  Exec.register_once("camera", stubborn_camera)
-  allow_leftovers(0)
-  whiledark = start_at(start)
-  wait_past(start + Duration.from_seconds(seconds - 1))
-  exit_leaving_something(3)
-  whiledark
 }
 
 test "a crash that leaves something is named, even when the planned stop falls due meanwhile" {
@@ -1027,23 +950,6 @@ test "however long the system takes to answer, coverage ends at the exit and the
       gap.starts_with("22:00:14") and gap.ends_with("exited with code 3; waiting to restart")
     })
   })
-}
-
-// Returns the seconds from each start to the next. They all have to be due to stop at one time.
-fn seconds_between_starts(first: Int = 0) -> List<Int> {
-  List.filled_by(
-    Exec.calls.size - first - 1,
-    i => seconds_given(first + i) - seconds_given(first + i + 1),
-  )
-}
-
-fn seconds_given(start: Int) -> Int {
-  variable(start, "WHILEDARK_SECONDS").to_int() else panic("not a number")
-}
-
-// The command exits half a second before a step, so whiledark sees it run for `seconds`.
-fn exits_after(seconds: Int, code: Int) -> Script {
-  Script { steps: [:sleep(Duration.from_seconds(seconds) - 500ms)], code }
 }
 
 test "a command that exits with code 0 is restarted like any other" {
@@ -1229,11 +1135,6 @@ test "the watched folder is absolute, or relative to the station's" {
     wait(1s)
     expect Exec.calls.size == 1
   })
-}
-
-fn stop(whiledark: HostProcess) {
-  whiledark.signal(:term)
-  expect whiledark.wait_for_exit(2m) == 143
 }
 
 test "a night goes on in the same journal after a stop, past midnight" {
@@ -1477,9 +1378,6 @@ test "time during which whiledark is paused isn't counted as covered" {
     expect gaps()[1] == "22:00:30 22:02:30 {Activity.stalled.describe()}"
   })
 }
-
-const short_blackout = `, "shortest_run_seconds": 2, "closing_seconds": 3`
-  + `, "blackouts": [{"from": "22:00:20", "to": "22:00:30"}]`
 
 test "a pause of whiledark doesn't hide a blackout" {
   with_camera(short_blackout, () => {
@@ -1910,38 +1808,6 @@ test "whatever fails, earlier coverage is kept, none is invented, and the report
   })
 }
 
-fn tonights_journal() -> Journal {
-  journal.decode(read_file_bytes("cam/nights/2027-03-01.jsonl") else panic("no journal"))
-}
-
-fn covered_seconds() -> Int {
-  recorded = tonights_journal()
-  account.of(recorded.plan?.window else panic("no plan"), recorded.entries).covered
-}
-
-// Runs a scene in which cam/frames is watched, and a command is silent after 20 seconds.
-fn with_watch(more_settings: Str, scene: fn()) {
-  with_camera(`, "watch": "frames", "silence_seconds": 20` + more_settings, () => {
-    write_file("cam/frames/old.fits", "x")
-    wait(1s)
-    scene()
-  })
-}
-
-fn write_frame() { write_file("cam/frames/new.fits", "x") }
-
-// Stops whiledark, and goes on to when the night is over.
-fn stop_and_move_on(whiledark: HostProcess) {
-  stop(whiledark)
-  move_clock(12h)
-}
-
-// Writes a frame half a second after `time`.
-fn write_frame_at(time: Str) {
-  wait_until(time)
-  write_frame()
-}
-
 test "a silent command gets one stop signal and its whole closing time, and is then restarted" {
   with_watch("", () => {
     Exec.register_once("camera", stubborn_camera)
@@ -2254,7 +2120,9 @@ test "a camera isn't silent for lack of watches, which the log says" {
 const until_dawn = 300
 
 type Time = Int where 0 <= it < until_dawn
+
 type Length = Int where 1 <= it <= 70
+
 data Run { seconds: Length, is_failure: Bool, ignores_signals: Bool, leaves: Leftover }
 
 // What's still running when the command has ended, and for how many more seconds if it isn't
@@ -2400,8 +2268,6 @@ fn Run.play(self, age: Int, is_closing: Bool) {
   }
 }
 
-fn sent(kind: unix.SignalKind) -> Int { Exec.signals.count(one => one == kind) }
-
 fn Outcome.read_report(edit self) {
   missed = listed_gaps().map(gap => (tonight(gap.from), tonight(gap.to), gap.cause))
   for time in 0..until_dawn {
@@ -2472,6 +2338,7 @@ data WatchedNight {
 } where blackouts.size <= 3 and spoiled.size <= 3 and bursts.size <= 6 and cameras.size <= 6
 
 type ShortSilence = Int where 5 <= it <= 40
+
 type Camera = exits(Length) | obeys | ignores_signals
 
 fn WatchedNight.unwatched(self) -> Night {
