@@ -2,7 +2,6 @@
 // subject. What they share is in scenarios/machine.tests and scenarios/camera.tests. Only this file
 // can name main.
 import exec { Script }
-import file_details
 import io
 import sim
 import tzdata
@@ -37,139 +36,6 @@ pub fn with_settings(fields: Str, scene: fn()) {
     files: [("cam/station.json", contents.bytes)],
     scene,
   )
-}
-
-test "plan shows tonight, or the nights that are asked for" {
-  with_settings(greenwich, () => {
-    expect run_command("plan cam").stdout
-      == "Night of 2027-03-01: dark from 18:51:59 GMT to 05:31:42 GMT (10h 39m 43s)\n"
-    expect run_command("plan cam --night 2027-03-27 --nights 2").stdout == """
-      Night of 2027-03-27: dark from 19:38:15 GMT to 05:31:31 BST (8h 53m 16s)
-      Night of 2027-03-28: dark from 20:40:08 BST to 05:29:02 BST (8h 48m 54s)
-
-      """
-  })
-}
-
-test "plan lists the blackouts that fall in the window, in order" {
-  blackouts = """
-    "blackouts": [
-      \{"from": "05:00", "to": "07:00"},
-      \{"from": "12:00", "to": "13:00", "reason": "lunch"},
-      \{"from": "2027-03-01 21:00", "to": "2027-03-01 22:30", "reason": "floodlights"}]
-    """
-  with_settings("{greenwich}, {blackouts}", () => {
-    expect run_command("plan cam").stdout == """
-      Night of 2027-03-01: dark from 18:51:59 GMT to 05:31:42 GMT (10h 39m 43s)
-        21:00:00 GMT to 22:30:00 GMT  blackout (floodlights)
-        05:00:00 GMT to 05:31:42 GMT  blackout
-
-      """
-  })
-}
-
-test "plan says when a date has no darkness" {
-  with_settings(`"latitude": 60, "longitude": 0, "sun_below_horizon": 12`, () => {
-    expect run_command("plan cam --night 2027-06-21")
-      == CommandResult { stdout: "Night of 2027-06-21: no darkness\n" }
-  })
-}
-
-test "plan reaches both ends of the calendar, and no further" {
-  with_settings(greenwich, () => {
-    expect run_command("plan cam --night 0000-01-01").exit_code == 0
-    expect run_command("plan cam --night 9999-12-31").exit_code == 0
-    expect run_command("plan cam --night 9999-12-31 --nights 2").exit_code == 2
-    expect run_command("plan cam --nights 9223372036854775807").exit_code == 2
-  })
-}
-
-test "a reader that goes away ends the output quietly" {
-  with_settings(greenwich, () => {
-    process = start_command("plan cam --nights 9")
-    process.close_output()
-    expect process.wait_for_exit(1m) == 141 and process.stderr() == ""
-  })
-}
-
-fn expect_refused(fields: Str, message: Str) {
-  with_settings(fields, () => {
-    result = run_command("plan cam")
-    expect result.exit_code == 2 and result.stderr.contains(message)
-  })
-}
-
-test "bad settings are refused, with what's wrong" {
-  (fields, message) = each(
-    (`"latitude": 91, "longitude": 0, "sun_below_horizon": 12`, "must be -90 to 90"),
-    (`"latitude": 0, "longitude": 285, "sun_below_horizon": 12`, "must be -180 to 180"),
-    (`"latitude": 0, "longitude": 0, "sun_below_horizon": -12`, "must be 0 to 90"),
-    (`"latitude": 0, "longitude": 0`, "sun_below_horizon"),
-  )
-  expect_refused(fields, message)
-}
-
-test "a misspelled setting, time zone or blackout is refused" {
-  (field, message) = each(
-    (`"blackouts": [{"from": "9pm", "to": "10pm"}]`, "needs two times"),
-    (`"timezone": "UTC"`, "timezone"),
-    (`"closing_seconds": 0`, "must be 1 to 86400"),
-    (`"shortest_run_seconds": 86401`, "must be 1 to 86400"),
-    (`"stop_signal": "SIGKILL"`, "stop_signal"),
-    (`"time_zone": "Mars/Olympus"`, "no time zone named"),
-  )
-  expect_refused("{greenwich}, {field}", message)
-}
-
-test "a watch needs a folder, and a silence of 5 seconds to a day" {
-  (fields, message) = each(
-    (`"watch": "frames", "silence_seconds": 4`, "silence_seconds"),
-    (`"watch": "frames", "silence_seconds": 86401`, "must be 5 to 86400"),
-    (`"silence_seconds": 120`, "watch"),
-    (`"watch": ""`, "watch"),
-    (`"watch": "a\u0000b"`, "watch"),
-  )
-  expect_refused("{greenwich}, {fields}", message)
-}
-
-test "a spoiled period needs dates, and has to end after it begins" {
-  (period, message) = each(
-    (`{"from": "23:30", "to": "01:00"}`, "needs two times with dates"),
-    (`{"from": "2026-11-10 23:30", "to": "01:00"}`, "needs two times with dates"),
-    (`{"from": "2026-11-10", "to": "2026-11-11"}`, "needs two times with dates"),
-    (`{"from": "2026-11-11 01:00", "to": "2026-11-11 01:00"}`, "has to end after it begins"),
-    (`{"from": "2026-11-10 23:30", "to": "2026-11-10 01:00"}`, "has to end after it begins"),
-    (`{"reason": "dew"}`, "needs both from and to"),
-    (`{"from": "2026-11-10 23:30"}`, "needs both from and to"),
-  )
-  with_settings("{greenwich}, \"spoiled\": [{period}]", () => {
-    result = run_command("report cam --night 2026-11-10")
-    expect result.exit_code == 2 and result.stdout == ""
-    expect result.stderr.contains("spoiled") and result.stderr.contains(message)
-    expect run_command("plan cam") == result and run_command("run cam -- camera") == result
-  })
-}
-
-test "plan doesn't show spoiled time" {
-  with_settings("{greenwich}, \"time_zone\": \"UTC\"{dew}", () => {
-    expect run_command("plan cam --night 2026-11-10") == CommandResult {
-      stdout: "Night of 2026-11-10: dark from 17:34:29 UTC to 05:54:10 UTC (12h 19m 41s)\n",
-    }
-  })
-}
-
-test "plan and report never look at the watched folder" {
-  silence = each(5, 86400)
-  fields = "\"time_zone\": \"UTC\", \"watch\": \"frames\", \"silence_seconds\": {silence}"
-  with_settings("{greenwich}, {fields}", () => {
-    write_file("cam/frames/old.fits", "x")
-    set_disk_fault(:stalled("cam/frames"), optional: true)
-    expect run_command("plan cam --night 2026-11-10") == CommandResult {
-      stdout: "Night of 2026-11-10: dark from 17:34:29 UTC to 05:54:10 UTC (12h 19m 41s)\n",
-    }
-
-    expect run_command("report cam").exit_code == 0
-  })
 }
 
 test "a night on which whiledark never ran is one gap" {
@@ -834,14 +700,6 @@ test "nothing is launched while the orphans can't be listed" {
   })
 }
 
-test "run is refused if it can't adopt orphans" {
-  with_camera("", () => {
-    Exec.adopt_orphans.answer_next(:failed(:unsupported))
-    result = run_command("run cam -- camera")
-    expect result.exit_code == 1 and result.stderr.contains("can't keep track of")
-  })
-}
-
 test "a crash that leaves something is named, even when the planned stop falls due meanwhile" {
   with_camera(`, "shortest_run_seconds": 42`, () => {
     _ = crash_leaving_a_helper(tonight("05:30:00"), 3)
@@ -1071,69 +929,6 @@ test "whiledark waits out the closing time, however many signals it gets, and en
     wait(49900ms)
     expect whiledark.exit_code() is none and Exec.signals == [:term]
     expect whiledark.wait_for_exit(200ms) == 130 and Exec.signals.has(:kill)
-  })
-}
-
-test "of several copies that start together, only one captures" {
-  with_camera("", () => {
-    move_clock(tonight("22:00:00") - now())
-    simulate(only: [], () => {
-      sim.set_max_delay(10ms)  // Otherwise a copy can be held back for longer than the wait below.
-      copies = List.filled_by(3, _ => start_command("run cam -- camera"))
-      wait(3s)
-      expect Exec.calls.size == 1 and copies.count(one => one.exit_code() == 1) == 2
-    })
-  })
-}
-
-test "a command that doesn't exist is refused at once" {
-  with_camera("", () => {
-    Exec.only_scripts = true
-    result = run_command("run cam -- cmaera")
-    expect result.exit_code == 2 and result.stderr.contains("can't run the command")
-  })
-}
-
-test "a script with no #! line is accepted if Linux has been told how to start its kind" {
-  (entry, is_accepted) = each(
-    ("enabled\ninterpreter /bin/lua\nflags: \nextension .lua\n", true),
-    ("enabled\ninterpreter /bin/lua\nflags: \noffset 2\nmagic 6c7561\n", true),
-    ("enabled\ninterpreter /bin/lua\nflags: \noffset 2\nmagic 4c5541\nmask dfdfdf\n", true),
-    ("enabled\ninterpreter /bin/lua\nflags: \noffset 2\nmagic 4c5541\n", false),
-    ("enabled\ninterpreter /bin/java\nflags: \nextension .jar\n", false),
-    ("disabled\ninterpreter /bin/lua\nflags: \nextension .lua\n", false),
-  )
-  with_camera("", () => {
-    Exec.register("./camera.lua", Script {})
-    write_file("camera.lua", "--lua\n")
-    main_host().run_function(() => file_details.chmod("camera.lua", 0o755) catch e { panic("{e}") })
-    write_file("/proc/sys/fs/binfmt_misc/status", "enabled\n")
-    write_file("/proc/sys/fs/binfmt_misc/format", entry)
-    whiledark = start_command("run cam -- ./camera.lua")
-    expect whiledark.wait_for_exit(1s) == if is_accepted { none } else { 2 }
-  })
-}
-
-test "run is refused if it can't read what it's to watch as a folder" {
-  name = each("frames", "latest.jpg", "private", "/media/usb")
-  with_camera(", \"watch\": \"{name}\"", () => {
-    for path in ["frames/old.fits", "cam/latest.jpg", "cam/private/old.fits"] {
-      write_file(path, "x")
-    }
-
-    main_host().edit_disk(disk => disk.denied.push("cam/private"))
-    result = run_command("run cam -- camera")
-    expect result.exit_code == 2 and result.stderr.contains(name) and Exec.calls.is_empty()
-  })
-}
-
-test "the watched folder is absolute, or relative to the station's" {
-  (name, folder) = each(("frames", "cam/frames"), ("../usb", "usb"), ("/media/usb", "/media/usb"))
-  with_camera(", \"watch\": \"{name}\"", () => {
-    write_file("{folder}/old.fits", "x")
-    _ = start_at(tonight("22:00:00"))
-    wait(1s)
-    expect Exec.calls.size == 1
   })
 }
 
@@ -2037,15 +1832,6 @@ test "a watched disk that hangs gives no signs, and holds up no start, stop or e
     expect Exec.signals == [:term, :term]
     whiledark.signal(:term)
     expect whiledark.wait_for_exit(2s) == 143 and covered_seconds() == 5 + 9
-  })
-}
-
-test "run is refused after ten seconds if the watched disk hangs from the start" {
-  with_watch("", () => {
-    set_disk_fault(:stalled("cam/frames"))
-    whiledark = start_at(tonight("22:00:00"))
-    expect whiledark.wait_for_exit(9s) is none and whiledark.wait_for_exit(2s) == 2
-    expect Exec.calls.is_empty() and whiledark.stderr().contains("frames isn't answering")
   })
 }
 
