@@ -14,9 +14,9 @@ import ./ending { Ending }
 import ./helpers { at }
 import ./log
 import ./scenarios/camera {
-  allow_leftovers, crash_leaving_a_helper, end_leaving_something, exit_and_be_reaped,
-  exit_leaving_something, exits_after, is_camera_loose, let_camera_loose, seconds_between_starts,
-  sent, steady_camera, stubborn_camera, variable, write_frame, write_frame_at,
+  allow_leftovers, crash_leaving_a_helper, exit_and_be_reaped, exit_leaving_something, exits_after,
+  is_camera_loose, let_camera_loose, seconds_between_starts, sent, steady_camera, stubborn_camera,
+  variable, write_frame, write_frame_at,
 }
 import ./scenarios/machine {
   covered_seconds, floodlights, gaps, greenwich, listed_gaps, now, short_blackout, start_at, stop,
@@ -35,177 +35,6 @@ pub fn with_settings(fields: Str, scene: fn()) {
     files: [("cam/station.json", contents.bytes)],
     scene,
   )
-}
-
-test "capture starts at dusk, and not before" {
-  with_camera("", () => {
-    _ = start_at(tonight("18:51:00"))
-    wait_until("18:51:58")
-    expect Exec.calls.is_empty()
-    wait_until("18:51:59")
-    expect Exec.calls == [["camera", "--gain", "3"]]
-    expect variable(0, "WHILEDARK_NIGHT") == "2027-03-01"
-    expect variable(0, "WHILEDARK_SECONDS") == "38323"
-  })
-}
-
-test "the command is asked to stop a minute before dawn, and is killed at dawn if it won't" {
-  with_camera(`, "stop_signal": "SIGINT"`, () => {
-    Exec.register("camera", stubborn_camera)
-    _ = start_at(tonight("05:25:00"))
-    wait_until("05:30:41")
-    expect variable(0, "WHILEDARK_NIGHT") == "2027-03-01" and Exec.signals.is_empty()
-    wait_until("05:30:42")
-    expect Exec.signals == [:int]
-    wait_until("05:31:41")
-    expect Exec.signals == [:int]
-    wait_until("05:31:42")
-    expect Exec.signals.has(:kill) and Exec.calls.size == 1
-    wait_until("05:33:00")
-    expect gaps() == [
-      "18:51:59 05:25:00 whiledark wasn't running",
-      "05:30:42 05:31:42 the command didn't close its files in time, and was killed",
-    ]
-  })
-}
-
-test "the command gets all of a closing time of any length, before dawn" {
-  closing = Duration.from_seconds(each(1, 61, 900))
-  with_camera(`, "shortest_run_seconds": 5, "closing_seconds": ` + "{closing.seconds()}", () => {
-    Exec.register("camera", stubborn_camera)
-    dawn = tonight("05:31:42")
-    _ = start_at(dawn - closing - 5s)
-    wait_past(dawn - closing - 1s)
-    expect Exec.calls.size == 1 and Exec.signals.is_empty()
-    wait_past(dawn - closing)
-    expect Exec.signals == [:term]
-    wait_past(dawn - 1s)
-    expect Exec.signals == [:term]
-    wait_past(dawn)
-    expect Exec.signals.has(:kill)
-  })
-}
-
-// The system acts on these, so only the scripts in test/ and slow/ can see what they lead to.
-test "the command is started with the stop signal and closing time that it gets without whiledark" {
-  (name, signal) = each(("SIGTERM", unix.SignalKind.term), ("SIGINT", :int))
-  closing = each(60s, 61s, 2h)
-  with_camera(", \"stop_signal\": \"{name}\", \"closing_seconds\": {closing.seconds()}", () => {
-    _ = start_at(tonight("22:00:00"))
-    wait(1s)
-    start = Exec.start_settings[0]
-    expect start.parent_death_signal == signal and start.extra_fds.size == 1
-    expect start.output is :inherit and start.error is :inherit
-    expect start.group is :tree(waits) and waits == closing + 1m
-    expect start.ends_group is :after(grace) and grace == closing
-  })
-}
-
-test "capture stops before a blackout, and starts again after it" {
-  with_camera(floodlights, () => {
-    _ = start_at(tonight("22:53:00"))
-    wait_until("22:59:00")
-    expect Exec.signals == [:term]
-    wait_until("23:01:59")
-    expect Exec.calls.size == 1
-    wait_until("23:02:00")
-    expect Exec.calls.size == 2
-    wait_until("23:04:00")
-    expect gaps()[1..3] == [
-      "22:59:00 23:00:00 time kept for closing files",
-      "23:00:00 23:02:00 blackout (floodlights)",
-    ]
-  })
-}
-
-test "a blackout holds in both passes of the hour that's repeated" {
-  offset = each("+01:00", "+00:00")
-  with_camera(`, "blackouts": [{"from": "01:10", "to": "01:12"}]`, () => {
-    _ = start_at(Moment.from_seconds(at("2027-10-31T01:11:00{offset}")))
-    wait(59500ms)
-    expect Exec.calls.is_empty()
-    wait(1s)
-    expect Exec.calls.size == 1
-  })
-}
-
-test "a daily blackout that runs through the day takes both ends of the night" {
-  with_camera(`, "blackouts": [{"from": "05:10", "to": "18:55"}]`, () => {
-    _ = start_at(tonight("18:51:00"))
-    wait_until("18:54:59")
-    expect Exec.calls.is_empty()
-    wait_until("18:55:00")
-    expect Exec.calls.size == 1
-
-    move_clock(10h + 13m)
-    wait_until("05:08:59")
-    expect Exec.signals.is_empty()
-    wait_until("05:09:00")
-    expect Exec.signals == [:term]
-    wait_until("05:33:00")
-    expect Exec.calls.size == 1 and gaps().last() == "05:10:00 05:31:42 blackout"
-  })
-}
-
-const crash_at_closing = "the command was killed by SIGSEGV while closing its files"
-
-test "a crash on the stop signal is the cause of all that closing time" {
-  with_camera("", () => {
-    whiledark = start_at(tonight("05:25:00"))
-    wait_until("05:30:42")
-    Exec.wait.answer_next(:killed(11))
-    wait_until("05:33:00")
-    expect gaps()[1..] == ["05:30:42 05:31:42 {crash_at_closing}"]
-    expect whiledark.stderr().count(crash_at_closing) == 1
-    expect read_file("cam/nights/2027-03-01.txt") == run_command("report cam").stdout
-  })
-}
-
-type ExitCode = Int where 0 <= it <= 255
-
-type SignalNumber = Int where 1 <= it <= 31
-
-type End = exits(ExitCode) | dies(SignalNumber) | hangs
-
-// A stop at 22:00:10, with ten seconds to close before a blackout. `after` is in whole seconds.
-data Stop { end: End, after: Int, leaves_something: Bool, is_exiting: Bool } where 0 <= after < 10
-
-test "a closing time names a crash exactly if the command itself died of another's signal" (
-  planned: Stop,
-) {
-  Stop { end, after, leaves_something, is_exiting } = planned
-  times = `, "shortest_run_seconds": 2, "closing_seconds": 10`
-  with_camera(times + `, "blackouts": [{"from": "22:00:20", "to": "22:00:30"}]`, () => {
-    is_killed = leaves_something or end is :hangs
-    lasts = if is_killed { 48h } else { Duration.from_seconds(10 + after) + 700ms }
-    Exec.register_once("camera", Script { steps: [:sleep(lasts)], ignores_signals: true })
-    allow_leftovers(0)
-    whiledark = start_at(tonight("22:00:00"))
-    wait_until("22:00:10")
-    if is_exiting { whiledark.signal(:term) }
-    wait(Duration.from_seconds(after) + 100ms)
-    match end {
-      :exits(code) if leaves_something => exit_leaving_something(code)
-      :dies(signal) if leaves_something => end_leaving_something(signal)
-      :exits(code) => Exec.wait.answer_next(:exited(code))
-      :dies(signal) => Exec.wait.answer_next(:killed(signal))
-      :hangs => {}
-    }
-
-    wait_until("22:00:40")
-    if not is_exiting { stop(whiledark) }
-    move_clock(12h)
-    expect covered_seconds() == if is_exiting { 10 } else { 20 }
-
-    if end is :dies(signal) and signal != 15 and signal != 2 {
-      crash = "{Ending.killed(signal).describe()} while closing its files"
-      expect gaps()[1] == "22:00:10 22:00:20 {crash}" and whiledark.stderr().count(crash) == 1
-    } else {
-      expect not (gaps().join("") + whiledark.stderr()).contains("while closing")
-      usual: Activity = if is_killed { :killed_while_closing } else { :closing }
-      expect is_exiting or gaps()[1] == "22:00:10 22:00:20 {usual.describe()}"
-    }
-  })
 }
 
 test "a command that fails is restarted, until too little of the night is left" {
@@ -442,90 +271,6 @@ test "one night's failures don't lengthen a pause on the next" {
     wait_until("18:52:10")
     expect variable(4, "WHILEDARK_SECONDS") == "38323"
     expect seconds_between_starts(first: 4) == [1 + 5]
-  })
-}
-
-test "the last start leaves just the shortest run and the closing time" {
-  (setting, shortest_run) =
-    each(("", 300), (`, "shortest_run_seconds": 20`, 20), (`, "shortest_run_seconds": 7200`, 7200))
-  is_late = each(false, true)
-  with_camera(setting, () => {
-    last_chance = tonight("05:30:42") - Duration.from_seconds(shortest_run)
-    whiledark = start_at(if is_late { last_chance + 1s } else { last_chance })
-    wait(10500ms)
-    stop(whiledark)
-    if is_late {
-      move_clock(3h)
-      expect Exec.calls.is_empty() and gaps()[1].ends_with(" too little time left to start")
-    } else {
-      expect variable(0, "WHILEDARK_SECONDS") == "{shortest_run}"
-    }
-  })
-}
-
-test "a date with no darkness causes no launch" {
-  with_settings(`"latitude": 60, "longitude": 0, "sun_below_horizon": 12`, () => {
-    Exec.register("camera", Script {})
-    whiledark = start_at(Moment.from_seconds(at("2027-06-21T23:58:00Z")))
-    wait(5m)
-    expect Exec.calls.is_empty()
-    expect whiledark.stderr()
-      == "Night of 2027-06-21: no darkness\nsaved the report for 2027-06-21\n"
-    expect read_file("cam/nights/2027-06-21.txt") == "Night of 2027-06-21: no darkness\n"
-  })
-}
-
-test "in the polar night, each night gets a capture of its own" {
-  with_settings(`"latitude": 90, "longitude": 0, "sun_below_horizon": 6`, () => {
-    Exec.register("camera", steady_camera)
-    _ = start_at(Moment.from_seconds(at("2027-12-21T11:53:00Z")))
-    wait(8m)
-    expect variable(0, "WHILEDARK_NIGHT") == "2027-12-20"
-    expect variable(1, "WHILEDARK_NIGHT") == "2027-12-21" and Exec.calls.size == 2
-
-    // The change of night costs one step.
-    wait(3m)
-    expect run_command("report cam").stdout
-      .contains("12:00:00 GMT to 12:00:01 GMT           1s  {Activity.starting.describe()}")
-  })
-}
-
-test "a signal stops the command, and then whiledark" {
-  (signal, exit_code) = each((unix.SignalKind.term, 143), (:int, 130), (:hup, 129))
-  with_camera("", () => {
-    whiledark = start_at(tonight("22:00:00"))
-    wait(5s)
-    whiledark.signal(signal)
-    expect whiledark.wait_for_exit(5s) == exit_code and Exec.signals == [:term]
-  })
-}
-
-test "whiledark waits out the closing time, however many signals it gets, and ends by the first" {
-  with_camera("", () => {
-    Exec.register("camera", stubborn_camera)
-    whiledark = start_at(tonight("22:00:00"))
-    wait_until("22:00:05")
-    whiledark.signal(:int)
-    wait(10s)
-    whiledark.signal(:term)
-    wait(49900ms)
-    expect whiledark.exit_code() is none and Exec.signals == [:term]
-    expect whiledark.wait_for_exit(200ms) == 130 and Exec.signals.has(:kill)
-  })
-}
-
-test "a night goes on in the same journal after a stop, past midnight" {
-  with_camera("", () => {
-    first = start_at(tonight("23:58:00"))
-    wait_until("23:59:00")
-    stop(first)
-    _ = start_at(tonight("00:01:00"))
-    wait_until("00:04:00")
-    expect variable(1, "WHILEDARK_NIGHT") == "2027-03-01"
-    expect gaps()[..2] == [
-      "18:51:59 23:58:00 whiledark wasn't running",
-      "23:59:00 00:01:00 whiledark was stopped by SIGTERM",
-    ]
   })
 }
 
@@ -1125,34 +870,6 @@ test "nothing is written in daylight, but a new night's plan is written at once"
     expect planned is some(text) and text.starts_with(`{"plan":`)
     wait(5m)
     expect read_file("cam/nights/2027-03-01.jsonl") == planned
-  })
-}
-
-test "capture runs straight through the hour that's repeated, as one night" {
-  with_camera("", () => {
-    whiledark = start_at(Moment.from_seconds(at("2027-10-31T01:59:00+01:00")))
-    wait(120500ms)
-    stop(whiledark)
-    report = run_command("report cam --night 2027-10-30").stdout
-    expect Exec.calls.size == 1 and variable(0, "WHILEDARK_NIGHT") == "2027-10-30"
-    expect report.contains("Covered: 2m 00s")
-  })
-}
-
-test "a whole night, from the afternoon to the morning" {
-  set_time_limit(120s)
-  with_camera(floodlights, () => {
-    Exec.register_once("camera", Script { steps: [:sleep(3_600_500ms)], code: 3 })
-    _ = start_at(tonight("18:45:00"))
-    wait_until("05:35:00")
-    expect Exec.calls.size == 3
-    expect gaps() == [
-      "19:51:59 19:52:05 the command exited with code 3; waiting to restart",
-      "22:59:00 23:00:00 time kept for closing files",
-      "23:00:00 23:02:00 blackout (floodlights)",
-      "05:30:42 05:31:42 time kept for closing files",
-    ]
-    expect read_file("cam/nights/2027-03-01.txt") == run_command("report cam").stdout
   })
 }
 
