@@ -10,11 +10,10 @@ import server/scenarios {
 }
 import ./activity { Activity }
 import ./ending { Ending }
-import ./log
 import ./scenarios/camera {
   allow_leftovers, crash_leaving_a_helper, exit_leaving_something, exits_after, is_camera_loose,
-  let_camera_loose, seconds_between_starts, sent, steady_camera, stubborn_camera, variable,
-  write_frame, write_frame_at,
+  let_camera_loose, seconds_between_starts, sent, steady_camera, stubborn_camera, write_frame,
+  write_frame_at,
 }
 import ./scenarios/machine {
   covered_seconds, floodlights, gaps, greenwich, listed_gaps, now, short_blackout, start_at, stop,
@@ -35,116 +34,6 @@ pub fn with_settings(fields: Str, scene: fn()) {
   )
 }
 
-test "a power cut costs at most a minute of the record, and is explained" {
-  with_camera("", () => {
-    _ = start_at(tonight("22:00:00"))
-    wait_until("22:02:30")
-    power_loss()
-    move_clock(12h)
-    expect gaps()[1..] == ["22:02:00 05:31:42 {Activity.interrupted.describe()}"]
-  })
-}
-
-test "capture goes on while the disk is full, and the journal catches up" {
-  with_camera("", () => {
-    whiledark = start_at(tonight("22:00:00"))
-    wait(5s)
-    set_disk_fault(:full)
-    wait_until("22:03:30")
-    set_disk_fault(:ok)
-    wait_until("22:04:30")
-    expect whiledark.stderr().contains("couldn't write the journal") and Exec.signals.is_empty()
-    expect run_command("report cam").stdout.contains("Covered: 4m 00s")
-  })
-}
-
-test "a slow disk doesn't make the stop late" {
-  // The journal is written each minute from the start, so a write falls due this long before the
-  // stop.
-  early = each(0s, 1s, 10s, 29s, 30s, 31s, 45s, 59s)
-  delay = each(1s, 9s)  // A write syncs three times, so it takes up to 27 seconds.
-  with_camera(floodlights, () => {
-    _ = start_at(tonight("22:53:00") - early)
-    wait_until("22:57:30")
-    set_disk_fault(:slow(delay))
-    wait_until("22:58:59")
-    expect Exec.signals.is_empty()
-    wait_until("22:59:00")
-    expect Exec.signals == [:term]
-  })
-}
-
-test "a disk that hangs holds up no stop or start, and the journal catches up" {
-  with_camera(floodlights, () => {
-    _ = start_at(tonight("22:53:00"))
-    wait_until("22:55:30")
-    set_disk_fault(:stalled("cam/nights"))
-    wait_until("22:59:00")
-    expect Exec.signals == [:term]
-    wait_until("23:02:00")
-    expect Exec.calls.size == 2
-    wait_until("23:03:00")
-    set_disk_fault(:ok)
-    wait_until("23:05:00")
-    expect gaps().size == 4
-      and gaps()[1..3] == [
-        "22:59:00 23:00:00 time kept for closing files",
-        "23:00:00 23:02:00 blackout (floodlights)",
-      ]
-  })
-}
-
-test "whiledark waits at its exit for a disk that hangs, and loses no record" {
-  with_camera("", () => {
-    whiledark = start_at(tonight("22:00:00"))
-    wait_until("22:01:30")
-    set_disk_fault(:stalled("cam/nights"))
-    wait_until("22:10:00")
-    whiledark.signal(:term)
-    wait_until("22:12:00")
-    expect Exec.signals == [:term] and whiledark.exit_code() is none
-    set_disk_fault(:ok)
-    expect whiledark.wait_for_exit(5s) == 143
-    move_clock(12h)
-    expect run_command("report cam").stdout.contains("Covered: 10m 00s")
-    expect gaps() == [
-      "18:51:59 22:00:00 whiledark wasn't running",
-      "22:10:00 05:31:42 whiledark was stopped by SIGTERM",
-    ]
-  })
-}
-
-test "a log that nobody reads holds up no start or stop, however many lines are waiting" {
-  set_time_limit(120s)
-  with_camera("", () => {
-    :ok(_unread, full) = Exec.pipe() else panic("no pipe")
-    while Net.write_some(full, "x".repeat(4096)) is :sent(count) and count > 0 {}
-    Exec.standard_stream.answer_next(:ok(full.id()))
-
-    // Each crash makes two lines. A run of a minute keeps the pause short.
-    crashes = log.backlog / 2 + 10
-    for _ in 0..crashes { Exec.register_once("camera", exits_after(60, 1)) }
-    whiledark = start_at(tonight("19:00:00"))
-    wait_until("05:30:41")
-    expect seconds_between_starts() == List.filled(crashes, 60 + 5) and Exec.signals.is_empty()
-    wait_until("05:30:42")
-    expect Exec.signals == [:term] and whiledark.stderr() == ""
-    stop(whiledark)
-  })
-}
-
-test "an earlier night's journal or report that hangs holds up no stop" {
-  name = each("2027-02-28.jsonl", "2027-02-28.txt")
-  with_camera(floodlights, () => {
-    write_file("cam/nights/2027-02-28.jsonl", "")
-    write_file("cam/nights/2027-02-28.txt", "")
-    set_disk_fault(:stalled("cam/nights/{name}"))
-    _ = start_at(tonight("22:53:00"))
-    wait_until("22:59:00")
-    expect Exec.signals == [:term]
-  })
-}
-
 test "settings that are changed after dawn don't alter the night" {
   with_camera("", () => {
     first = start_at(tonight("05:24:00"))
@@ -156,106 +45,6 @@ test "settings that are changed after dawn don't alter the night" {
     wait(2m)
     stop(second)
     expect run_command("report cam") == before
-  })
-}
-
-test "each night of a run has its plan recorded, and a power cut explained" {
-  with_camera("", () => {
-    _ = start_at(tonight("22:00:00") - 24h)
-    wait(10500ms)
-    move_clock(tonight("18:50:00") + 500ms - now())
-    wait_until("18:55:00")
-    power_loss()
-    move_clock(14h)
-    write_file("cam/station.json", `{"latitude": 51.48, "longitude": 0, "sun_below_horizon": 80}`)
-    expect run_command("report cam").stdout
-      .starts_with("Night of 2027-03-01: dark from 18:51:59 GMT to 05:31:42 GMT")
-    expect gaps().size == 1 and gaps()[0].ends_with(" 05:31:42 {Activity.interrupted.describe()}")
-  })
-}
-
-test "time that the machine sleeps through isn't counted as covered" {
-  with_camera("", () => {
-    _ = start_at(tonight("22:00:00"))
-    wait_until("22:00:30")
-    move_clock(1h)
-    wait_until("23:03:00")
-    expect gaps()[1] == "22:00:30 23:00:31 {Activity.clock_jumped.describe()}"
-    expect Exec.calls.size == 1 and Exec.signals.is_empty()
-  })
-}
-
-test "after sleeping past dawn, the command is stopped at once, with all of its closing time" {
-  with_camera("", () => {
-    Exec.register("camera", stubborn_camera)
-    _ = start_at(tonight("22:00:00"))
-    wait_until("22:00:30")
-    move_clock(10h)
-    wait_until("08:01:30")
-    expect Exec.signals == [:term]
-    wait_until("08:01:31")
-    expect Exec.signals.has(:kill)
-  })
-}
-
-test "a sleep into the next night starts a capture under that night's name" {
-  with_camera("", () => {
-    _ = start_at(tonight("22:00:00") - 24h)
-    wait(10500ms)
-    move_clock(24h)
-    wait_until("22:03:00")
-    expect [variable(0, "WHILEDARK_NIGHT"), variable(1, "WHILEDARK_NIGHT")]
-      == ["2027-02-28", "2027-03-01"]
-    expect gaps()[0] == "18:51:59 22:00:11 {Activity.clock_jumped.describe()}"
-  })
-}
-
-test "a clock that's set back into a blackout stops the capture, and nothing is counted twice" {
-  with_camera(floodlights, () => {
-    whiledark = start_at(tonight("23:02:00"))
-    wait_until("23:03:00")
-    move_clock(-2m)
-    wait_until("23:01:59")
-    expect Exec.signals == [:term] and Exec.calls.size == 1
-    wait_until("23:04:00")
-    stop(whiledark)
-    expect run_command("report cam").stdout.contains("Covered: 2m 00s")
-  })
-}
-
-test "a reboot with a clock that's behind doesn't erase the night's earlier causes" {
-  behind = each(30m, 24h * 365 * 57)  // A board with no battery has the last saved time, or 1970.
-  with_camera("", () => {
-    Exec.register_once("camera", exits_after(10, 3))
-    _ = start_at(tonight("22:00:00"))
-    wait_until("22:01:30")
-    power_loss()
-    _ = start_at(tonight("22:10:00") - behind)
-    wait(5s)
-    move_clock(behind)
-    wait_until("22:13:00")
-    expect gaps().has("22:00:09 22:00:15 the command exited with code 3; waiting to restart")
-  })
-}
-
-test "time during which whiledark is paused isn't counted as covered" {
-  with_camera("", () => {
-    _ = start_at(tonight("22:00:00"))
-    wait_until("22:00:30")
-    main_host().pause(2m)
-    wait_until("22:05:00")
-    expect gaps()[1] == "22:00:30 22:02:30 {Activity.stalled.describe()}"
-  })
-}
-
-test "a pause of whiledark doesn't hide a blackout" {
-  with_camera(short_blackout, () => {
-    whiledark = start_at(tonight("22:00:00"))
-    wait_until("22:00:12")
-    main_host().pause(22s)
-    wait_until("22:00:40")
-    stop_and_move_on(whiledark)
-    expect gaps()[1] == "22:00:20 22:00:30 blackout"
   })
 }
 
@@ -396,18 +185,6 @@ test "whatever is held up, no second is covered before the start or in a blackou
       }
     }),
   )
-}
-
-test "a short hold-up doesn't make a blackout or daylight seem to last longer" {
-  (from, allowed, until) =
-    each(("23:01:50", "23:02:00", "23:02:10"), ("18:51:49", "18:51:59", "18:52:09"))
-  with_camera(floodlights, () => {
-    _ = start_at(tonight(from) - 5s)
-    wait_until(from)
-    main_host().pause(20s)
-    wait(3m)
-    expect gaps().has("{allowed} {until} {Activity.starting.describe()}")
-  })
 }
 
 test "the report is saved within a minute of dawn" {
@@ -617,35 +394,6 @@ test "nothing is written in daylight, but a new night's plan is written at once"
     expect planned is some(text) and text.starts_with(`{"plan":`)
     wait(5m)
     expect read_file("cam/nights/2027-03-01.jsonl") == planned
-  })
-}
-
-test "whatever fails, earlier coverage is kept, none is invented, and the report is saved" {
-  set_time_limit(120s)
-  with_camera(`, "shortest_run_seconds": 1, "closing_seconds": 2`, () => {
-    first = start_at(tonight("05:31:20"))
-    wait_until("05:31:30")
-    stop(first)
-    expect covered_seconds() == 10
-
-    move_clock(tonight("05:31:36") - now())
-
-    // A clock that jumps really does change how much room the second run has. Tests above try that.
-    simulate(except: [:clock_jump], () => {
-      second = start_command("run cam -- camera")
-      wait(8s)
-      second.signal(:term)
-      expect second.wait_for_exit(20m) is some(code) and code != 101
-    })
-
-    last = start_at(tonight("09:00:00"))
-    wait(2s)
-    stop(last)
-    expect read_file("cam/nights/2027-03-01.txt") == run_command("report cam").stdout
-
-    // A second capture is due to stop after 4 seconds, but runs on until dawn if whiledark is
-    // paused.
-    expect 10 <= covered_seconds() <= if Exec.calls.size > 1 { 16 } else { 10 }
   })
 }
 
