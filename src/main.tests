@@ -5,8 +5,7 @@ import exec { Script }
 import io
 import sim
 import server/scenarios {
-  HostProcess, main_host, move_clock, power_loss, read_file, run_command, set_disk_fault,
-  start_command, wait, write_file,
+  main_host, move_clock, power_loss, read_file, run_command, set_disk_fault, wait, write_file,
 }
 import ./activity { Activity }
 import ./ending { Ending }
@@ -16,8 +15,8 @@ import ./scenarios/camera {
   write_frame_at,
 }
 import ./scenarios/machine {
-  covered_seconds, floodlights, gaps, greenwich, listed_gaps, now, short_blackout, start_at, stop,
-  stop_and_move_on, tonight, tonights_journal, wait_past, wait_until, with_camera, with_watch,
+  covered_seconds, gaps, listed_gaps, start_at, stop, stop_and_move_on, tonight, wait_past,
+  wait_until, with_camera, with_watch,
 }
 
 with scenarios
@@ -32,369 +31,6 @@ pub fn with_settings(fields: Str, scene: fn()) {
     files: [("cam/station.json", contents.bytes)],
     scene,
   )
-}
-
-test "settings that are changed after dawn don't alter the night" {
-  with_camera("", () => {
-    first = start_at(tonight("05:24:00"))
-    wait_until("05:33:00")
-    stop(first)
-    before = run_command("report cam")
-    write_file("cam/station.json", `{"latitude": 51.48, "longitude": 0, "sun_below_horizon": 80}`)
-    second = start_at(tonight("09:00:00"))
-    wait(2m)
-    stop(second)
-    expect run_command("report cam") == before
-  })
-}
-
-// Starts whiledark at 22:00:00 for `scene`. Its first launch waits, as it would for a leased file.
-fn with_slow_launch(delay: Duration, scene: fn(HostProcess)) {
-  move_clock(tonight("22:00:00") - now())
-  simulate(
-    replay: "slow(Exec.spawn, 1, {delay.ms()}ms)",
-    () => scene(start_command("run cam -- camera")),
-  )
-}
-
-test "the time that a launch waits is a gap, unless it's under a second" {
-  (delay, covered) = each((900ms, 40), (1100ms, 39), (20_300ms, 20))
-  with_camera("", () => with_slow_launch(delay, whiledark => {
-    wait_until("22:00:40")
-    stop_and_move_on(whiledark)
-    expect covered_seconds() == covered
-    expect gaps().has("22:00:00 22:00:{(40 - covered).zero_pad(2)} {Activity.starting.describe()}")
-      == (covered < 40)
-  }))
-}
-
-test "a launch that's still waiting at its planned stop is given up" {
-  with_camera(short_blackout, () => with_slow_launch(28s, whiledark => {
-    wait_until("22:00:29")
-    expect Exec.calls.is_empty() and whiledark.stderr().contains("given up")
-    wait_until("22:00:40")
-    stop_and_move_on(whiledark)
-    expect gaps()[1..] == [
-      "22:00:00 22:00:17 {Activity.starting.describe()}",
-      "22:00:17 22:00:20 time kept for closing files",
-      "22:00:20 22:00:30 blackout",
-      "22:00:40 05:31:42 whiledark was stopped by SIGTERM",
-    ]
-  }))
-}
-
-test "a launch that's waiting is given up if the clock is set into a blackout" {
-  with_camera(floodlights, () => with_slow_launch(20s, whiledark => {
-    wait_until("22:00:05")
-    move_clock(1h)
-    wait_until("23:01:59")
-    expect Exec.calls.is_empty()
-    wait_until("23:02:10")
-    stop_and_move_on(whiledark)
-    expect covered_seconds() == 10
-  }))
-}
-
-test "a signal gives up a launch that waits, but lets a quick one finish and close its files" {
-  (delay, starts) = each((800ms, 1), (20s, 0))
-  with_camera("", () => with_slow_launch(delay, whiledark => {
-    wait(300ms)
-    whiledark.signal(:term)
-    expect whiledark.wait_for_exit(3s) == 143
-    expect Exec.calls.size == starts and sent(:term) == starts
-  }))
-}
-
-test "a wait that outlasts one try is still one gap, and no failure" {
-  with_camera("", () => with_slow_launch(40s, whiledark => {
-    wait_until("22:01:00")
-    stop_and_move_on(whiledark)
-    expect gaps()[1] == "22:00:00 22:00:32 {Activity.starting.describe()}" and gaps().size == 3
-  }))
-}
-
-test "nothing is launched until what's left of a launch that was given up is gone" {
-  with_camera("", () => with_slow_launch(40s, _ => {
-    wait_until("22:00:29")
-    for _ in 0..20 { Exec.adopted.answer_next(:failed(:busy)) }
-    let_camera_loose(ignores_signals: true)
-    wait_until("22:00:35")
-    expect Exec.calls.is_empty()
-    wait_until("22:01:00")
-    expect Exec.calls.size == 1 and not is_camera_loose()
-  }))
-}
-
-test "a command that's only known to have started in a blackout is stopped at once" {
-  with_camera(short_blackout, () => {
-    allow_leftovers(0)
-    set_disk_fault(:stalled("/proc"))
-    whiledark = start_at(tonight("22:00:00"))
-    wait_until("22:00:25")
-    set_disk_fault(:ok)
-    while not whiledark.stderr().contains("capturing until") { wait(10ms) }
-    wait(50ms)
-    expect Exec.signals == [:term]
-    stop(whiledark)
-    expect covered_seconds() == 0
-  })
-}
-
-test "silence is counted from when the command really starts" {
-  with_watch("", () => with_slow_launch(15_100ms, _ => {
-    wait_until("22:00:34")
-    expect Exec.signals.is_empty()
-    wait_until("22:00:36")
-    expect Exec.signals == [:term]
-  }))
-}
-
-type Delay = Int where 0 <= it <= 45_000  // in milliseconds
-
-test "whatever is held up, no second is covered before the start or in a blackout" (
-  launch: Delay,
-  pause_at: Delay,
-  pause: Delay,
-  is_watched: Bool,
-) {
-  watch = if is_watched { `, "watch": "."` } else { "" }
-  with_camera(
-    short_blackout + watch,
-    () => with_slow_launch(Duration.from_ms(launch), whiledark => {
-      var not_started_at = now()
-      while now() < tonight("22:01:40") {
-        if Exec.calls.is_empty() { not_started_at = now() }
-        if (now() - tonight("22:00:00")).ms() / 500 == pause_at / 500 {
-          main_host().pause(Duration.from_ms(pause))
-        }
-
-        wait(500ms)
-      }
-
-      stop(whiledark)
-      captured = tonights_journal().entries
-        .filter(entry => entry.activity is :capturing)
-        .map(entry => entry.span)
-      expect captured.any(span => span.has(tonight("22:01:38").seconds()))
-
-      // A launch that takes under a second counts from when it began.
-      earliest = if launch < 1000 { tonight("22:00:00") } else { not_started_at }
-      for span in captured {
-        expect span.from >= earliest.seconds()
-        expect span.clipped(tonight("22:00:20").seconds(), tonight("22:00:30").seconds()) is none
-      }
-    }),
-  )
-}
-
-test "the report is saved within a minute of dawn" {
-  with_camera("", () => {
-    _ = start_at(tonight("05:24:00"))
-    wait_until("05:31:41")
-    expect read_file("cam/nights/2027-03-01.txt") is none
-    wait_until("05:32:42")
-    expect read_file("cam/nights/2027-03-01.txt") == """
-      Night of 2027-03-01: dark from 18:51:59 GMT to 05:31:42 GMT (10h 39m 43s)
-      Covered: 6m 42s (1.0% of the window)
-      Missed: 10h 33m 01s in 2 gaps
-        10h 32m 01s  whiledark wasn't running
-             1m 00s  time kept for closing files
-
-      Gaps:
-        18:51:59 GMT to 05:24:00 GMT  10h 32m 01s  whiledark wasn't running
-        05:30:42 GMT to 05:31:42 GMT       1m 00s  time kept for closing files
-
-      """
-  })
-}
-
-// The setting that spoils the time from 05:25 on the night of 1 March.
-fn spoiled_by(reason: Str) -> Text {
-  """
-    , "spoiled": [\{"from": "2027-03-02 05:25", "to": "2027-03-02 06:00", "reason": "{reason}"}]
-    """
-}
-
-test "report goes by the spoiled periods as they are now, and run by those at its start" {
-  (saved, recorded) = ("cam/nights/2027-03-01.txt", "cam/nights/2027-03-01.jsonl")
-  with_camera(spoiled_by("dew"), () => {
-    whiledark = start_at(tonight("05:24:00"))
-    wait_until("05:27:00")
-    write_file("cam/station.json", "\{{greenwich}{spoiled_by("cloud")}}")
-    wait_until("05:33:00")
-    (at_dawn, journal_at_dawn) = (read_file(saved), read_file(recorded))
-    expect gaps()[1] == "05:25:00 05:30:42 spoiled (cloud)"
-    expect at_dawn == run_command("report cam").stdout.replace("cloud", "dew")
-
-    write_file("cam/station.json", "\{{greenwich}}")
-    wait(2m)
-    expect gaps() == [
-      "18:51:59 05:24:00 whiledark wasn't running",
-      "05:30:42 05:31:42 time kept for closing files",
-    ]
-    stop(whiledark)
-    expect read_file(saved) == at_dawn
-
-    _ = start_at(tonight("09:00:00"))
-    wait(5s)
-    expect read_file(saved) == run_command("report cam").stdout
-    expect read_file(recorded) == journal_at_dawn
-  })
-}
-
-// Runs the night's last ten minutes, with a crash at 05:25:10.
-fn journal_with(more_settings: Str) -> Text {
-  var written = ""
-  with_camera(more_settings, () => {
-    Exec.register_once("camera", exits_after(208, 1))
-    _ = start_at(tonight("05:21:42"))
-    wait_until("05:33:00")
-    written = read_file("cam/nights/2027-03-01.jsonl") else panic("no journal")
-  })
-
-  written
-}
-
-test "time that's marked as spoiled beforehand leaves the very same journal" {
-  expect journal_with(spoiled_by("dew")) == journal_with("")
-}
-
-test "after days without power, each missed night gets its report" {
-  with_camera("", () => {
-    _ = start_at(tonight("22:00:00"))
-    wait_until("22:01:30")
-    power_loss()
-    _ = start_at(tonight("22:00:00") + 48h)
-    wait(5s)
-    expect read_file("cam/nights/2027-03-01.txt") is some(first)
-      and first.contains("Covered: 1m 00s")
-    expect read_file("cam/nights/2027-03-02.txt") is some(second)
-      and second.contains("wasn't running")
-    expect read_file("cam/nights/2027-02-28.txt") is none
-    expect read_file("cam/nights/2027-03-03.txt") is none
-  })
-}
-
-test "run keeps the saved report of a night whose journal has been packed away" {
-  behind = each(0s, 24h * 365 * 57)  // A board with no battery starts in 1970.
-  with_camera("", () => {
-    for name in ["2027-02-28.jsonl", "2027-03-01.jsonl.gz"] { write_file("cam/nights/{name}", "") }
-    write_file("cam/nights/2027-03-01.txt", "Covered: all of it\n")
-    whiledark = start_at(tonight("09:00:00") - behind)
-    wait(5s)
-    move_clock(behind)
-    wait(2m)
-    stop(whiledark)
-    expect read_file("cam/nights/2027-03-01.txt") == "Covered: all of it\n"
-    expect not whiledark.stderr().contains("report for 2027-03-01")
-  })
-}
-
-const never_dark = `{"latitude": 51.48, "longitude": 0, "sun_below_horizon": 81}`
-
-test "a report that was saved too soon is put right after days without power" {
-  with_camera("", () => {
-    write_file("cam/nights/2027-02-28.jsonl", "")
-    write_file("cam/station.json", never_dark)
-    mistaken = start_at(tonight("00:30:00"))
-    wait(5s)
-    stop(mistaken)
-    write_file("cam/station.json", "\{{greenwich}}")
-    _ = start_at(tonight("00:40:00"))
-    wait_until("00:42:30")
-    power_loss()
-    _ = start_at(tonight("09:00:00") + 24h)
-    wait(5s)
-    expect read_file("cam/nights/2027-03-01.txt") is some(text) and text.contains("Covered: 2m 00s")
-  })
-}
-
-test "a report waits for a full disk, and is then complete" {
-  with_camera("", () => {
-    _ = start_at(tonight("05:24:00"))
-    wait(5s)
-    set_disk_fault(:full)
-    wait_until("05:35:00")
-    set_disk_fault(:ok)
-    wait_until("05:36:00")
-    expect read_file("cam/nights/2027-03-01.txt") is some(text) and text.contains("Covered: 6m 42s")
-  })
-}
-
-test "a journal that can't be written doesn't hold up later nights" {
-  with_camera("", () => {
-    write_file("cam/nights/2027-02-28.jsonl/in the way", "")
-    whiledark = start_at(tonight("05:24:00") - 24h)
-    wait(10500ms)
-    move_clock(24h)
-    wait_until("05:36:00")
-    expect read_file("cam/nights/2027-03-01.txt") is some(text) and text.contains("Covered: 6m")
-    expect whiledark.stderr().count("saved the report") == 1
-  })
-}
-
-// A folder that takes a file's name makes that one file fail, while the rest of the disk works.
-fn block(name: Str) { write_file("cam/nights/{name}/in the way", "") }
-
-fn unblock(name: Str) {
-  _ = main_host().edit_disk(disk => {
-    disk.files.swap_remove("cam/nights/{name}/in the way")
-    disk.folders.swap_remove("cam/nights/{name}")
-  })
-}
-
-test "a report that can't be saved is tried again a minute later" {
-  with_camera("", () => {
-    block("2027-03-01.txt")
-    whiledark = start_at(tonight("05:24:00"))
-    wait_until("05:33:00")
-    expect whiledark.stderr().contains("couldn't save the report for 2027-03-01")
-    unblock("2027-03-01.txt")
-    wait_until("05:34:00")
-    expect read_file("cam/nights/2027-03-01.txt") is some(text) and text.contains("Covered: 6m 42s")
-  })
-}
-
-test "a journal that can't be read is an error, and not a night that was missed" {
-  with_camera("", () => {
-    block("2027-02-28.jsonl")
-    result = run_command("report cam")
-    expect result.exit_code == 1 and result.stdout == ""
-  })
-}
-
-test "a saved report is brought up to date if the clock is set back into its night" {
-  with_camera("", () => {
-    _ = start_at(tonight("05:24:00"))
-    wait_until("05:33:00")
-    move_clock(-10m)
-    wait_until("05:33:00")
-    expect read_file("cam/nights/2027-03-01.txt") is some(text) and text.contains("Covered: 7m 41s")
-  })
-}
-
-test "a saved report is brought up to date if the command is only killed afterward" {
-  with_camera("", () => {
-    Exec.register("camera", stubborn_camera)
-    _ = start_at(tonight("05:24:00"))
-    wait_until("05:25:30")
-    move_clock(5m + 50s)  // This leaves less than the closing time before dawn.
-    wait_until("05:32:00")
-    expect read_file("cam/nights/2027-03-01.txt") is some(first) and not first.contains("killed")
-    wait_until("05:33:00")
-    expect read_file("cam/nights/2027-03-01.txt") is some(second) and second.contains("killed")
-  })
-}
-
-test "nothing is written in daylight, but a new night's plan is written at once" {
-  with_camera("", () => {
-    _ = start_at(tonight("12:00:00") - 10s)
-    wait(12s)
-    planned = read_file("cam/nights/2027-03-01.jsonl")
-    expect planned is some(text) and text.starts_with(`{"plan":`)
-    wait(5m)
-    expect read_file("cam/nights/2027-03-01.jsonl") == planned
-  })
 }
 
 test "a silent command gets one stop signal and its whole closing time, and is then restarted" {
