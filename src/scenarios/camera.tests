@@ -66,8 +66,10 @@ pub fn let_camera_loose(ignores_signals: Bool) {
 
 pub fn is_camera_loose() -> Bool { Exec.orphans.any(orphan => orphan.is_running) }
 
+// Returns how many times the command has been sent that signal.
 pub fn sent(kind: unix.SignalKind) -> Int { Exec.signals.count(one => one == kind) }
 
+// Returns an environment variable of the command's, at the start that has that number, from 0.
 pub fn variable(start: Int, name: Str) -> Text {
   (Exec.start_settings[start].env.first_where(each_one => each_one.name == name)
     else panic("unset")).value

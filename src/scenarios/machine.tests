@@ -1,5 +1,6 @@
 // What the scenarios share: the station, the clock, whiledark itself and what it reports. The clock
 // starts on 1 March 2027 at 09:00 UTC. At Greenwich, that night is dark from 18:51:59 to 05:31:42.
+import tzdata
 import server/scenarios {
   HostProcess, checkpoint, move_clock, read_file_bytes, run_command, start_command, wait,
   write_file,
@@ -14,6 +15,7 @@ with scenarios
 
 pub const greenwich = `"latitude": 51.48, "longitude": 0, "sun_below_horizon": 12`
 
+// Each of these three is added to a station's fields.
 pub const floodlights = `, "blackouts": [{"from": "23:00", "to": "23:02", "reason": "floodlights"}]`
 
 pub const short_blackout = `, "shortest_run_seconds": 2, "closing_seconds": 3`
@@ -37,6 +39,10 @@ pub fn with_watch(more_settings: Str, scene: fn()) {
     wait(1s)
     scene()
   })
+}
+
+pub fn install_zone(name: Str) {
+  write_file("/usr/share/zoneinfo/{name}", tzdata.tzif(name) else panic("no such zone"))
 }
 
 pub fn now() -> Moment { Moment.from_ms(checkpoint().at) }

@@ -1,7 +1,7 @@
 // What `plan` shows.
 import server/scenarios { CommandResult, run_command, set_disk_fault, start_command, write_file }
 import ../main { with_settings }
-import ./machine { dew, greenwich }
+import ./machine { dew, greenwich, install_zone }
 
 with scenarios
 
@@ -34,9 +34,29 @@ test "plan lists the blackouts that fall in the window, in order" {
   })
 }
 
-test "plan says when a date has no darkness" {
+test "plan shows both passes of a blackout in the repeated hour, in a polar night" {
+  fields = """
+    "latitude": 90, "longitude": 0, "sun_below_horizon": 6, "time_zone": "Europe/London",
+    "blackouts": [\{"from": "01:10", "to": "01:20", "reason": "bakery"}]
+    """
+  with_settings(fields, () => {
+    install_zone("Europe/London")
+    plans = """
+      Night of 2026-10-24: dark from 13:00:00 BST to 12:00:00 GMT (24h 00m 00s)
+        01:10:00 BST to 01:20:00 BST  blackout (bakery)
+        01:10:00 GMT to 01:20:00 GMT  blackout (bakery)
+      Night of 2026-10-25: dark from 12:00:00 GMT to 12:00:00 GMT (24h 00m 00s)
+        01:10:00 GMT to 01:20:00 GMT  blackout (bakery)
+
+      """
+    expect run_command("plan cam --night 2026-10-24 --nights 2") == CommandResult { stdout: plans }
+  })
+}
+
+test "plan and report say when a date has no darkness" {
+  action = each("plan", "report")
   with_settings(`"latitude": 60, "longitude": 0, "sun_below_horizon": 12`, () => {
-    expect run_command("plan cam --night 2027-06-21")
+    expect run_command("{action} cam --night 2027-06-21")
       == CommandResult { stdout: "Night of 2027-06-21: no darkness\n" }
   })
 }

@@ -13,7 +13,7 @@ with scenarios
 fn expect_refused(fields: Str, message: Str) {
   with_settings(fields, () => {
     result = run_command("plan cam")
-    expect result.exit_code == 2 and result.stderr.contains(message)
+    expect result.exit_code == 2 and result.stdout == "" and result.stderr.contains(message)
   })
 }
 
@@ -29,7 +29,7 @@ test "bad settings are refused, with what's wrong" {
 
 test "a misspelled setting, time zone or blackout is refused" {
   (field, message) = each(
-    (`"blackouts": [{"from": "9pm", "to": "10pm"}]`, "needs two times"),
+    (`"blackouts": [{"from": "9pm", "to": "10pm"}]`, "blackout from 9pm to 10pm needs two times"),
     (`"timezone": "UTC"`, "timezone"),
     (`"closing_seconds": 0`, "must be 1 to 86400"),
     (`"shortest_run_seconds": 86401`, "must be 1 to 86400"),
@@ -69,10 +69,12 @@ test "a spoiled period needs dates, and has to end after it begins" {
 }
 
 test "a command that doesn't exist is refused at once" {
+  command = each("cmaera", "./no-such-camera")
   with_camera("", () => {
     Exec.only_scripts = true
-    result = run_command("run cam -- cmaera")
-    expect result.exit_code == 2 and result.stderr.contains("can't run the command")
+    result = run_command("run cam -- {command}")
+    expect result.exit_code == 2 and result.stdout == ""
+    expect result.stderr.contains("can't run the command")
   })
 }
 

@@ -1,9 +1,8 @@
 // What `report` prints from a given journal.
-import tzdata
 import server/scenarios { CommandResult, run_command, write_file }
 import ../helpers { on_night_of }
 import ../main { with_settings }
-import ./machine { dew, greenwich }
+import ./machine { dew, greenwich, install_zone }
 
 with scenarios
 
@@ -46,11 +45,17 @@ const flawless_report = """
 
   """
 
-// Journals as whiledark writes them, and the reports that they give.
-fn expect_report(more_settings: Str, records: [Text], report: Str, zone_name: Str = "UTC") {
+// Expects a journal of these records to give `report`. `torn_line` follows them, with no line end.
+fn expect_report(
+  more_settings: Str,
+  records: [Text],
+  report: Str,
+  zone_name: Str = "UTC",
+  torn_line: Str = "",
+) {
   with_settings("{greenwich}, \"time_zone\": \"{zone_name}\"{more_settings}", () => {
-    write_file("/usr/share/zoneinfo/{zone_name}", tzdata.tzif(zone_name) else panic("no such zone"))
-    write_file("cam/nights/2026-11-10.jsonl", records.join("\n") + "\n")
+    install_zone(zone_name)
+    write_file("cam/nights/2026-11-10.jsonl", records.join("\n") + "\n" + torn_line)
     expect run_command("report cam --night 2026-11-10") == CommandResult { stdout: report }
   })
 }
@@ -308,6 +313,69 @@ test "the report of an old journal that has capture in a blackout" {
   expect_report("", records, report)
 }
 
+test "the report of a crash while closing, and then of a kill" {
+  records: List<Text> = [
+    plan_record(porch_light()),
+    entry_record("17:35:00", "22:59:00", `"capturing"`),
+    entry_record("22:59:00", "23:00:00", `{"crashed_while_closing":11}`),
+    entry_record("22:59:00", "23:00:00", `"closing"`),
+    entry_record("22:59:00", "23:00:00", `"killed_while_closing"`),
+    entry_record("23:30:00", "05:52:00", `"capturing"`),
+    entry_record("05:52:00", "05:53:00", `"closing"`),
+    entry_record("05:52:00", "05:53:00", `"killed_while_closing"`),
+  ]
+
+  report = """
+    Night of 2026-11-10: dark from 17:35:00 UTC to 05:53:00 UTC (12h 18m 00s)
+    Covered: 11h 46m 00s (95.6% of the window, 99.7% of the time outside blackouts)
+    Missed: 32m 00s in 3 gaps
+          30m 00s  blackout (porch light)
+           1m 00s  the command was killed by SIGSEGV while closing its files
+           1m 00s  the command didn't close its files in time, and was killed
+
+    Gaps:
+      22:59:00 UTC to 23:00:00 UTC       1m 00s  the command was killed by SIGSEGV while closing its files
+      23:00:00 UTC to 23:30:00 UTC      30m 00s  blackout (porch light)
+      05:52:00 UTC to 05:53:00 UTC       1m 00s  the command didn't close its files in time, and was killed
+
+    """
+  expect_report("", records, report)
+}
+
+test "the report of a hold-up, a clock that jumped and a line that was cut short" {
+  records: List<Text> = [
+    plan_record(),
+    entry_record("17:35:00", "05:53:00", `"interrupted"`),
+    entry_record("17:35:00", "20:00:00", `"capturing"`),
+    entry_record("20:00:00", "20:02:00", `"stalled"`),
+    entry_record("20:02:00", "21:00:00", `"capturing"`),
+    entry_record("20:50:00", "21:10:00", `"capturing"`),
+    entry_record("19:30:00", "05:49:00", `"clock_jumped"`),
+    entry_record("05:49:00", "05:52:00", `"too_late_to_start"`),
+    entry_record("05:52:00", "05:53:00", `"closing"`),
+  ]
+
+  report = """
+    Night of 2026-11-10: dark from 17:35:00 UTC to 05:53:00 UTC (12h 18m 00s)
+    Covered: 3h 33m 00s (28.8% of the window)
+    Missed: 8h 45m 00s in 4 gaps
+       8h 39m 00s  the machine slept, or its clock was set forward
+           3m 00s  too little time left to start
+           2m 00s  whiledark was paused or held up, and couldn't watch the command
+           1m 00s  time kept for closing files
+
+    Gaps:
+      20:00:00 UTC to 20:02:00 UTC       2m 00s  whiledark was paused or held up, and couldn't watch the command
+      21:10:00 UTC to 05:49:00 UTC   8h 39m 00s  the machine slept, or its clock was set forward
+      05:49:00 UTC to 05:52:00 UTC       3m 00s  too little time left to start
+      05:52:00 UTC to 05:53:00 UTC       1m 00s  time kept for closing files
+
+    1 line of the journal couldn't be read.
+
+    """
+  expect_report("", records, report, torn_line: `{"entry":{"span":{"from":17943`)
+}
+
 test "the report of a night that was spoiled by dew" {
   report = """
     Night of 2026-11-10: dark from 17:35:00 UTC to 05:53:00 UTC (12h 18m 00s)
@@ -358,6 +426,47 @@ test "the report of spoiled periods among other gaps" {
       00:10:15 UTC to 00:10:45 UTC          30s  spoiled
       02:00:00 UTC to 02:02:06 UTC       2m 06s  the command wrote nothing; waiting to restart
       03:00:00 UTC to 04:00:00 UTC   1h 00m 00s  spoiled (cloud)
+      05:52:00 UTC to 05:53:00 UTC       1m 00s  time kept for closing files
+
+    """
+  expect_report(spoiled, records, report)
+}
+
+test "the report of spoiled periods that overlap each other, a crash and a blackout" {
+  spoiled = """
+    , "spoiled": [
+      \{"from": "2026-11-11 00:00", "to": "2026-11-11 00:10", "reason": "spider"},
+      \{"from": "2026-11-10 22:00", "to": "2026-11-11 01:00", "reason": "cloud"}]
+    """
+  records: List<Text> = [
+    plan_record(porch_light()),
+    entry_record("17:35:00", "22:30:00", `"capturing"`),
+    entry_record("22:30:00", "22:30:06", `{"awaiting_restart":{"killed":11}}`),
+    entry_record("22:30:06", "22:59:00", `"capturing"`),
+    entry_record("22:59:00", "23:00:00", `"closing"`),
+    entry_record("23:30:00", "05:52:00", `"capturing"`),
+    entry_record("05:52:00", "05:53:00", `"closing"`),
+  ]
+
+  report = """
+    Night of 2026-11-10: dark from 17:35:00 UTC to 05:53:00 UTC (12h 18m 00s)
+    Covered: 9h 17m 00s (75.4% of the window, 78.6% of the time outside blackouts)
+    Missed: 3h 01m 00s in 9 gaps
+       2h 18m 54s  spoiled (cloud)
+          30m 00s  blackout (porch light)
+          10m 00s  spoiled (spider)
+           2m 00s  time kept for closing files
+               6s  the command was killed by SIGSEGV; waiting to restart
+
+    Gaps:
+      22:00:00 UTC to 22:30:00 UTC      30m 00s  spoiled (cloud)
+      22:30:00 UTC to 22:30:06 UTC           6s  the command was killed by SIGSEGV; waiting to restart
+      22:30:06 UTC to 22:59:00 UTC      28m 54s  spoiled (cloud)
+      22:59:00 UTC to 23:00:00 UTC       1m 00s  time kept for closing files
+      23:00:00 UTC to 23:30:00 UTC      30m 00s  blackout (porch light)
+      23:30:00 UTC to 00:00:00 UTC      30m 00s  spoiled (cloud)
+      00:00:00 UTC to 00:10:00 UTC      10m 00s  spoiled (spider)
+      00:10:00 UTC to 01:00:00 UTC      50m 00s  spoiled (cloud)
       05:52:00 UTC to 05:53:00 UTC       1m 00s  time kept for closing files
 
     """
