@@ -1,4 +1,4 @@
-# What the scripts that run real processes share.
+# What the shell scripts that run real processes share.
 whiledark=
 trap 'code=$?; kill $whiledark 2> /dev/null || true; [ $code = 0 ] || tail -n 20 ./*/log' EXIT
 
@@ -39,4 +39,14 @@ stop() {
   status=0
   wait $whiledark || status=$?
   test $status = 143  # This is how the shell reports SIGTERM.
+}
+
+# expect_in_use NAME COMMAND...: checks that a second `run` of the station is refused.
+expect_in_use() {
+  name=$1
+  shift
+  status=0
+  timeout 20 "$PROGRAM" run "$name" -- "$@" 2> refusal || status=$?
+  test $status = 1
+  grep -q 'is using this station' refusal
 }

@@ -2,7 +2,8 @@
 # Reports on the busiest journal that a night can have: a polar night with a gap every other second,
 # and a restart of whiledark every ten. Then it spoils half of each minute, for 70 nights up to that one.
 # It runs in an empty folder, with the program in $PROGRAM.
-import json, os, subprocess, time
+import json, os, subprocess
+from helpers import utc
 
 NOON = 1_797_854_400  # 2026-12-21T12:00:00Z
 END = NOON + 86400
@@ -10,10 +11,6 @@ END = NOON + 86400
 
 def entry(start, end, activity):
     return json.dumps({"entry": {"span": {"from": start, "to": end}, "activity": activity}}) + "\n"
-
-
-def shown(second):
-    return time.strftime("%Y-%m-%d %H:%M:%S", time.gmtime(second))
 
 
 def report(**more):
@@ -39,7 +36,7 @@ assert lines[1:4] == [
 ], lines[:4]
 assert len(lines) == 6 + 43200
 
-lines = report(spoiled=[{"from": shown(at), "to": shown(at + 30)} for at in range(END - 70 * 86400, END, 60)])
+lines = report(spoiled=[{"from": utc(at), "to": utc(at + 30)} for at in range(END - 70 * 86400, END, 60)])
 assert lines[1:5] == [
     "Covered: 6h 00m 00s (25.0% of the window)",
     "Missed: 18h 00m 00s in 64,800 gaps",

@@ -1,56 +1,27 @@
 #!/usr/bin/env python3
 # Tests launches of the built program, $PROGRAM, that have to wait for a file which another process
 # has leased. It runs in an empty folder. Each case has a station of its own, and all run at once.
-import fcntl, json, os, signal, subprocess, time
-from concurrent.futures import ThreadPoolExecutor
+import fcntl, signal, subprocess, time
 from contextlib import contextmanager
-from pathlib import Path
+from helpers import log, run_side_by_side, running, seconds_of, set_up_at_midnight, station_for, utc, wait_for
 
 signal.signal(signal.SIGIO, signal.SIG_IGN)  # That's how Linux asks for a lease back.
-
-
-def wait_for(is_true):
-    deadline = time.monotonic() + 60
-    while not is_true():
-        assert time.monotonic() < deadline, "still not true after a minute"
-        time.sleep(0.05)
-
-
-def log(station):
-    return (station / "log").read_text()
 
 
 def starts(station):
     return [int(line) for line in (station / "starts").read_text().split()]
 
 
-def seconds_of(station, activity):
-    lines = next(station.glob("nights/*.jsonl")).read_text().splitlines()
-    entries = [json.loads(line).get("entry") for line in lines]
-    spans = [e["span"] for e in entries if e and e["activity"] == activity]
-    return {second for span in spans for second in range(span["from"], span["to"])}
-
-
 # Runs whiledark at a station where it's now about midnight. Its camera is leased until that's closed.
 @contextmanager
 def waiting(station, blackout=None):
-    shown = [time.strftime("%Y-%m-%d %H:%M:%S", time.gmtime(second)) for second in blackout or []]
-    (station / "station.json").write_text(json.dumps({
-        "latitude": 0, "longitude": (540 - int(time.time()) % 86400 // 240) % 360 - 180,
-        "sun_below_horizon": 12, "time_zone": "UTC", "closing_seconds": 3, "shortest_run_seconds": 1,
-        "blackouts": [{"from": shown[0], "to": shown[1]}] if blackout else [],
-    }))
-
-    with open(station / "camera") as lease, open(station / "log", "w") as errors:
+    blackouts = [{"from": utc(blackout[0]), "to": utc(blackout[1])}] if blackout else []
+    set_up_at_midnight(station, closing_seconds=3, shortest_run_seconds=1, blackouts=blackouts)
+    with open(station / "camera") as lease:
         fcntl.fcntl(lease, fcntl.F_SETLEASE, fcntl.F_WRLCK)
-        arguments = [os.environ["PROGRAM"], "run", station, "--", station / "camera"]
-        whiledark = subprocess.Popen(arguments, stderr=errors)
-        try:
+        with running(station, station / "camera") as whiledark:
             wait_for(lambda: "Night of" in log(station))
             yield whiledark, lease
-        finally:
-            whiledark.terminate()
-            assert whiledark.wait(60) == -signal.SIGTERM
 
 
 def check_wait(station, seconds):
@@ -64,7 +35,7 @@ def check_wait(station, seconds):
 
     first = min(seconds_of(station, "capturing"))
     assert len(starts(station)) == 1 and first >= released, (station, first, released)
-    assert set(range(began + 1, first)) <= seconds_of(station, "starting"), station
+    assert set(range(began + 1, first)) <= set(seconds_of(station, "starting")), station
 
 
 def short_wait(station):
@@ -102,11 +73,10 @@ cases = [short_wait, wait_beyond_the_30_seconds_of_one_try, wait_into_a_blackout
 
 # A file can't be leased while it's open for writing, even in a child that's being started.
 for case in cases:
-    station = Path.cwd() / case.__name__
+    station = station_for(case)
     station.mkdir()
     (station / "starts").touch()
     (station / "camera").write_text(f"#!/bin/sh\ndate +%s >> {station}/starts\nexec sleep 120\n")
     (station / "camera").chmod(0o755)
 
-with ThreadPoolExecutor(len(cases)) as pool:
-    list(pool.map(lambda case: case(Path.cwd() / case.__name__), cases))
+run_side_by_side(cases)

@@ -72,14 +72,14 @@ start crash sh -c '[ -e crash/events ] && exec ./camera crash 0
   ./camera crash 7 & until [ -s crash/events ]; do sleep 0.1; done; date +%s > crash/exited; exit 3'
 wait_for events_are crash "started TERM closed started"
 stop
-python3 - crash/exited crash/nights/*.jsonl <<'PYTHON'
-import json, sys
+PYTHONPATH=$(dirname "$0") python3 - <<'PYTHON'
+from pathlib import Path
+from helpers import entries
 
-exited = int(open(sys.argv[1]).read())
-entries = [json.loads(line).get("entry") for line in open(sys.argv[2])]
+exited = int(Path("crash/exited").read_text())
 for second in range(exited + 1, exited + 7):
-    latest = [e for e in entries if e and e["span"]["from"] <= second < e["span"]["to"]][-1]
-    assert latest["activity"] == {"awaiting_restart": {"exited": 3}}, latest
+    latest = [activity for seconds, activity in entries(Path("crash")) if second in seconds][-1]
+    assert latest == {"awaiting_restart": {"exited": 3}}, (second, latest)
 PYTHON
 
 echo "What a crash left gets the station's stop signal, and is killed if it takes too long."
@@ -108,8 +108,6 @@ kill -STOP $whiledark
 kill_helper both
 kill -KILL $whiledark
 wait $whiledark || true
-status=0
-timeout 20 "$PROGRAM" run both -- ./camera both 0 2> refusal || status=$?
-test $status = 1
+expect_in_use both ./camera both 0
 events_are both started
 kill "$(cat both/cameras)"

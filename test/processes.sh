@@ -58,10 +58,7 @@ start killed ./tidy killed 5
 wait_for events_are killed started
 kill -KILL $whiledark
 wait $whiledark || true
-status=0
-timeout 20 "$PROGRAM" run killed -- ./tidy killed 0 2> refusal || status=$?
-test $status = 1
-grep -q 'is using this station' refusal
+expect_in_use killed ./tidy killed 0
 wait_for events_are killed "started closed"
 wait_for flock -n killed/nights true
 
@@ -70,10 +67,7 @@ station cleared '"closing_seconds": 30'
 start cleared ./listener cleared
 wait_for events_are cleared started
 rm cleared/nights/*
-status=0
-timeout 20 "$PROGRAM" run cleared -- ./listener cleared 2> refusal || status=$?
-test $status = 1
-grep -q 'is using this station' refusal
+expect_in_use cleared ./listener cleared
 stop
 events_are cleared "started TERM closed"
 

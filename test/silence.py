@@ -1,66 +1,40 @@
 #!/usr/bin/env python3
 # Tests the watch of the built program, $PROGRAM, with real files, processes and time. It runs in an
 # empty folder. Each case has a station of its own, and all but one run at once.
-import json, os, shutil, signal, subprocess, time
-from concurrent.futures import ThreadPoolExecutor
+import os, shutil, signal, time
 from contextlib import contextmanager
 from pathlib import Path
+from helpers import log, run_side_by_side, running, seconds_of, set_up_at_midnight, wait_for
 
 SILENCE = 6
 SILENT = "the command wrote nothing"
 
 
-def wait_for(is_true):
-    deadline = time.monotonic() + 60
-    while not is_true():
-        assert time.monotonic() < deadline, "still not true after a minute"
-        time.sleep(0.05)
-
-
 # Runs `script` in the watched folder, at a station where it's now about midnight.
 @contextmanager
-def running(station, script):
+def watching(station, script):
     (station / "frames").mkdir(parents=True, exist_ok=True)
-    longitude = (540 - int(time.time()) % 86400 // 240) % 360 - 180
-    (station / "station.json").write_text(json.dumps({
-        "latitude": 0, "longitude": longitude, "sun_below_horizon": 12, "time_zone": "UTC",
-        "closing_seconds": 2, "watch": "frames", "silence_seconds": SILENCE,
-    }))
-
-    command = ["sh", "-c", f"cd {station}/frames; touch ../started; {script}"]
-    with open(station / "log", "w") as log:
-        arguments = [os.environ["PROGRAM"], "run", station, "--", *command]
-        whiledark = subprocess.Popen(arguments, stderr=log)
-    try:
+    set_up_at_midnight(station, closing_seconds=2, watch="frames", silence_seconds=SILENCE)
+    with running(station, "sh", "-c", f"cd {station}/frames; touch ../started; {script}") as whiledark:
         wait_for((station / "started").exists)
         yield whiledark
-    finally:
-        whiledark.send_signal(signal.SIGCONT)
-        whiledark.terminate()
-        assert whiledark.wait(60) == -signal.SIGTERM
 
 
-def has_logged(station, text):
-    return text in (station / "log").read_text()
-
-
-def covered(station):
-    lines = next(station.glob("nights/*.jsonl")).read_text().splitlines()
-    entries = [json.loads(line).get("entry") for line in lines]
-    return [e["span"] for e in entries if e and e["activity"] == "capturing"]
+def covered_until(station):
+    return seconds_of(station, "capturing")[-1] + 1
 
 
 # The camera does `write` every second for longer than the limit, and then only does `idle`.
 def check_writer(station, write, setup=":", idle="sleep 120"):
     script = f"""{setup}; for i in $(seq {SILENCE + 3}); do sleep 1; {write}; done
         touch {station}/last; {idle}"""
-    with running(station, script):
-        wait_for(lambda: has_logged(station, SILENT))
+    with watching(station, script):
+        wait_for(lambda: SILENT in log(station))
         found = time.time()
 
     last = (station / "last").stat().st_mtime
     assert last + SILENCE - 1 <= found <= last + SILENCE + 2, (station, found - last)
-    assert last - 2 <= covered(station)[-1]["to"] <= last + 0.1, (station, covered(station), last)
+    assert last - 2 <= covered_until(station) <= last + 0.1, (station, covered_until(station), last)
 
 
 def file_that_stays_open(station):
@@ -69,7 +43,7 @@ def file_that_stays_open(station):
 
 def new_subfolders_and_then_a_pause(station):
     check_writer(station, "mkdir -p $i/a/b; echo x > $i/a/b/frame", idle="kill -STOP $$")
-    assert has_logged(station, "the silent command didn't close in time")
+    assert "the silent command didn't close in time" in log(station)
 
 
 def files_that_are_taken_away_at_once(station):
@@ -86,7 +60,7 @@ def folder_made_again_with_the_same_inode(station):
     # The watch hears of the old frame's removal when the folder is gone too, and looks again 10 ms
     # later. Linux only reports the folder's removal, and frees its inode, once it's closed.
     frames = station / "frames"
-    with running(station, "echo x > frame; cd ..; sleep 120") as whiledark:
+    with watching(station, "echo x > frame; cd ..; sleep 120") as whiledark:
         time.sleep(3)
         old_folder = os.open(frames, os.O_RDONLY)
         paused = time.time()
@@ -99,10 +73,9 @@ def folder_made_again_with_the_same_inode(station):
         frames.mkdir()
         (frames / "frame").write_text("x")
         written = time.time()
-        wait_for(lambda: has_logged(station, SILENT))
+        wait_for(lambda: SILENT in log(station))
 
-    spans = covered(station)
-    assert spans and paused - 2 <= spans[-1]["to"] <= written, (station, spans, paused)
+    assert paused - 2 <= covered_until(station) <= written, (station, covered_until(station), paused)
 
 
 def among_old_files_that_are_read_and_deleted(station):
@@ -127,7 +100,7 @@ def writes_that_are_lost_while_whiledark_is_paused(station):
         name.touch()
 
     script = "until [ -e ../paused ]; do sleep 0.1; done; while sleep 1; do echo x >> a; done"
-    with running(station, script) as whiledark:
+    with watching(station, script) as whiledark:
         time.sleep(1)
         whiledark.send_signal(signal.SIGSTOP)
         for count in range(room + 100):
@@ -136,16 +109,17 @@ def writes_that_are_lost_while_whiledark_is_paused(station):
         time.sleep(SILENCE + 2)
         whiledark.send_signal(signal.SIGCONT)
         time.sleep(SILENCE + 2)
-    assert not has_logged(station, SILENT)
+    assert SILENT not in log(station)
 
 
 def helper_that_writes_after_the_exit(station):
     # The helper begins when the pipe closes, which is when the command exits.
     helper = "trap '' TERM; cat ../pipe; while sleep 0.1; do echo x > frame; done"
     script = f"mkfifo ../pipe; echo x > frame; ({helper}) & exec 4> ../pipe; sleep 3"
-    with running(station, script):
-        wait_for(lambda: has_logged(station, "didn't close in time"))
-    assert sum(span["to"] - span["from"] for span in covered(station)) <= 1, covered(station)
+    with watching(station, script):
+        wait_for(lambda: "didn't close in time" in log(station))
+    covered = seconds_of(station, "capturing")
+    assert len(covered) <= 1, covered
 
 
 # This one goes alone, since the others' files would take that inode.
@@ -160,5 +134,4 @@ cases = [
     writes_that_are_lost_while_whiledark_is_paused,
     helper_that_writes_after_the_exit,
 ]
-with ThreadPoolExecutor(len(cases)) as pool:
-    list(pool.map(lambda case: case(Path.cwd() / case.__name__), cases))
+run_side_by_side(cases)
