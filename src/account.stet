@@ -43,11 +43,23 @@ pub spec fn is_shown_spoiled(gaps: [Gap], second: Int) -> Bool {
   }
 }
 
-// Entries may overlap and come in any order. A second was captured if any of them says so, since
-// nothing that happens later can undo a capture. Otherwise the last entry for it gives the cause,
-// though one that's only presumed never replaces one that was seen, and a crash while closing keeps
-// all of its closing time. Only a second that was captured can be spoiled, and the last mark on it
-// gives the reason.
+// Which cause wins, where two entries have the same second. The first case that matches decides.
+fn replaces(later: Activity, earlier: Activity) -> Bool {
+  match earlier {
+    // Nothing that happens later can undo a capture.
+    :capturing => false
+
+    // A crash while closing keeps all of its closing time, however the rest of that went.
+    :crashed_while_closing(_) if later is :closing | :killed_while_closing | :stalled => false
+
+    // A cause that's only presumed can't replace one that was seen.
+    _ if later.is_presumed() => earlier.is_presumed()
+    else => true
+  }
+}
+
+// Entries may overlap and come in any order, and `replaces` says which of them decides a second.
+// Only a second that was captured can be spoiled, and the last mark on it gives the reason.
 pub fn of(window: Window, entries: [Entry], marks: [Mark] = []) -> Account {
   claim result.covered + result.gaps.sum(gap => gap.span.seconds()) == window.seconds()
   claim result.covered
@@ -72,12 +84,12 @@ pub fn of(window: Window, entries: [Entry], marks: [Mark] = []) -> Account {
   claim every i in 1..result.gaps.size { result.gaps[i - 1].span.to <= result.gaps[i].span.from }
 
   var covered = 0, gaps = List<Gap>()
-  for elapsed, source in deciding_entries(window, entries) {
+  for elapsed, recorded in activities(window, entries) {
     invariant covered == range_list(window.from, window.from + elapsed)
       .count(second => is_covered(entries, marks, second))
     invariant every gap in gaps { gap.span.to <= window.from + elapsed }
 
-    activity = if source is some(index) { entries[index].activity } else { Activity.not_running }
+    activity = recorded else Activity.not_running
     at = window.from + elapsed
     if activity is not :capturing {
       add_second(edit gaps, at, :missed(activity))
@@ -91,60 +103,27 @@ pub fn of(window: Window, entries: [Entry], marks: [Mark] = []) -> Account {
   Account { covered, gaps }
 }
 
-// For each second of the window, returns the index of the entry that decides it, if there is one.
-fn deciding_entries(window: Window, entries: [Entry]) -> List<Size?> {
+// Returns the activity that wins each second of the window, or none if no entry has that second.
+fn activities(window: Window, entries: [Entry]) -> List<read Activity?> {
   claim result.size == window.seconds()
-  claim every at, source in result {
-    is_capture(entries, source) == was_captured(entries, window.from + at)
+  claim every at, winner in result {
+    (winner is some(:capturing)) == was_captured(entries, window.from + at)
   }
 
-  var sources = List<Size?>.filled(window.seconds(), none)
+  var winners = List<read Activity?>.filled(window.seconds(), none)
   for index, entry in entries {
-    invariant every at, source in sources {
-      is_capture(entries, source) == was_captured(entries[..index], window.from + at)
+    invariant every at, winner in winners {
+      (winner is some(:capturing)) == was_captured(entries[..index], window.from + at)
     }
 
     part = window.clipped(entry.span.from, entry.span.to) else continue
-    overlay(edit sources, part.from - window.from, part.to - window.from, entries, index)
+    for edit winner in winners[part.from - window.from..part.to - window.from] {
+      if winner is some(earlier) and not replaces(entry.activity, earlier) { continue }
+      winner = entry.activity
+    }
   }
 
-  sources
-}
-
-fn overlay(edit sources: [Size?], from: Size, to: Size, entries: [Entry], index: Size) {
-  require from <= to <= sources.size
-  claim every at, source in sources {
-    source
-      == if from <= at < to and replaces(entries, index, (old sources)[at]) {
-        index
-      } else {
-        (old sources)[at]
-      }
-  }
-
-  for at in from..to {
-    if replaces(entries, index, sources[at]) { sources[at] = index }
-  }
-}
-
-fn replaces(entries: [Entry], index: Size, source: Size?) -> Bool {
-  not is_capture(entries, source)
-    and (is_seen(entries, index) or not is_seen(entries, source))
-    and not hides_crash(entries, index, source)
-}
-
-fn hides_crash(entries: [Entry], index: Size, source: Size?) -> Bool {
-  source is some(earlier)
-    and entries.get(earlier)?.activity is some(:crashed_while_closing(_))
-    and entries.get(index)?.activity is some(:closing | :killed_while_closing | :stalled)
-}
-
-fn is_seen(entries: [Entry], source: Size?) -> Bool {
-  source is some(index) and entries.get(index) is some(entry) and not entry.activity.is_presumed()
-}
-
-fn is_capture(entries: [Entry], source: Size?) -> Bool {
-  source is some(index) and entries.get(index)?.activity is some(:capturing)
+  winners
 }
 
 fn add_second(edit gaps: List<Gap>, second: Int, cause: Cause) {
