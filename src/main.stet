@@ -85,7 +85,7 @@ fn show_report(nights: Path, site: Station, options: ReportOptions) -> u8 {
   now = Clock.now().seconds()
   night = options.night else report.latest_night(site, now)
   recorded = journal.read(nights, night)
-  if recorded is none and mornings.read(nights, night) is some(saved) {
+  if mornings.read_if_final(nights, night, has_journal: recorded is not none) is some(saved) {
     io.write_stdout(saved)
     io.print_error(
       "whiledark: the journal for {night} is missing, so this is its saved report, "

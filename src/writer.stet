@@ -85,15 +85,11 @@ fn Writer.write(edit self, site: Station, finished: Date) {
 
 // If this fails, the records are kept. It does no harm if the next try repeats some lines.
 fn Writer.write_journal(edit self, night: Date) {
-  (nights, lines) = (@nights, journal.encode(@unwritten[night]))
-  is_only_causes =
-    @unwritten[night].all(record => record is :entry(entry) and entry.activity is not :capturing)
+  (nights, records) = (@nights, @unwritten[night])
   cores.without_blocking(() => {
-    // A clock that's set after a reboot gives a cause for a night that's over. That mustn't begin
-    // a new journal, from which its report would be replaced.
-    if not (is_only_causes and mornings.has_outlasted_journal(nights, night)) {
+    if mornings.may_record(nights, night, records) {
       io.make_folders(nights)
-      io.append_lines(journal.path(nights, night), lines, wait: lock_wait)
+      io.append_lines(journal.path(nights, night), journal.encode(records), wait: lock_wait)
     }
   })
 
