@@ -1,5 +1,6 @@
 // Accounts for every second of a window.
 import ./activity { Activity, Entry }
+import ./period { Occurrence, is_in }
 import ./plan { Window }
 import ./span { Span }
 
@@ -18,19 +19,12 @@ pub fn Cause.describe(self) -> Text {
   }
 }
 
-// Time that's marked as spoiled, whether or not it was captured.
-pub data Mark { span: Span, reason: Text }
-
 pub spec fn was_captured(entries: [Entry], second: Int) -> Bool {
   any entry in entries { entry.activity is :capturing and entry.span.has(second) }
 }
 
-pub spec fn is_marked(marks: [Mark], second: Int) -> Bool {
-  any mark in marks { mark.span.from <= second < mark.span.to }
-}
-
-pub spec fn is_covered(entries: [Entry], marks: [Mark], second: Int) -> Bool {
-  was_captured(entries, second) and not is_marked(marks, second)
+pub spec fn is_covered(entries: [Entry], marks: [Occurrence], second: Int) -> Bool {
+  was_captured(entries, second) and not is_in(marks, second)
 }
 
 pub spec fn is_in_gap(gaps: [Gap], second: Int) -> Bool {
@@ -59,8 +53,9 @@ fn replaces(later: Activity, earlier: Activity) -> Bool {
 }
 
 // Entries may overlap and come in any order, and `replaces` says which of them decides a second.
-// Only a second that was captured can be spoiled, and the last mark on it gives the reason.
-pub fn of(window: Window, entries: [Entry], marks: [Mark] = []) -> Account {
+// `marks` is the time that's marked as spoiled. Only a second that was captured can be spoiled, and
+// the last mark on it gives the reason.
+pub fn of(window: Window, entries: [Entry], marks: [Occurrence] = []) -> Account {
   claim result.covered + result.gaps.sum(gap => gap.span.seconds()) == window.seconds()
   claim result.covered
     == range_list(window.from, window.to).count(second => is_covered(entries, marks, second))
@@ -73,7 +68,7 @@ pub fn of(window: Window, entries: [Entry], marks: [Mark] = []) -> Account {
   // A mark never takes the blame for time that was missed anyway.
   claim every second in window.from..window.to {
     is_shown_spoiled(result.gaps, second)
-      == (was_captured(entries, second) and is_marked(marks, second))
+      == (was_captured(entries, second) and is_in(marks, second))
   }
 
   // The gaps lie in the window, and no second is in two of them.

@@ -38,14 +38,15 @@ test "a second that was captured twice, after the clock was set back, counts onc
 
 test "a mark only spoils what was captured, and hides no other cause" {
   entries = [entry(0, 20, :capturing), entry(20, 25, :stalled), entry(25, 99, :capturing)]
-  expect of(window, entries, [Mark { span: Span { from: 5, to: 30 }, reason: "dew" }]) == Account {
-    covered: 20,
-    gaps: [
-      Gap { span: Span { from: 10, to: 20 }, cause: :spoiled("dew") },
-      missed(20, 25, :stalled),
-      Gap { span: Span { from: 25, to: 30 }, cause: :spoiled("dew") },
-    ],
-  }
+  expect of(window, entries, [Occurrence { span: Span { from: 5, to: 30 }, reason: "dew" }])
+    == Account {
+      covered: 20,
+      gaps: [
+        Gap { span: Span { from: 10, to: 20 }, cause: :spoiled("dew") },
+        missed(20, 25, :stalled),
+        Gap { span: Span { from: 25, to: 30 }, cause: :spoiled("dew") },
+      ],
+    }
 }
 
 type Early = Int where 0 <= it <= 60
@@ -57,7 +58,7 @@ test "each second gets the cause that a plain search finds" (
 ) {
   kinds: List<Activity> = [:capturing, :closing, :stalled, :stopped(2), :stopped(15)]
   entries = drawn.map(((a, b, kind)) => entry(min(a, b), max(a, b), kinds[kind % kinds.size]))
-  marks = spoiled.map(((from, length, is_dew)) => Mark {
+  marks = spoiled.map(((from, length, is_dew)) => Occurrence {
     span: Span { from, to: from + length },
     reason: if is_dew { "dew" } else { "cloud" },
   })

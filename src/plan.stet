@@ -1,18 +1,16 @@
 // One night's window, and the parts of it in which capture isn't allowed.
 import json { Json }
 import time { Date }
-import ./blackout { holds_at }
+import ./period { Occurrence, is_in }
 import ./schedule
 import ./span { Second, Span, covers, seconds_per_day }
 import ./station { Station }
-
-pub data Blackout is Json { span: Span, reason: Text }
 
 // From dusk to dawn.
 pub type Window = Span where 0 < it.to - it.from <= seconds_per_day
 
 // A date with no darkness has no window.
-pub data Plan is Json { night: Date, window: Window?, blackouts: List<Blackout> = [] }
+pub data Plan is Json { night: Date, window: Window?, blackouts: List<Occurrence> = [] }
 
 // Whether capture is only allowed in the dark of the plan's own night, and outside the blackouts.
 pub spec fn Plan.keeps_to(self, station: Station) -> Bool {
@@ -45,7 +43,8 @@ pub fn for_night(station: Station, night: Date) -> Plan {
   (some(first), some(last)) = (dark.first(), dark.last()) else return Plan { night, window: none }
   window = Span { from: first.from, to: last.to }
 
-  var blackouts = spells_of_light(dark) + blackouts_during(station, window)
+  var blackouts =
+    spells_of_light(dark) + period.occurrences_during(station.blackouts, window, station.zone)
   blackouts.sort_by(blackout => blackout.span.from)
   Plan { night, window, blackouts }
 }
@@ -57,39 +56,21 @@ pub proof fn ignores_spoiled_time(station: Station, night: Date, second: Int) {
     == schedule.is_allowed(for_night(unmarked, night), second)
 }
 
-spec fn is_in(blackouts: [Blackout], second: Int) -> Bool {
-  any blackout in blackouts { blackout.span.from <= second < blackout.span.to }
-}
-
 // At the edge of the polar night, the sun can come too high for a while after it has been dark.
-fn spells_of_light(dark: [Span]) -> List<Blackout> {
+fn spells_of_light(dark: [Span]) -> List<Occurrence> {
   proved require dark.size > 0 and every i in 1..dark.size { dark[i - 1].to <= dark[i].from }
   claim every second: Int {
     covers(dark, second)
       == (dark[0].from <= second < dark[dark.size - 1].to and not is_in(result, second))
   }
 
-  var blackouts = List<Blackout>()
+  var blackouts = List<Occurrence>()
   for i in 1..dark.size {
     invariant dark[0].from <= dark[i - 1].to
     invariant every blackout in blackouts { blackout.span.to <= dark[i - 1].to }
 
     span = Span { from: dark[i - 1].to, to: dark[i].from }
-    blackouts.push(Blackout { span, reason: "the sun is too high" })
-  }
-
-  blackouts
-}
-
-fn blackouts_during(station: Station, window: Window) -> List<Blackout> {
-  claim every second in window.from..window.to {
-    is_in(result, second) == station.is_blacked_out(second)
-  }
-
-  var blackouts = List<Blackout>()
-  for rule in station.blackouts {
-    spans = rule.period.spans(window, station.zone)
-    blackouts += spans.map(span => Blackout { span, reason: rule.reason })
+    blackouts.push(Occurrence { span, reason: "the sun is too high" })
   }
 
   blackouts

@@ -1,5 +1,5 @@
 import ./helpers { at, date, station_at }
-import ./station { BlackoutRule }
+import ./period { Period, parse_times }
 
 test "the upcoming night changes at dawn" {
   greenwich = station_at(51.48, 0.0, "Europe/London")
@@ -24,9 +24,9 @@ test "at the edge of the polar night, a short spell of twilight is left out" {
 }
 
 test "each blackout keeps its own reason, however many times it falls in the night" {
-  blackouts: List<BlackoutRule> = [
-    BlackoutRule { period: blackout.parse_period("01:10", "01:20"), reason: "bakery" },
-    BlackoutRule { period: blackout.parse_period("05:00", "20:00"), reason: "office" },
+  blackouts: List<Period> = [
+    Period { times: parse_times("01:10", "01:20"), reason: "bakery" },
+    Period { times: parse_times("05:00", "20:00"), reason: "office" },
   ]
   site = Station { ..station_at(51.48, 0.0, "Europe/London"), blackouts }
   plan = for_night(site, date("2027-10-30"))

@@ -1,9 +1,10 @@
 // The morning report: how much of a night was covered, and the cause of each gap.
 import time { Date }
 import zone { Zone }
-import ./account { Account, Gap, Mark }
+import ./account { Account, Gap }
 import ./activity { Entry }
 import ./journal { Journal }
+import ./period
 import ./plan { Plan, Window }
 import ./schedule { Silence }
 import ./span { Second, Span }
@@ -75,23 +76,8 @@ fn account_for(
     entries.push(Entry { span: blackout.span, activity: :blackout(blackout.reason) })
   }
 
-  account.of(window, entries, marks_during(site, window))
-}
-
-fn marks_during(site: Station, window: Window) -> List<Mark> {
-  claim every second in window.from..window.to {
-    account.is_marked(result, second) == site.is_spoiled(second)
-  }
-
-  var marks = List<Mark>()
-  for spoiled in site.spoiled {
-    spans = spoiled.period.spans(window, site.zone)
-    marks += spans.map(span => Mark { span, reason: spoiled.reason })
-  }
-
   // The last mark gives the reason, so a period that begins inside a longer one still shows.
-  marks.sort_by(mark => mark.span.from)
-  marks
+  account.of(window, entries, period.occurrences_during(site.spoiled, window, site.zone))
 }
 
 // Time that awaits a sign has no record yet. So this returns the last seconds before `until` that

@@ -1,8 +1,7 @@
 import ./activity { Activity }
-import ./blackout { parse_dated }
+import ./period { Occurrence, Period, parse_dated }
 import ./helpers { at, between, date, gaps_in, station_at }
-import ./plan { Blackout }
-import ./station { SpoiledPeriod, Watch }
+import ./station { Watch }
 
 fn greenwich() -> Station { station_at(51.48, 0.0, "Europe/London") }
 
@@ -17,10 +16,10 @@ fn report_on(
   entries: [Entry],
   damaged_lines: Int = 0,
   now: Second? = none,
-  spoiled: [SpoiledPeriod] = [],
+  spoiled: [Period] = [],
 ) -> Text {
   night = date("2027-10-30")
-  blackout = Blackout { span: span("00:30:00", "01:30:00"), reason: "floodlights" }
+  blackout = Occurrence { span: span("00:30:00", "01:30:00"), reason: "floodlights" }
   planned = Plan { night, window: span("00:00:00", "04:00:00"), blackouts: [blackout] }
   site = Station { ..greenwich(), spoiled: copy spoiled }
   write(site, night, Journal { plan: planned, entries: copy entries, damaged_lines }, now)
@@ -107,8 +106,8 @@ test "what was lost before whiledark last started awaits no sign" {
 }
 
 // Takes what the local clock shows on that morning.
-fn period(from: Str, to: Str, reason: Str) -> SpoiledPeriod {
-  SpoiledPeriod { period: parse_dated("2027-10-31 {from}", "2027-10-31 {to}"), reason }
+fn period(from: Str, to: Str, reason: Str) -> Period {
+  Period { times: parse_dated("2027-10-31 {from}", "2027-10-31 {to}"), reason }
 }
 
 test "a night that's all spoiled keeps its blackout, its crash and what's still to come" {
@@ -131,7 +130,7 @@ test "a night that's all spoiled keeps its blackout, its crash and what's still 
 }
 
 // Even the blackout was captured, as if it had only been added later.
-fn report_all_captured(spoiled: [SpoiledPeriod]) -> Text {
+fn report_all_captured(spoiled: [Period]) -> Text {
   report_on([entry("00:00:00", "04:00:00", :capturing)], spoiled: spoiled)
 }
 
@@ -180,7 +179,7 @@ test "any journal can be reported" (
   recorded: Journal,
   now: Second?,
   watch: Watch?,
-  spoiled: List<SpoiledPeriod>,
+  spoiled: List<Period>,
 ) {
   expect write(Station { ..greenwich(), watch, spoiled }, date("2027-10-30"), recorded, now)
     .starts_with("Night of ")

@@ -1,5 +1,5 @@
 import ./helpers { date }
-import ./plan { Blackout }
+import ./period { Occurrence }
 import ./span { Span }
 
 const timing = Timing { shortest_run: 100, closing: 10 }
@@ -8,7 +8,7 @@ fn dark_with(blackouts: [(Second, Second)]) -> Plan {
   Plan {
     night: date("1969-12-31"),
     window: Span { from: 1000, to: 2000 },
-    blackouts: blackouts.map(((from, to)) => Blackout { span: Span { from, to }, reason: "" }),
+    blackouts: blackouts.map(((from, to)) => Occurrence { span: Span { from, to }, reason: "" }),
   }
 }
 

@@ -5,7 +5,7 @@ import settings
 import system
 import time { Date }
 import zone { Zone }
-import ./blackout { Period }
+import ./period { Period }
 import ./capture { StopSignal }
 import ./night { Longitude, SolarOffset }
 import ./schedule { Seconds, Silence, Timing }
@@ -33,11 +33,6 @@ data BlackoutSettings { from: Text, to: Text, reason: Text = "" }
 // Both times are needed, but the usual message for a missing field wouldn't name the list.
 data SpoiledSettings { from: Text? = none, to: Text? = none, reason: Text = "" }
 
-pub data BlackoutRule { period: Period, reason: Text }
-
-// Time whose pictures are useless. Only reports go by it.
-pub data SpoiledPeriod { period: Period, reason: Text }
-
 // `folder` is as it was given. `watched_folder` makes a path of it.
 pub data Watch { folder: Text, silence: Silence }
 
@@ -45,8 +40,8 @@ pub data Station {
   sky: Sky,
   zone: Zone,
   solar_offset: SolarOffset,
-  blackouts: List<BlackoutRule> = [],
-  spoiled: List<SpoiledPeriod> = [],
+  blackouts: List<Period> = [],
+  spoiled: List<Period> = [],  // time whose pictures are useless, which only reports go by
   timing: Timing = Timing {},
   stop_signal: StopSignal = :sigterm,
   watch: Watch? = none,
@@ -98,22 +93,22 @@ pub fn watched_folder(folder: Path) -> Path {
     else fail error.other("can't watch {name}")
 }
 
-fn parse_rule(given: BlackoutSettings) -> BlackoutRule {
-  period = blackout.parse_period(given.from, given.to) catch problem {
+fn parse_rule(given: BlackoutSettings) -> Period {
+  times = period.parse_times(given.from, given.to) catch problem {
     fail error.other("the blackout from {given.from} to {given.to} {problem.message}")
   }
 
-  BlackoutRule { period, reason: given.reason }
+  Period { times, reason: given.reason }
 }
 
-fn parse_spoiled(given: SpoiledSettings) -> SpoiledPeriod {
+fn parse_spoiled(given: SpoiledSettings) -> Period {
   (some(from), some(to)) =
     (given.from, given.to) else fail error.other("a spoiled period needs both from and to")
-  period = blackout.parse_dated(from, to) catch problem {
+  times = period.parse_dated(from, to) catch problem {
     fail error.other("the spoiled period from {from} to {to} {problem.message}")
   }
 
-  SpoiledPeriod { period, reason: given.reason }
+  Period { times, reason: given.reason }
 }
 
 fn find_zone(name: Str?) -> Zone {
@@ -123,11 +118,11 @@ fn find_zone(name: Str?) -> Zone {
 }
 
 pub spec fn Station.is_blacked_out(self, second: Int) -> Bool {
-  any rule in @blackouts { blackout.holds_at(rule.period, @zone, second) }
+  period.any_holds_at(@blackouts, @zone, second)
 }
 
 pub spec fn Station.is_spoiled(self, second: Int) -> Bool {
-  any spoiled in @spoiled { blackout.holds_at(spoiled.period, @zone, second) }
+  period.any_holds_at(@spoiled, @zone, second)
 }
 
 pub fn Station.night_at(self, second: Second) -> Date {

@@ -3,7 +3,7 @@ import ./helpers { at, between, zone_named }
 fn in_berlin(from: Str, to: Str, evening: Str) -> List<Span> {
   noon = at("{evening}T12:00:00Z")
   night = Span { from: noon, to: noon + seconds_per_day }
-  parse_period(from, to).spans(night, zone_named("Europe/Berlin"))
+  parse_times(from, to).spans(night, zone_named("Europe/Berlin"))
 }
 
 test "a daily period can run past midnight" {
@@ -39,20 +39,20 @@ fn written(time: SecondOfDay) -> Text {
 
 test "any two times are read as they were written" (from: SecondOfDay, to: SecondOfDay) {
   if from != to {
-    expect parse_period(written(from), written(to)) == :daily(from, to)
+    expect parse_times(written(from), written(to)) == :daily(from, to)
   }
 
   midnight = at("2028-02-29T00:00:00Z")
-  expect parse_period("2028-02-29 {written(from)}", "2028-03-01 {written(to)}")
+  expect parse_times("2028-02-29 {written(from)}", "2028-03-01 {written(to)}")
     == :once(Span { from: midnight + from, to: midnight + seconds_per_day + to })
 }
 
-expect parse_period("2027-01-01 00:00", "2027-01-01 00:00") fails BadPeriod.empty
-expect parse_period("23:00", "23:00") fails BadPeriod.empty
-expect parse_period("2027-01-02 00:00", "2027-01-01 00:00") fails BadPeriod.empty
-expect parse_period("23:00", "2027-01-01 00:00") fails BadPeriod.not_times
-expect parse_period("23:00", "25:00") fails BadPeriod.not_times
-expect parse_period("", "") fails BadPeriod.not_times
+expect parse_times("2027-01-01 00:00", "2027-01-01 00:00") fails BadPeriod.empty
+expect parse_times("23:00", "23:00") fails BadPeriod.empty
+expect parse_times("2027-01-02 00:00", "2027-01-01 00:00") fails BadPeriod.empty
+expect parse_times("23:00", "2027-01-01 00:00") fails BadPeriod.not_times
+expect parse_times("23:00", "25:00") fails BadPeriod.not_times
+expect parse_times("", "") fails BadPeriod.not_times
 
 table Change  | zone_name: Str        | noon: Str {
   no_change   | "Asia/Kathmandu"      | "2027-01-07T06:00:00Z"
@@ -68,7 +68,7 @@ type Quarter = Int where 0 <= it < 96
 test "a daily period agrees with reading the clock" (change: Change, from: Quarter, to: Quarter) {
   local = zone_named(change.zone_name)
   night = Span { from: at(change.noon), to: at(change.noon) + seconds_per_day }
-  spans = Period.daily(from * 900, to * 900).spans(night, local)
+  spans = Times.daily(from * 900, to * 900).spans(night, local)
 
   var quarters = Set<Int>(), quarter = from
   while quarter != to {
