@@ -6,8 +6,9 @@ import ./span { Second }
 // can't be set, and stands still while the machine sleeps.
 pub data Reading { second: Second, steady: MonotonicTime }
 
-// Readings are meant to be a second apart. This leaves room for a memory card's slow writes.
-const longest_step = 30s
+// Readings are meant to be at most a second apart, but a busy machine or a launch can hold one up.
+// After a longer hold-up than this, none of its time is vouched for.
+const longest_hold_up = 30s
 
 pub fn read() -> Reading {
   Reading { second: Clock.now().seconds(), steady: Clock.monotonic() }
@@ -27,5 +28,5 @@ pub fn lapse(before: Reading, after: Reading) -> Activity? {
 
   // Rounding to whole seconds can put the wall clock one ahead, and one more is allowed for drift.
   if after.second - before.second > elapsed.seconds() + 2 { return :clock_jumped }
-  if elapsed > longest_step { :stalled } else { none }
+  if elapsed > longest_hold_up { :stalled } else { none }
 }

@@ -3,7 +3,7 @@ fn lapse_after(wall_seconds: Second, elapsed: Duration) -> Activity? {
   lapse(Reading { second: 0, steady }, Reading { second: wall_seconds, steady: steady + elapsed })
 }
 
-test "rounding, a slow write or a clock that's set back is no lapse" {
+test "rounding, a short hold-up or a clock that's set back is no lapse" {
   expect lapse_after(1, 1ms) is none
   expect lapse_after(2, 1001ms) is none
   expect lapse_after(30, 30s) is none

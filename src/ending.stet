@@ -1,4 +1,5 @@
-// How a run of the capture command failed: it ended when nobody had asked it to, or went silent.
+// How a run of the capture command ended, or why it never began. Any ending is a failure if the
+// command hadn't been asked to stop. If it had, only one with a `crash_signal` is.
 import json { Json }
 import unix
 

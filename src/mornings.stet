@@ -6,14 +6,14 @@ import ./journal { Journal, Record }
 import ./report
 import ./station { Station }
 
-// How far back missing reports are made up. Without a limit, a clock that started in 1970 would
+// How far back reports are saved. Without a limit, a clock that started in 1970 would
 // cause thousands.
 const nights_to_look_back = 30
 
-// Returns the nights whose reports are due, now that `latest` is over. Those are the recent ones
-// without a report, as when the machine was off at dawn, and the last one with a journal, which may
-// have grown since its report was saved. Nights from before the station's first journal are left
-// out.
+// Returns the nights whose reports are due, now that `latest` is over. It only considers `latest`
+// and the `nights_to_look_back` before it, and none from before the station's first journal. Of
+// those, a night is due if it has no report, as when the machine was off at dawn, or if it's the
+// last one with a journal, which may have grown since its report was saved.
 pub fn due(file_names: [Text], latest: Date) -> List<Date> {
   recorded = file_names.filter_map(journal.night_of).filter(night => night <= latest).sorted()
   (some(first), some(last)) = (recorded.first(), recorded.last()) else return []

@@ -4,8 +4,9 @@ import ./schedule { Silence }
 import ./signs { Signs }
 import ./span { Span }
 
-// A step that comes later than this was held up.
-const longest_step = 1s
+// A watched run has five steps a second. One that comes later than this was held up, and that time
+// doesn't count toward a silence.
+const held_up_after = 1s
 
 // How long the watch gets to notice a sign. After that, its disk is taken to have hung.
 const time_to_notice = 2s
@@ -47,7 +48,7 @@ pub fn Vigil.update(edit self, seen: Signs, before: MonotonicTime, now: Monotoni
 }
 
 pub fn was_held_up(before: MonotonicTime, now: MonotonicTime) -> Bool {
-  now - before > longest_step
+  now - before > held_up_after
 }
 
 pub fn Vigil.is_silent(self, seen: Signs, now: MonotonicTime) -> Bool {

@@ -12,8 +12,8 @@ import ./machine { gaps, listed_gaps, start_at, tonight, wait_past, with_camera 
 
 with scenarios
 
-// A plain model of the night's last minutes, written from the rules in NOTES.md. Its times are in
-// seconds from when whiledark is started.
+// A plain model of the night's last minutes, written from the rules in README.md and NOTES.md. Its
+// times are in seconds from when whiledark is started.
 const until_dawn = 300
 
 type Time = Int where 0 <= it < until_dawn
