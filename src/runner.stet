@@ -1,6 +1,6 @@
-// The loop that starts and stops the command. It looks at the clock at least once a second and
-// decides afresh, so a clock that's set or a machine that sleeps can't leave it acting on an old
-// decision.
+// The loop that starts and stops the command. It decides afresh at least once a second, so a clock
+// that's set or a machine that sleeps can't leave it acting on an old decision. This file has its
+// state and its step, and each of a step's jobs has a part in runner/.
 part runner/accounting, runner/launching, runner/rules, runner/stopping, runner/watching
 
 import queue
