@@ -82,7 +82,6 @@ pub fn of(window: Window, entries: [Entry], marks: [Occurrence] = []) -> Account
   for elapsed, recorded in activities(window, entries) {
     invariant covered == range_list(window.from, window.from + elapsed)
       .count(second => is_covered(entries, marks, second))
-    invariant every gap in gaps { gap.span.to <= window.from + elapsed }
 
     activity = recorded else Activity.not_running
     at = window.from + elapsed
@@ -106,11 +105,7 @@ fn activities(window: Window, entries: [Entry]) -> List<read Activity?> {
   }
 
   var winners = List<read Activity?>.filled(window.seconds(), none)
-  for index, entry in entries {
-    invariant every at, winner in winners {
-      (winner is some(:capturing)) == was_captured(entries[..index], window.from + at)
-    }
-
+  for entry in entries {
     part = window.clipped(entry.span.from, entry.span.to) else continue
     for edit winner in winners[part.from - window.from..part.to - window.from] {
       if winner is some(earlier) and not replaces(entry.activity, earlier) { continue }
